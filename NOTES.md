@@ -1,0 +1,21 @@
+# Notes
+
+## Open questions about the spec
+- **What may a write that wasn't acknowledged leave behind?** The spec doesn't say. Here its page
+  reads as either the last acknowledged value or the new one, never anything else, and the host
+  sends the write again when the power is back.
+- **When is a block "chosen for erasing"?** The spec also has survivors moved before an erase, so
+  there are two choices here. A policy chooses a block for *cleaning* while it may still hold
+  current pages. It's chosen for *erasing* only when the last of those has been copied.
+- **Does "any moment" include the middle of a write or an erase?** Here it does. The page, or the
+  whole block, is then unreadable until it's erased. A real chip can also leave pages that look
+  fine and aren't, which this one never does.
+
+## Rules that must always hold
+1. Every acknowledged write reads back correctly after a power cut, whenever it comes.
+2. A block is never chosen for erasing while it holds the only current copy of a page.
+3. No page is written twice between erases.
+4. Recovery has only the chip to go on: nothing in RAM survives a cut.
+5. No run of power cuts jams the card. Once the power stays on, the rest of the list gets written.
+6. The counters say what really happened on the chip, and every policy is compared on the same
+   writes.
