@@ -1,0 +1,85 @@
+// The flash chip, which is all that survives a power cut. It's written a page at a time and erased
+// a block at a time, and both take long enough for a cut to land in the middle.
+
+pub const block_count = 8
+pub const block_size = 4
+pub const cell_count = block_count * block_size
+
+// The host sees fewer pages than the chip has. The difference is the room that cleaning works in.
+pub const page_count = 20
+
+pub type Block = Int where 0 <= it < block_count
+
+// A place on the chip. The code calls what's there a cell, to keep it apart from the host's pages.
+pub type Address = Int where 0 <= it < cell_count
+
+// A page as the host numbers it, and what one holds.
+pub type Page = Int where 0 <= it < page_count
+pub type Value = Int where 0 <= it <= 99
+
+// A value and its label. Each of the host's writes gets a higher version. A copy that cleaning
+// makes keeps the version, and counts one more move.
+pub data Record { page: Page, version: Int, moves: Int = 0, value: Value }
+
+// A cell is torn from the start of a write or an erase to its end, and stays so if that never
+// comes.
+pub type Cell = erased | torn | written(Record)
+
+pub type Work = idle | writing(Address, Record) | erasing(Block)
+
+pub type Chip {
+  pub readonly cells: [Cell; cell_count] = [:erased; cell_count],
+  pub readonly work: Work = :idle,
+  // An erase wears its block even if it's cut short.
+  pub readonly erase_counts: [Int; block_count] = [0; block_count],
+}
+
+pub fn Chip.new() -> Chip { Chip {} }
+
+pub fn block_of(at: Address) -> Block { at / block_size }
+
+pub fn address_of(block: Block, offset: Int) -> Address {
+  require 0 <= offset < block_size
+
+  block * block_size + offset
+}
+
+pub fn Chip.record_at(self, at: Address) -> Record? {
+  if @cells[at] is :written(record) { record } else { none }
+}
+
+pub fn Chip.erased_count(self, block: Block) -> Int {
+  @cells[block * block_size..(block + 1) * block_size].count(cell => cell is :erased)
+}
+
+pub fn Chip.start_write(edit self, at: Address, record: Record) {
+  require @work is :idle and @cells[at] is :erased
+
+  @cells[at] = :torn
+  @work = :writing(at, record)
+}
+
+pub fn Chip.start_erase(edit self, block: Block) {
+  require @work is :idle
+
+  @fill(block, :torn)
+  @erase_counts[block] += 1
+  @work = :erasing(block)
+}
+
+// Completes the write or the erase that's under way.
+pub fn Chip.finish(edit self) {
+  match @work {
+    :idle => {}
+    :writing(at, record) => @cells[at] = :written(record)
+    :erasing(block) => @fill(block, :erased)
+  }
+
+  @work = :idle
+}
+
+pub fn Chip.cut_power(edit self) { @work = :idle }
+
+fn Chip.fill(edit self, block: Block, cell: Cell) {
+  for offset in 0..block_size { @cells[address_of(block, offset)] = cell }
+}
