@@ -1,6 +1,7 @@
 // The card's controller, which takes one small step at a time. It writes each value to a fresh
 // cell, and keeps a map in RAM from pages to their current copies. One block is kept as a spare, so
-// that cleaning always has somewhere to move a block's survivors.
+// that cleaning always has somewhere to move a block's survivors. After a power cut, it rebuilds
+// all of that from the labels on the chip.
 import ./chip {
   Address, Block, Chip, Page, Record, Value, address_of, block_count, block_of, block_size,
   cell_count, page_count,
@@ -23,6 +24,11 @@ pub type Phase =
   | cleaning(Cleaning)
   | moving(Cleaning, Record)
   | erasing
+  | off
+  // This many cells have been read.
+  | scanning(Int)
+  // Recovery has chosen a spare that isn't blank.
+  | spare_is_dirty
 
 // `done` of the victim's cells have been dealt with, and `moved` of those are now in the spare.
 pub data Cleaning { victim: Block, done: Int = 0, moved: Int = 0 }
@@ -37,6 +43,16 @@ pub type Event =
   | finished_move(from: Address, to: Address, Record)
   | began_erase(Block)
   | finished_erase(Block)
+  | scanned(at: Address, Finding)
+  | chose_spare(Block, is_blank: Bool)
+
+// What recovery made of one cell. An address is that of the best copy that it had seen before.
+pub type Finding =
+  | blank
+  | unreadable
+  | first_copy(Record)
+  | replaces(Address, Record)
+  | loses_to(Address, Record)
 
 pub type Card {
   pub readonly policy: Policy,
@@ -47,8 +63,13 @@ pub type Card {
 
 pub fn Card.new(policy: Policy) -> Card { Card { policy } }
 
+// The map is incomplete from a cut to the end of the scan, so the card answers no reads then.
+pub fn Card.has_map(self) -> Bool { @phase is not (:off | :scanning(_)) }
+
 // Returns none for a page that has never been written.
 pub fn Card.read(self, page: Page) -> Value? {
+  require @has_map()
+
   at = try @ram.map[page]
   @chip.record_at(at)?.value
 }
@@ -67,7 +88,20 @@ pub fn Card.step(edit self, offered: Write?) -> Event? {
     :cleaning(job) => @continue_cleaning(job)
     :moving(job, record) => @finish_move(job, record)
     :erasing => @finish_erase()
+    :off => none
+    :scanning(done) => if done < cell_count { @scan(done) } else { @choose_spare() }
+    :spare_is_dirty => @start_erase(@ram.spare)
   }
+}
+
+pub fn Card.cut_power(edit self) {
+  @chip.cut_power()
+  @ram = Ram {}
+  @phase = :off
+}
+
+pub fn Card.restore_power(edit self) {
+  if @phase is :off { @phase = :scanning(0) }
 }
 
 // The first erased cell outside the spare.
@@ -163,4 +197,53 @@ fn Card.finish_erase(edit self) -> Event {
   @chip.finish()
   @phase = :ready
   :finished_erase(@ram.spare)
+}
+
+// The higher version wins. Between copies of one version, the one that was moved less wins, which
+// undoes a cleaning that was cut short. Otherwise both blocks would hold current pages, and with no
+// spare, a few more cuts could tear the last erased cells and jam the card for good.
+fn outranks(a: Record, b: Record) -> Bool {
+  a.version > b.version or (a.version == b.version and a.moves < b.moves)
+}
+
+fn Card.scan(edit self, at: Address) -> Event {
+  finding = match @chip.cells[at] {
+    :erased => Finding.blank
+    :torn => :unreadable
+    :written(record) => @judge(record)
+  }
+
+  if finding is :first_copy(record) | :replaces(_, record) {
+    @ram.map[record.page] = at
+    @ram.last_version = max(@ram.last_version, record.version)
+  }
+
+  @phase = :scanning(at + 1)
+  :scanned(at, finding)
+}
+
+fn Card.judge(self, record: Record) -> Finding {
+  best_at = @ram.map[record.page] else return :first_copy(record)
+  best = @chip.record_at(best_at) else panic("the map points only to readable cells")
+  if outranks(record, best) { :replaces(best_at, record) } else { :loses_to(best_at, record) }
+}
+
+// Of the blocks that hold nothing current, takes the last with the most erased cells.
+fn Card.choose_spare(edit self) -> Event {
+  var best: Block? = none
+  for block in 0..block_count {
+    if @holds_current(block) { continue }
+    if best is some(other) and @chip.erased_count(other) > @chip.erased_count(block) { continue }
+    best = block
+  }
+
+  spare = best else panic("some block always holds nothing current")
+  is_blank = @chip.erased_count(spare) == block_size
+  @ram.spare = spare
+  @phase = if is_blank { :ready } else { :spare_is_dirty }
+  :chose_spare(spare, is_blank)
+}
+
+fn Card.holds_current(self, block: Block) -> Bool {
+  @ram.map.any(entry => entry is some(at) and block_of(at) == block)
 }

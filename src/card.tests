@@ -60,3 +60,85 @@ test "the card agrees with a plain array" (policy: Policy, writes: List<Write>) 
     for page in 0..page_count { expect card.read(page) == model[page] }
   }
 }
+
+fn take_steps(edit card: Card, count: Int, write: Write) {
+  for _ in 0..count { _ = card.step(write) }
+}
+
+// Cuts the power, and returns what happens from its return until the card has nothing to do.
+fn cut_and_recover(edit card: Card) -> List<Event> {
+  card.cut_power()
+  card.restore_power()
+  var events = List<Event>()
+  while card.step(none) is some(event) { events.push(event) }
+  events
+}
+
+test "a cut empties the RAM, and nothing happens until the power is back" {
+  var card = full_card(:greedy)
+  card.cut_power()
+  expect card.ram == Ram {} and not card.has_map()
+  expect card.step(Write { page: 0, value: 1 }) is none
+}
+
+test "the scan rebuilds what the RAM held" {
+  var card = full_card(:greedy)
+  _ = complete(edit card, 19, 99)
+  before = card.ram
+  expect cut_and_recover(edit card).last() == :chose_spare(0, true)
+  expect card.ram == before
+}
+
+test "the scan goes by versions, and not by where a copy is" {
+  var card = full_card(:greedy)
+  for value in 1..=3 { _ = complete(edit card, 19, value) }
+  expect card.ram.map[19] == 2  // It follows the two survivors of a second cleaning.
+  events = cut_and_recover(edit card)
+  expect events[2] is :scanned(2, :first_copy(_)) and events[31] is :scanned(31, :loses_to(2, _))
+  expect card.read(19) == 3
+}
+
+test "a torn write leaves the old value, and its cell isn't used again" {
+  var card = Card.new(:greedy)
+  _ = complete(edit card, 7, 10)
+  take_steps(edit card, 1, Write { page: 7, value: 11 })
+  expect cut_and_recover(edit card)[1] == :scanned(1, :unreadable)
+  expect card.read(7) == 10 and card.fresh_cell() == 2
+}
+
+test "a write that reached the chip is found, though it wasn't acknowledged" {
+  var card = Card.new(:greedy)
+  _ = complete(edit card, 7, 10)
+  take_steps(edit card, 2, Write { page: 7, value: 11 })
+  expect cut_and_recover(edit card)[1] is :scanned(1, :replaces(0, _))
+  expect card.read(7) == 11
+}
+
+test "a cut among the moves undoes the cleaning, and the spare is erased again" {
+  var card = full_card(:greedy)
+  before = card.chip.cells
+  take_steps(edit card, each(2..=5), Write { page: 19, value: 99 })
+  expect cut_and_recover(edit card)[cell_count..]
+    == [:chose_spare(7, false), :began_erase(7), :finished_erase(7)]
+  expect card.chip.cells == before
+}
+
+test "after a cut in the erase, the moved copies count and the erase is done again" {
+  var card = full_card(:greedy)
+  take_steps(edit card, 6, Write { page: 19, value: 99 })
+  expect cut_and_recover(edit card)[cell_count..]
+    == [:chose_spare(0, false), :began_erase(0), :finished_erase(0)]
+  expect card.ram.map[2] == 28 and card.read(2) == 2 and card.chip.erase_counts[0] == 2
+}
+
+test "fifty cuts that each tear a move don't use up the card's room" {
+  var card = full_card(:greedy)
+  for _ in 0..50 {
+    take_steps(edit card, 4, Write { page: 19, value: 99 })
+    expect card.phase is :moving(_, _)
+    _ = cut_and_recover(edit card)
+  }
+
+  _ = complete(edit card, 19, 99)
+  expect card.read(19) == 99 and card.read(2) == 2 and card.read(3) == 3
+}
