@@ -1,0 +1,75 @@
+// Lists of writes, as people write them in files, and the ones that come with the program.
+import random
+import ./card { Write }
+import ./chip { Page, Value, page_count }
+
+// The writes are frozen because the screen's state is copied at every key, and a list can be long.
+pub data WriteList { name: Text, writes: Frozen<List<Write>> }
+
+pub data BadWrite { line_number: Int, word: Text }
+
+const letters = "ABCDEFGHIJKLMNOPQRST"
+
+// Pages are named by letters, so that nobody takes one for a place on the chip.
+pub fn letter(page: Page) -> Char { Char(letters[page]) }
+
+// Reads writes such as `A=42`, with white space between them. A # starts a comment.
+pub fn parse(text: Str) -> List<Write> {
+  var writes = List<Write>()
+  for index, line in text.trim_prefix("\u{feff}").lines() {
+    (content, _) = line.cut('#')
+    for word in content.words() {
+      writes.push(parse_write(word) else fail BadWrite { line_number: index + 1, word })
+    }
+  }
+
+  writes
+}
+
+fn parse_write(word: Str) -> Write? {
+  (name, some(digits)) = word.cut('=') else return none
+  if name.size != 1 { return none }
+  page = try Page.of(try letters.find(name[0].upper_ascii()))
+  Write { page, value: try Value.of(try digits.parse_digits(10)) }
+}
+
+const tour = """
+  A=10 B=20 A=11 C=30  # The second A leaves the first one stale.
+  D=40 E=50 F=60 G=70 H=80 I=90 J=15 K=25 L=35 M=45 N=55 O=65 P=75 Q=85 R=95 S=5
+  T=7 B=21 E=51 F=61 I=91 J=16 M=46 Q=86  # Now only the spare is left.
+  A=12 A=13 B=22 A=14 C=31 B=23 A=15 D=41 A=16 B=24 A=17 C=32
+  """
+
+const sample_size = 1000
+const hot_pages = 4
+
+table Pattern  | name_shown: Str {
+  hot_and_cold | "Hot and cold"
+  uniform      | "Random"
+  in_order     | "In order"
+}
+
+pub fn built_in() -> List<WriteList> {
+  writes = parse(tour) catch _ { panic("the tour is a valid list") }
+  [WriteList { name: "Tour", writes: Frozen.of(writes) }]
+    + Pattern.all.map(pattern => sample(pattern))
+}
+
+// Fills the card once, and then rewrites it in a pattern. The seed is fixed, so that a class sees
+// the same list on every screen.
+fn sample(pattern: Pattern) -> WriteList {
+  var rng = random.new(1)
+  var writes = List<Write>()
+  for index in 0..sample_size {
+    page = match pattern {
+      _ if index < page_count => index
+      :hot_and_cold => if rng.below(20) > 0 { rng.below(hot_pages) } else { rng.below(page_count) }
+      :uniform => rng.below(page_count)
+      :in_order => index % page_count
+    }
+
+    writes.push(Write { page, value: rng.below(100) })
+  }
+
+  WriteList { name: pattern.name_shown, writes: Frozen.of(writes) }
+}

@@ -1,0 +1,28 @@
+test "a list may have comments, blank lines, small letters and Windows line ends" {
+  expect parse("\u{feff}# first\r\nA=0\tt=99 # B=1\r\n\r\n  c=07")
+    == [Write { page: 0, value: 0 }, Write { page: 19, value: 99 }, Write { page: 2, value: 7 }]
+  expect parse("# nothing\n").is_empty()
+}
+
+test "a bad write is reported with its line" {
+  word = each("U=1", "A=100", "A=-1", "A=+1", "A=", "=1", "A", "AB=1", "A=1=2", "é=1", "A=1,B=2")
+  expect parse("A=1\n\nB=2 {word}") fails BadWrite { line_number: 3, word }
+}
+
+expect parse("A=99999999999999999999999") fails BadWrite { line_number: 1, .. }
+
+test "what's written out reads back the same" (writes: List<Write>) {
+  expect parse(writes.map(write => "{letter(write.page)}={write.value}").join(" ")) == writes
+}
+
+test "any text is read or refused, without a panic" (text: Text) {
+  _ = parse(text) catch _ {}
+}
+
+test "every built-in list fills the card" {
+  lists = built_in()
+  expect lists.map(list => list.name) == ["Tour", "Hot and cold", "Random", "In order"]
+  for list in lists {
+    expect Set.of(list.writes.value.map(write => write.page)).size == page_count
+  }
+}
