@@ -1,0 +1,152 @@
+// These tests watch the chip from outside, and judge it by the words of the spec. They don't use
+// the card's map, or its idea of which copy is current.
+import random
+import ./chip { Cell, block_count, block_size, cell_count }
+import ./write_list
+
+type Watcher {
+  bench: Bench,
+  last_acknowledged: [Value?; page_count] = [none; page_count],
+  acknowledged_count: Int = 0,
+  was_written: [Bool; cell_count] = [false; cell_count],
+  chip_writes: Int = 0,
+  erases: [Int; block_count] = [0; block_count],
+}
+
+fn watch(writes: Frozen<List<Write>>, policy: Policy) -> Watcher {
+  Watcher { bench: Bench.new(writes, policy) }
+}
+
+fn newest_version(cells: [Cell], page: Page) -> Int? {
+  cells
+    .filter_map(cell => if cell is :written(r) and r.page == page { r.version } else { none })
+    .max()
+}
+
+// Takes a step, checks every rule, and returns false if there was nothing to do.
+fn Watcher.step(edit self) -> Bool {
+  before = @bench.card.chip
+  event = @bench.step() else return false
+  after = @bench.card.chip
+  match (before.work, after.work) {
+    (:idle, :writing(at, _)) => {
+      expect not @was_written[at]
+      @was_written[at] = true
+      @chip_writes += 1
+    }
+    (:idle, :erasing(block)) => {
+      @erases[block] += 1
+      for page in 0..page_count {
+        expect newest_version(after.cells, page) == newest_version(before.cells, page)
+      }
+    }
+    (:erasing(block), :idle) => {
+      for offset in 0..block_size { @was_written[block * block_size + offset] = false }
+    }
+    else => {}
+  }
+
+  if event is :acknowledged(_, _, _) {
+    write = @bench.writes.value[@acknowledged_count]
+    @last_acknowledged[write.page] = write.value
+    @acknowledged_count += 1
+  }
+
+  if @bench.card.has_map() { @expect_reads() }
+  if @bench.card.phase is :ready {
+    expect @chip_writes == @bench.done + @bench.counters.extra_writes()
+    expect @erases == after.erase_counts and @bench.done == @acknowledged_count
+  }
+
+  true
+}
+
+fn Watcher.expect_reads(self) {
+  sent = @bench.writes.value.get(@acknowledged_count)
+  for page in 0..page_count {
+    found = @bench.card.read(page)
+    if found == @last_acknowledged[page] {
+      expect @bench.check(page) is :as_acknowledged
+    } else {
+      expect @bench.counters.cuts > 0 and sent?.page == page and found == sent?.value
+      expect @bench.check(page) is :ahead
+    }
+  }
+}
+
+fn Watcher.take_steps(edit self, count: Int) {
+  for _ in 0..count { _ = @step() }
+}
+
+fn Watcher.cut(edit self) {
+  @bench.switch_power()
+  @bench.switch_power()
+}
+
+// With the power left on, the whole list has to get written.
+fn Watcher.finish(edit self) {
+  var steps_since_write = 0
+  loop {
+    done = @bench.done
+    if not @step() { break }
+    steps_since_write = if @bench.done > done { 0 } else { steps_since_write + 1 }
+    expect steps_since_write < 10_000
+  }
+
+  expect @acknowledged_count == @bench.writes.value.size
+}
+
+fn built_in(index: Int) -> Frozen<List<Write>> { write_list.built_in()[index].writes }
+
+const scan_steps = cell_count + 1
+
+test "every built-in list gets written under every policy" {
+  var watcher = watch(built_in(each(0..4)), each(Policy.all))
+  watcher.finish()
+  expect watcher.bench.counters.lost_writes == 0
+}
+
+test "a cut at any step of the tour loses nothing" {
+  var watcher = watch(built_in(0), each(Policy.all))
+  while watcher.step() {
+    var branch = copy watcher
+    branch.cut()
+    branch.finish()
+  }
+}
+
+test "a storm of cuts, in scans and erases too, loses nothing and jams nothing" {
+  var rng = random.new(each(1..=3))
+  var watcher = watch(built_in(each(1..=2)), each(Policy.all))
+  for _ in 0..500 {
+    watcher.take_steps(scan_steps - 3 + rng.below(20))
+    watcher.cut()
+  }
+
+  expect watcher.bench.done > 100 and watcher.bench.counters.cuts == 500
+  watcher.finish()
+}
+
+type Gap = Int where 0 <= it <= 60
+
+test "any writes survive any cuts" (policy: Policy, more: List<Write>, gaps: List<Gap>) {
+  // The start of the tour leaves no room, so that even a few more writes need cleaning.
+  var watcher = watch(Frozen.of(built_in(0).value[..28] + more), policy)
+  watcher.take_steps(28 * 3)
+  for gap in gaps {
+    watcher.take_steps(gap)
+    watcher.cut()
+  }
+
+  watcher.finish()
+}
+
+test "a write that's cut off is counted as extra, and is sent again" {
+  var bench = Bench.new(Frozen.of([Write { page: 0, value: 5 }]), :greedy)
+  for _ in 0..each(1, 2) { _ = bench.step() }
+  bench.switch_power()
+  expect bench.step() is none and bench.acknowledged[0] is none
+  bench.switch_power()
+  while bench.step() is not none {}
+  expect bench.counters == Counters { lost_writes: 1, cuts: 1 } and bench.acknowledged[0] == 5
+}
