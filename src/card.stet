@@ -2,8 +2,10 @@
 // cell, and keeps a map in RAM from pages to their current copies. One block is kept as a spare, so
 // that cleaning always has somewhere to move a block's survivors. After a power cut, it rebuilds
 // all of that from the labels on the chip.
+part card_rules
+
 import ./chip {
-  Address, Block, Chip, Page, Record, Value, address_of, block_count, block_of, block_size,
+  Address, Block, Cell, Chip, Page, Record, Value, address_of, block_count, block_of, block_size,
   cell_count, page_count,
 }
 import ./policy { Policy, Summary }
@@ -60,6 +62,10 @@ pub type Card {
   pub readonly ram: Ram = Ram {},
   pub readonly phase: Phase = :ready,
 }
+  claim versions_agree(@chip.cells)
+  claim entries_are_labeled(@chip.cells, @ram)
+  claim map_is_up_to_date(@chip.cells, @ram, @phase)
+  claim fits_phase(@chip, @ram, @phase)
 
 pub fn Card.new(policy: Policy) -> Card { Card { policy } }
 
@@ -120,6 +126,8 @@ pub fn Card.current_at(self, at: Address) -> Record? {
 }
 
 fn Card.start_write(edit self, at: Address, write: Write) -> Event {
+  proved require @phase is :ready and @chip.cells[at] is :erased and at / block_size != @ram.spare
+
   record = Record { page: write.page, version: @ram.last_version + 1, value: write.value }
   @chip.start_write(at, record)
   @ram.last_version = record.version
@@ -128,12 +136,16 @@ fn Card.start_write(edit self, at: Address, write: Write) -> Event {
 }
 
 fn Card.finish_write(edit self, at: Address, record: Record) -> Event {
+  proved require @phase == :writing(at, record)
+
   @chip.finish()
   @phase = :written(at, record)
   :finished_write(at, record)
 }
 
 fn Card.acknowledge(edit self, at: Address, record: Record) -> Event {
+  proved require @phase == :written(at, record)
+
   stale = replace(edit @ram.map[record.page], at)
   @phase = :ready
   :acknowledged(at, record, stale)
@@ -151,6 +163,8 @@ fn Card.summary(self, block: Block) -> Summary {
 }
 
 fn Card.start_cleaning(edit self) -> Event {
+  proved require @phase is :ready
+
   var blocks = [@summary(0); block_count]
   for block in 1..block_count { blocks[block] = @summary(block) }
   victim = @policy.choose(blocks, @ram.spare)
@@ -160,6 +174,8 @@ fn Card.start_cleaning(edit self) -> Event {
 
 // Starts to move the victim's next survivor, or to erase the victim if it has none left.
 fn Card.continue_cleaning(edit self, job: Cleaning) -> Event {
+  proved require @phase == :cleaning(job)
+
   for offset in job.done..block_size {
     if @current_at(address_of(job.victim, offset)) is some(original) {
       return @start_move(Cleaning { ..job, done: offset }, original)
@@ -170,6 +186,11 @@ fn Card.continue_cleaning(edit self, job: Cleaning) -> Event {
 }
 
 fn Card.start_move(edit self, job: Cleaning, original: Record) -> Event {
+  proved require @phase is :cleaning(before) and job == Cleaning { ..before, done: job.done }
+  proved require job.moved <= job.done < block_size
+  proved require @current_at(job.victim * block_size + job.done) == original
+  proved require is_unmapped(@ram, job.victim * block_size, job.victim * block_size + job.done)
+
   record = Record { ..original, moves: original.moves + 1 }
   to = address_of(@ram.spare, job.moved)
   @chip.start_write(to, record)
@@ -178,6 +199,8 @@ fn Card.start_move(edit self, job: Cleaning, original: Record) -> Event {
 }
 
 fn Card.finish_move(edit self, job: Cleaning, record: Record) -> Event {
+  proved require @phase == :moving(job, record)
+
   to = address_of(@ram.spare, job.moved)
   @chip.finish()
   @ram.map[record.page] = to
@@ -187,6 +210,9 @@ fn Card.finish_move(edit self, job: Cleaning, record: Record) -> Event {
 
 // The block becomes the spare, and what's left of the old spare is open to the host's writes.
 fn Card.start_erase(edit self, block: Block) -> Event {
+  proved require @phase is :cleaning(_) | :spare_is_dirty
+  proved require is_unmapped(@ram, block * block_size, (block + 1) * block_size)
+
   @chip.start_erase(block)
   @ram.spare = block
   @phase = :erasing
@@ -194,6 +220,8 @@ fn Card.start_erase(edit self, block: Block) -> Event {
 }
 
 fn Card.finish_erase(edit self) -> Event {
+  proved require @phase is :erasing
+
   @chip.finish()
   @phase = :ready
   :finished_erase(@ram.spare)
@@ -207,6 +235,8 @@ fn outranks(a: Record, b: Record) -> Bool {
 }
 
 fn Card.scan(edit self, at: Address) -> Event {
+  proved require @phase == :scanning(at)
+
   finding = match @chip.cells[at] {
     :erased => Finding.blank
     :torn => :unreadable
@@ -230,6 +260,8 @@ fn Card.judge(self, record: Record) -> Finding {
 
 // Of the blocks that hold nothing current, takes the last with the most erased cells.
 fn Card.choose_spare(edit self) -> Event {
+  proved require @phase == :scanning(cell_count)
+
   var best: Block? = none
   for block in 0..block_count {
     if @holds_current(block) { continue }

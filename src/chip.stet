@@ -32,7 +32,20 @@ pub type Chip {
   pub readonly work: Work = :idle,
   // An erase wears its block even if it's cut short.
   pub readonly erase_counts: [Int; block_count] = [0; block_count],
+  // How many writes each cell has had since an erase of its block last finished.
+  times_written: ProofOnly<[Int; cell_count]> = proof_only([0; cell_count]),
 }
+  // No page is written twice between erases.
+  claim every at in 0..cell_count { @times_written[at] <= 1 }
+  claim every at in 0..cell_count {
+    if @cells[at] is :erased { @times_written[at] == 0 }
+  }
+  claim if @work is :writing(at, _) { @cells[at] is :torn }
+  claim if @work is :erasing(block) {
+    every at in 0..cell_count {
+      if at / block_size == block { @cells[at] is :torn }
+    }
+  }
 
 pub fn Chip.new() -> Chip { Chip {} }
 
@@ -53,16 +66,24 @@ pub fn Chip.erased_count(self, block: Block) -> Int {
 }
 
 pub fn Chip.start_write(edit self, at: Address, record: Record) {
-  require @work is :idle and @cells[at] is :erased
+  proved require @work is :idle and @cells[at] is :erased
 
+  @times_written = proof_only(with_count(@times_written, at, @times_written[at] + 1))
   @cells[at] = :torn
   @work = :writing(at, record)
 }
 
 pub fn Chip.start_erase(edit self, block: Block) {
-  require @work is :idle
+  proved require @work is :idle
 
-  @fill(block, :torn)
+  // A block is never erased while it holds the only current copy of a page.
+  proved require every at in 0..cell_count {
+    if at / block_size == block and @cells[at] is :written(record) {
+      survives_outside(@cells, block, record)
+    }
+  }
+
+  fill(edit @cells, block, :torn)
   @erase_counts[block] += 1
   @work = :erasing(block)
 }
@@ -72,7 +93,10 @@ pub fn Chip.finish(edit self) {
   match @work {
     :idle => {}
     :writing(at, record) => @cells[at] = :written(record)
-    :erasing(block) => @fill(block, :erased)
+    :erasing(block) => {
+      fill(edit @cells, block, :erased)
+      @times_written = proof_only(with_block_cleared(@times_written, block))
+    }
   }
 
   @work = :idle
@@ -80,6 +104,37 @@ pub fn Chip.finish(edit self) {
 
 pub fn Chip.cut_power(edit self) { @work = :idle }
 
-fn Chip.fill(edit self, block: Block, cell: Cell) {
-  for offset in 0..block_size { @cells[address_of(block, offset)] = cell }
+fn fill(edit cells: [Cell; cell_count], block: Block, cell: Cell) {
+  claim every at in 0..cell_count {
+    cells[at] == if at / block_size == block { cell } else { (old cells)[at] }
+  }
+
+  for offset in 0..block_size { cells[address_of(block, offset)] = cell }
+}
+
+// Whether another block has a newer version of this record's page, or the same version and value.
+pub spec fn survives_outside(cells: [Cell; cell_count], block: Int, record: Record) -> Bool {
+  any at in 0..cell_count {
+    at / block_size != block
+      and cells[at] is :written(other)
+      and other.page == record.page
+      and (other.version > record.version
+        or (other.version == record.version and other.value == record.value))
+  }
+}
+
+spec fn with_count(counts: [Int; cell_count], at: Address, count: Int) -> [Int; cell_count] {
+  var changed = counts
+  changed[at] = count
+  changed
+}
+
+spec fn with_block_cleared(counts: [Int; cell_count], block: Block) -> [Int; cell_count] {
+  claim every at in 0..cell_count {
+    result[at] == if at / block_size == block { 0 } else { counts[at] }
+  }
+
+  var changed = counts
+  for offset in 0..block_size { changed[block * block_size + offset] = 0 }
+  changed
 }

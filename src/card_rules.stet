@@ -1,0 +1,124 @@
+// What's true of a card between any two steps. Only proofs use this.
+part of card
+
+// All copies of one version have the same value.
+spec fn versions_agree(cells: [Cell; cell_count]) -> Bool {
+  every a in 0..cell_count {
+    every b in 0..cell_count {
+      if cells[a] is :written(x)
+          and cells[b] is :written(y)
+          and x.page == y.page
+          and x.version == y.version {
+        x.value == y.value
+      }
+    }
+  }
+}
+
+// Each entry of the map points to a readable copy of its own page.
+spec fn entries_are_labeled(cells: [Cell; cell_count], ram: Ram) -> Bool {
+  every page in 0..page_count {
+    if ram.map[page] is some(at) {
+      cells[at] is :written(record) and record.page == page and record.version <= ram.last_version
+    }
+  }
+}
+
+// Of the cells that the controller knows about, none is newer than the map's entry for its page.
+spec fn map_is_up_to_date(cells: [Cell; cell_count], ram: Ram, phase: Phase) -> Bool {
+  every at in 0..cell_count {
+    if is_known(phase, at) and cells[at] is :written(record) {
+      ram.map[record.page] is some(entry)
+        and cells[entry] is :written(mapped)
+        and record.version <= mapped.version
+        and if phase is :scanning(_) { not outranks(record, mapped) }
+    }
+  }
+}
+
+spec fn is_known(phase: Phase, at: Int) -> Bool {
+  match phase {
+    :off => false
+    :scanning(done) => at < done
+    :written(new, _) => at != new
+    else => true
+  }
+}
+
+spec fn fits_phase(flash: Chip, ram: Ram, phase: Phase) -> Bool {
+  cells = flash.cells
+  match phase {
+    :ready => flash.work is :idle and is_blank_from(cells, ram.spare, 0)
+    :writing(at, record) =>
+      flash.work == :writing(at, record) and is_new_write(cells, ram, at, record)
+    :written(at, record) =>
+      flash.work is :idle and cells[at] == :written(record) and is_new_write(cells, ram, at, record)
+    :cleaning(job) => flash.work is :idle
+      and is_under_way(cells, ram, job)
+      and is_blank_from(cells, ram.spare, job.moved)
+    :moving(job, record) => is_under_way(cells, ram, job)
+      and job.done < block_size
+      and flash.work is :writing(to, sent)
+      and to == ram.spare * block_size + job.moved
+      and sent == record
+      and is_blank_from(cells, ram.spare, job.moved + 1)
+      and ram.map[record.page] is some(from)
+      and from == job.victim * block_size + job.done
+      and cells[from] is :written(original)
+      and original.version == record.version
+      and original.value == record.value
+      and original.moves < record.moves
+    :erasing => flash.work == :erasing(ram.spare)
+    :off => flash.work is :idle and ram == Ram {} and has_outranked_block(cells)
+    :scanning(done) =>
+      flash.work is :idle and 0 <= done <= cell_count and has_outranked_block(cells)
+    :spare_is_dirty => flash.work is :idle
+      and has_outranked_block(cells)
+      and is_unmapped(ram, ram.spare * block_size, (ram.spare + 1) * block_size)
+  }
+}
+
+spec fn is_blank_from(cells: [Cell; cell_count], block: Int, offset: Int) -> Bool {
+  every at in 0..cell_count {
+    if block * block_size + offset <= at < (block + 1) * block_size { cells[at] is :erased }
+  }
+}
+
+spec fn is_unmapped(ram: Ram, start: Int, end: Int) -> Bool {
+  every page in 0..page_count {
+    if ram.map[page] is some(at) { not (start <= at < end) }
+  }
+}
+
+// The host's write goes outside the spare, with a version that nothing else has reached.
+spec fn is_new_write(cells: [Cell; cell_count], ram: Ram, at: Int, record: Record) -> Bool {
+  at / block_size != ram.spare
+    and is_blank_from(cells, ram.spare, 0)
+    and record.version == ram.last_version
+    and every other in 0..cell_count {
+      if other != at and cells[other] is :written(earlier) { earlier.version < record.version }
+    }
+}
+
+spec fn is_under_way(cells: [Cell; cell_count], ram: Ram, job: Cleaning) -> Bool {
+  job.victim != ram.spare
+    and 0 <= job.moved <= job.done <= block_size
+    and is_unmapped(ram, job.victim * block_size, job.victim * block_size + job.done)
+    and is_outranked(cells, ram.spare)
+}
+
+// A scan would leave nothing in this block mapped, since each of its records loses to another.
+spec fn is_outranked(cells: [Cell; cell_count], block: Int) -> Bool {
+  every at in 0..cell_count {
+    if at / block_size == block and cells[at] is :written(record) {
+      any other in 0..cell_count {
+        cells[other] is :written(better) and better.page == record.page and outranks(better, record)
+      }
+    }
+  }
+}
+
+// This is why the card never jams: whenever the power goes, recovery will find a block to erase.
+spec fn has_outranked_block(cells: [Cell; cell_count]) -> Bool {
+  any block in 0..block_count { is_outranked(cells, block) }
+}
