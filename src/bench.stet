@@ -23,6 +23,28 @@ pub type Bench {
   pub readonly acknowledged: [Value?; page_count] = [none; page_count],
   pub readonly counters: Counters = Counters {},
 }
+  claim @done <= @writes.value.size
+  claim @card.in_flight() is none or @card.in_flight() == @writes.value.get(@done)
+  claim every page: Page {
+    @acknowledged[page] == last_value(@writes.value[..@done], page)
+  }
+  // Every acknowledged write is on the chip, even with the power off.
+  claim every page: Page { is_right(@card.stored(page), @writes.value, @done, page) }
+  // And it reads back whenever the card answers reads.
+  claim if @card.has_map() {
+    every page: Page { is_right(@card.read(page), @writes.value, @done, page) }
+  }
+
+// A page holds its last acknowledged value, or else that of the one write that's still waiting.
+spec fn is_right(found: Value?, writes: [Write], done: Int, page: Page) -> Bool {
+  found == last_value(writes[..done], page)
+    or (done < writes.size and writes[done].page == page and found == writes[done].value)
+}
+
+spec fn last_value(writes: [Write], page: Page) -> Value? {
+  last = writes.last() else return none
+  if last.page == page { last.value } else { last_value(writes[..writes.size - 1], page) }
+}
 
 pub fn Bench.new(writes: Frozen<List<Write>>, policy: Policy) -> Bench {
   Bench { card: Card.new(policy), writes }
@@ -56,6 +78,7 @@ pub type Verdict = as_acknowledged | ahead | wrong
 
 pub fn Bench.check(self, page: Page) -> Verdict {
   require @card.has_map()
+  claim result is not :wrong
 
   found = @card.read(page)
   if found == @acknowledged[page] { return :as_acknowledged }

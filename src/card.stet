@@ -69,12 +69,42 @@ pub type Card {
 
 pub fn Card.new(policy: Policy) -> Card { Card { policy } }
 
+// The value of a page's newest readable copy. This goes by the chip alone, and not by the map.
+pub spec fn Card.stored(self, page: Page) -> Value? { newest(@chip.cells, page)?.value }
+
+// The host's write that the card has begun, and hasn't acknowledged.
+pub spec fn Card.in_flight(self) -> Write? {
+  if @phase is :writing(_, record) | :written(_, record) {
+    Write { page: record.page, value: record.value }
+  } else {
+    none
+  }
+}
+
+spec fn newest(cells: [Cell], page: Page) -> Record? {
+  claim if result is some(record) { record.page == page and cells.has(:written(record)) }
+  claim every cell in cells {
+    if cell is :written(other) and other.page == page {
+      result is some(record) and other.version <= record.version
+    }
+  }
+
+  last = cells.last() else return none
+  earlier = newest(cells[..cells.size - 1], page)
+  if last is :written(record) and record.page == page {
+    if earlier is some(best) and best.version > record.version { earlier } else { record }
+  } else {
+    earlier
+  }
+}
+
 // The map is incomplete from a cut to the end of the scan, so the card answers no reads then.
 pub fn Card.has_map(self) -> Bool { @phase is not (:off | :scanning(_)) }
 
 // Returns none for a page that has never been written.
 pub fn Card.read(self, page: Page) -> Value? {
   require @has_map()
+  claim if @phase is not :written(_, _) { result == @stored(page) }
 
   at = try @ram.map[page]
   @chip.record_at(at)?.value
@@ -83,6 +113,25 @@ pub fn Card.read(self, page: Page) -> Value? {
 // Takes one step, or returns none if there's nothing to do. The host keeps offering the same write
 // until it's acknowledged.
 pub fn Card.step(edit self, offered: Write?) -> Event? {
+  proved require @in_flight() is none or @in_flight() == offered
+  claim @in_flight() is none or @in_flight() == offered
+
+  // Only the host's own write changes what a page holds.
+  claim every page: Page {
+    @stored(page) == (old self).stored(page)
+      or (offered is some(write) and write.page == page and @stored(page) == write.value)
+  }
+
+  // Reads show the host's write only from the step that acknowledges it.
+  claim if @phase is :written(_, _) {
+    (old self).has_map() and every page: Page { @read(page) == (old self).read(page) }
+  }
+
+  // A write is acknowledged only once it's on the chip.
+  claim if result is some(:acknowledged(_, _, _)) {
+    offered is some(write) and @stored(write.page) == write.value and @in_flight() is none
+  }
+
   match @phase {
     :ready => {
       write = try offered
@@ -101,6 +150,9 @@ pub fn Card.step(edit self, offered: Write?) -> Event? {
 }
 
 pub fn Card.cut_power(edit self) {
+  // Nothing in RAM survives, and the chip stays as it was.
+  claim @ram == Ram {} and @phase is :off and @chip.cells == old @chip.cells
+
   @chip.cut_power()
   @ram = Ram {}
   @phase = :off
