@@ -116,6 +116,9 @@ pub fn Card.step(edit self, offered: Write?) -> Event? {
   proved require @in_flight() is none or @in_flight() == offered
   claim @in_flight() is none or @in_flight() == offered
 
+  // With power and a write to do, the card always has a next step.
+  claim (result is none) == (old @phase is :off or (old @phase is :ready and offered is none))
+
   // Only the host's own write changes what a page holds.
   claim every page: Page {
     @stored(page) == (old self).stored(page)
@@ -313,6 +316,9 @@ fn Card.judge(self, record: Record) -> Finding {
 // Of the blocks that hold nothing current, takes the last with the most erased cells.
 fn Card.choose_spare(edit self) -> Event {
   proved require @phase == :scanning(cell_count)
+
+  // However the cuts fell, there is such a block.
+  claim never panics
 
   var best: Block? = none
   for block in 0..block_count {
