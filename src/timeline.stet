@@ -1,0 +1,75 @@
+// One run of a list, which can be stepped backward too. A run is decided by when its power was
+// switched, so going back replays it, and needs no copies of earlier states.
+import ./bench { Bench }
+import ./card { Event, Phase, Write }
+import ./policy { Policy }
+
+pub type Happening = start | stepped(Event) | power_cut(during: Phase) | power_restored
+
+pub type Timeline {
+  pub readonly bench: Bench,
+  pub readonly latest: Happening = :start,
+  // How many steps and switches there have been, and the positions of the switches among them.
+  position: Size = 0,
+  switches: List<Size> = [],
+}
+
+// Where a jump stops. Each also stops when there's nothing left to do.
+pub type Goal = next_write | next_cleaning | end
+
+pub fn Timeline.new(writes: Frozen<List<Write>>, policy: Policy) -> Timeline {
+  Timeline { bench: Bench.new(writes, policy) }
+}
+
+// Returns false if there was nothing to do.
+pub fn Timeline.step(edit self) -> Bool {
+  event = @bench.step() else return false
+  @latest = :stepped(event)
+  @position += 1
+  true
+}
+
+pub fn Timeline.switch_power(edit self) {
+  phase = @bench.card.phase
+  @bench.switch_power()
+  @latest = if phase is :off { :power_restored } else { :power_cut(phase) }
+  @switches.push(@position)
+  @position += 1
+}
+
+pub fn Timeline.step_back(edit self) {
+  if @position == 0 { return }
+  var replay = Timeline.new(@bench.writes, @bench.card.policy)
+  for position in 0..@position - 1 {
+    if @switches.get(replay.switches.size) == position {
+      replay.switch_power()
+    } else if not replay.step() {
+      panic("a replay takes the same steps")
+    }
+  }
+
+  self = replay
+}
+
+pub fn Timeline.jump(edit self, goal: Goal) {
+  while @step() {
+    if @latest is :stepped(event) and reaches(event, goal) { return }
+  }
+}
+
+fn reaches(event: Event, goal: Goal) -> Bool {
+  match goal {
+    // The end of a scan is worth a stop too, to see what was recovered.
+    :next_write => event is :acknowledged(_, _, _) | :chose_spare(_, _)
+    :next_cleaning => event is :chose_victim(_, _)
+    :end => false
+  }
+}
+
+// The same writes so far, under another policy. Its steps are different ones, so the cuts have no
+// place among them, and are dropped.
+pub fn Timeline.with_policy(self, policy: Policy) -> Timeline {
+  var replay = Timeline.new(@bench.writes, policy)
+  while replay.bench.done < @bench.done { replay.jump(:next_write) }
+  replay
+}
