@@ -1,0 +1,37 @@
+import ./write_list
+
+fn scores_for(name: Str) -> List<Score> {
+  list = write_list.built_in().first_where(list => list.name == name) else panic("no such list")
+  compare(list.writes)
+}
+
+test "a score's arithmetic" {
+  score = Score {
+    policy: :greedy,
+    host_writes: 8,
+    extra_writes: 2,
+    erase_counts: [3, 9, 2, 4, 4, 4, 4, 4],
+  }
+
+  expect score.amplification() == 1.25
+  expect score.erases() == 34 and score.worst_wear() == 9 and score.wear_gap() == 7
+}
+
+test "an empty list has no amplification" {
+  for score in compare(Frozen.of([])) {
+    expect score.amplification() is none and score.erases() == 0
+  }
+}
+
+test "rewriting in order costs nothing extra under any policy" {
+  for score in scores_for("In order") {
+    // The first 28 writes need no erase, and then every fourth does.
+    expect score.host_writes == 1000 and score.extra_writes == 0 and score.erases() == 243
+  }
+}
+
+test "on hot and cold data, even wear is paid for in extra writes" {
+  [greedy, round_robin, _, even_wear] = scores_for("Hot and cold") else panic("there are four")
+  expect greedy.extra_writes < even_wear.extra_writes < round_robin.extra_writes
+  expect round_robin.wear_gap() <= 1 and even_wear.wear_gap() <= 5 and greedy.wear_gap() > 50
+}
