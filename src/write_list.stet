@@ -41,7 +41,7 @@ const tour = """
   """
 
 const sample_size = 1000
-const hot_pages = 4
+const hot_pages = 8
 
 table Pattern  | name_shown: Str {
   hot_and_cold | "Hot and cold"
@@ -63,7 +63,7 @@ fn sample(pattern: Pattern) -> WriteList {
   for index in 0..sample_size {
     page = match pattern {
       _ if index < page_count => index
-      :hot_and_cold => if rng.below(20) > 0 { rng.below(hot_pages) } else { rng.below(page_count) }
+      :hot_and_cold => if rng.below(50) > 0 { rng.below(hot_pages) } else { rng.below(page_count) }
       :uniform => rng.below(page_count)
       :in_order => index % page_count
     }
