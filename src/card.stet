@@ -53,8 +53,8 @@ pub type Finding =
   | blank
   | unreadable
   | first_copy(Record)
-  | replaces(Address, Record)
-  | loses_to(Address, Record)
+  | replaces(Address, Record, is_same_version: Bool)
+  | loses_to(Address, Record, is_same_version: Bool)
 
 pub type Card {
   pub readonly policy: Policy,
@@ -298,7 +298,7 @@ fn Card.scan(edit self, at: Address) -> Event {
     :written(record) => @judge(record)
   }
 
-  if finding is :first_copy(record) | :replaces(_, record) {
+  if finding is :first_copy(record) | :replaces(_, record, _) {
     @ram.map[record.page] = at
     @ram.last_version = max(@ram.last_version, record.version)
   }
@@ -310,7 +310,12 @@ fn Card.scan(edit self, at: Address) -> Event {
 fn Card.judge(self, record: Record) -> Finding {
   best_at = @ram.map[record.page] else return :first_copy(record)
   best = @chip.record_at(best_at) else panic("the map points only to readable cells")
-  if outranks(record, best) { :replaces(best_at, record) } else { :loses_to(best_at, record) }
+  is_same_version = record.version == best.version
+  if outranks(record, best) {
+    :replaces(best_at, record, is_same_version)
+  } else {
+    :loses_to(best_at, record, is_same_version)
+  }
 }
 
 // Of the blocks that hold nothing current, takes the last with the most erased cells.

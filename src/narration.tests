@@ -1,0 +1,50 @@
+import ./timeline { Timeline }
+import ./write_list
+
+fn tour_after(steps: Int) -> Timeline {
+  var run = Timeline.new(write_list.built_in()[0].writes, :greedy)
+  for _ in 0..steps { _ = run.step() }
+  run
+}
+
+fn said(run: Timeline) -> Text { describe(run.latest, run.bench.card.policy).body }
+
+// The tour's first 28 writes take three steps each.
+const first_cleaning = 28 * 3 + 1
+
+test "an acknowledgment names the copy that went stale" {
+  expect said(tour_after(3)).ends_with("It's the first copy of A, so nothing goes stale.")
+  expect said(tour_after(9)).starts_with(
+    "The map points A to 0.2, and the write is acknowledged. The old copy at 0.0 is now stale."
+  )
+}
+
+test "a cleaning names its policy, its block and its survivors" {
+  expect said(tour_after(first_cleaning)).ends_with(
+    "Greedy takes the block with the fewest current pages. That's block 0, with 2 survivors to move first."
+  )
+}
+
+test "a cut says what it caught" {
+  (steps, words) = each(
+    (0, "the chip is unharmed"),
+    (1, "Page 0.0 is torn"),
+    (2, "A#1 reached the chip"),
+    (first_cleaning, "Block 0 was being cleaned"),
+    (first_cleaning + 1, "The copy of A#3 is torn, but its original is safe in block 0"),
+    (first_cleaning + 5, "half erased"),
+  )
+  var run = tour_after(steps)
+  run.switch_power()
+  expect said(run).contains(words)
+}
+
+test "the scan tells an old version from a leftover copy" {
+  var run = tour_after(first_cleaning + 2)
+  run.switch_power()
+  run.switch_power()
+  for _ in 0..3 { _ = run.step() }
+  expect said(run) == "A#3 is newer than the copy at 0.0, so the map points here instead."
+  for _ in 3..29 { _ = run.step() }
+  expect said(run).starts_with("A#3 is at 0.2 too. This one is a copy from a cleaning")
+}
