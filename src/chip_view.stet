@@ -1,0 +1,120 @@
+// The picture of the chip: a row for each block. Every state has a mark as well as a color, so
+// that it can be read without color.
+import extra/term_ui as ui
+import extra/tui { Run, Style }
+import ./card { Card }
+import ./chip { Address, Block, Record, address_of, block_count, block_of, block_size }
+import ./timeline { Happening, Timeline }
+import ./write_list { letter }
+
+const cell_width = 10
+const muted = Style { dim: true }
+
+// Whether a copy is current is known only to the map, so after a cut, each is `unknown` again.
+table Look | mark: Str | style: Style {
+  current  | "●"       | Style { color: :numbered(231), background: :numbered(28) }
+  stale    | "×"       | Style { color: :numbered(246), background: :numbered(237) }
+  unknown  | "?"       | Style { color: :numbered(231), background: :numbered(25) }
+  erased   | "·"       | muted
+  torn     | "▒"       | Style { color: :numbered(231), background: :numbered(124) }
+  busy     | "░"       | Style { color: :numbered(16), background: :numbered(220) }
+}
+
+pub fn show(run: Timeline) {
+  ui.panel("Flash chip", () => {
+    ui.label("   page 0     page 1     page 2     page 3    erases", style: muted)
+    for block in 0..block_count { ui.styled_text(block_row(run, block), wraps: false) }
+    ui.styled_text(legend(), wraps: false)
+  })
+}
+
+fn block_row(run: Timeline, block: Block) -> List<Run> {
+  device = run.bench.card
+  var runs: List<Run> = [Run { text: "{block}" }]
+  for offset in 0..block_size {
+    at = address_of(block, offset)
+    look = look_of(device, at)
+    is_pointed_at = is_subject(run.latest, at)
+    runs.push(Run {
+      text: if is_pointed_at { "▶" } else { " " },
+      style: Style { color: :yellow, bold: true },
+    })
+
+    runs.push(Run {
+      text: cell_text(device, at, look),
+      style: Style { ..look.style, bold: is_pointed_at },
+    })
+  }
+
+  runs.push(Run { text: last_digits(device.chip.erase_counts[block], 4).pad_start(5) })
+  runs.push(Run { text: " {role(device, block)}", style: Style { color: :cyan } })
+  runs
+}
+
+fn look_of(device: Card, at: Address) -> Look {
+  match device.chip.cells[at] {
+    :erased => :erased
+    :torn => match device.chip.work {
+      :writing(target, _) if target == at => :busy
+      :erasing(block) if block == block_of(at) => :busy
+      else => :torn
+    }
+    :written(_) => match device.phase {
+      :off => :unknown
+      :scanning(done) if at >= done => :unknown
+      :written(new, _) if new == at => :unknown
+      else => if device.current_at(at) is none { :stale } else { :current }
+    }
+  }
+}
+
+fn cell_text(device: Card, at: Address, look: Look) -> Text {
+  if device.chip.record_at(at) is some(record) { return look.mark + record_text(record) }
+  match look {
+    :busy => if device.chip.work is :erasing(_) { "░ erasing░" } else { "░ writing░" }
+    :torn => "▒▒ torn ▒▒"
+    else => look.mark.repeat(cell_width)
+  }
+}
+
+fn record_text(record: Record) -> Text {
+  label = "{letter(record.page)}#{last_digits(record.version, 4)}{if record.moves > 0 { "′" } else { "" }}"
+  label.pad_end(cell_width - 3) + "{record.value}".pad_start(2)
+}
+
+// Fits a number into `width` columns. Its last digits are the ones that tell it from its neighbors.
+fn last_digits(number: Int, width: Int) -> Text {
+  digits = "{number}"
+  if digits.size <= width { digits } else { "…{digits.last_bytes(width - 1)}" }
+}
+
+fn is_subject(latest: Happening, at: Address) -> Bool {
+  :stepped(event) = latest else return false
+  match event {
+    :began_write(target, _) | :finished_write(target, _) | :scanned(target, _) => at == target
+    :acknowledged(target, _, stale) => at == target or stale == at
+    :began_move(from, to, _) | :finished_move(from, to, _) => at == from or at == to
+    :chose_victim(block, _)
+      | :began_erase(block)
+      | :finished_erase(block)
+      | :chose_spare(block, _) => block_of(at) == block
+  }
+}
+
+fn role(device: Card, block: Block) -> Str {
+  if not device.has_map() { return "" }
+  if device.phase is :cleaning(job) | :moving(job, _) and job.victim == block { return "clean" }
+  if block == device.ram.spare { "spare" } else { "" }
+}
+
+fn legend() -> List<Run> {
+  var runs = List<Run>()
+  for look in [Look.current, Look.stale, Look.unknown, Look.erased] {
+    runs.push(Run { text: " " })
+    runs.push(Run { text: look.mark, style: look.style })
+    runs.push(Run { text: " {look.name} ", style: muted })
+  }
+
+  runs.push(Run { text: " ′ moved", style: muted })
+  runs
+}
