@@ -1,9 +1,8 @@
 // What the screen shows, and what each key does.
 import extra/term_ui as ui
-import extra/tui { Key, Style }
+import extra/tui { Key }
 import ./app { App, Command }
-import ./chip_view
-import ./narration
+import ./card_view
 
 const keys: [(Key, Command)] = [
   (:char(' '), :step),
@@ -25,14 +24,5 @@ pub fn show(edit app: App) {
 
   if ui.is_pressed(:char('q')) { ui.quit() }
 
-  chip_view.show(app.run)
-  caption = narration.describe(app.run.latest, app.run.bench.card.policy)
-  border = Style { color: if app.is_off() { :red } else { :cyan } }
-  ui.panel(
-    caption.title,
-    height: :fill,
-    padding: (1, 0),
-    border_style: border,
-    () => ui.text(caption.body),
-  )
+  card_view.show(app)
 }

@@ -43,3 +43,36 @@ test "going back undoes a cut, and a restart undoes everything" {
   expect screen_after("n x{left}") == screen_after("n ")
   expect screen_after("n x r") == screen_after("")
 }
+
+test "the map is lost at a cut, and reads match the host's record after the scan" {
+  expect screen_after("\r\r\r").contains("A → 0.2    11   11 ✓")
+  expect screen_after("\r\r\rx").contains("A   -       ?   11  ")
+  expect screen_after("\r\r\rx  ").contains("A → 0.0     ?   11  ")
+  expect screen_after("\r\r\rx \r").contains("A → 0.2    11   11 ✓")
+}
+
+test "a write that landed without its acknowledgment is marked as ahead" {
+  expect screen_after("\r\r  x \r").contains("A → 0.2    11   10 +")
+  expect screen_after("\r\r  x \r\r").contains("A → 0.3    11   11 ✓")
+}
+
+test "the counters at the end of the tour" {
+  screen = screen_after("e")
+  expect screen.contains("the list is finished")
+    and screen.contains("40 of 40 writes, 0 power cuts")
+  expect screen.contains("11 moved + 0 cut off, so 1.27× in all")
+  expect screen.contains("6 erases, worst block 2, gap 2")
+}
+
+test "no step or cut of the tour says more than fits on the screen" {
+  var app = new_app(), session = ui.Session.new((80, 24))
+  while app.run.bench.pending() is not none {
+    app.apply(:step)
+    expect not render(edit session, edit app).contains("…")
+    var branch = copy app
+    for command in [Command.switch_power, :step, :jump(:next_write)] {
+      branch.apply(command)
+      expect not render(edit session, edit branch).contains("…")
+    }
+  }
+}

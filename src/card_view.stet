@@ -1,0 +1,147 @@
+// The main screen: the chip, the page map beside the host's record, the story and the counters.
+import extra/term_ui as ui
+import extra/tui { Run, Style }
+import ./app { App }
+import ./bench { Bench }
+import ./chip { Page, page_count }
+import ./chip_view
+import ./narration { place }
+import ./score { Score }
+import ./timeline { Timeline }
+import ./write_list { letter }
+
+const muted = Style { dim: true }
+const writes_shown = 9
+
+pub fn show(state: App) {
+  ui.row(height: :fill, () => {
+    ui.column(width: :fixed(58), () => {
+      heading(state)
+      chip_view.show(state.run)
+      story(state)
+      counters(state.run.bench)
+    })
+
+    page_map(state.run)
+  })
+}
+
+fn heading(state: App) {
+  (power, color) = match state.run.bench.card.phase {
+    :off => (" POWER OFF ", tui.Color.red)
+    :scanning(_) => (" RECOVERING ", tui.Color.yellow)
+    else => (" POWER ON ", tui.Color.green)
+  }
+
+  ui.row(gap: 1, padding: (1, 0), () => {
+    ui.label(state.list.name, style: Style { bold: true }, width: :fill)
+    ui.label("policy: {state.run.bench.card.policy.title}")
+    ui.label(power, style: Style { color, reverse: true, bold: true })
+  })
+}
+
+fn story(state: App) {
+  caption = narration.describe(state.run.latest, state.run.bench.card.policy)
+  border = Style { color: if state.is_off() { :red } else { :cyan } }
+  ui.panel(
+    caption.title,
+    height: :fixed(6),
+    padding: (1, 0),
+    border_style: border,
+    () => ui.text(caption.body),
+  )
+}
+
+fn counters(run: Bench) {
+  totals = Score.of(run)
+  ratio = if totals.amplification() is some(times) {
+    ", so {times.to_fixed(2)}× in all"
+  } else {
+    ""
+  }
+
+  cuts = run.counters.cuts.with_noun("power cut", "power cuts")
+  counter("Next", upcoming(run))
+  counter("Done", [Run { text: "{run.done} of {run.writes.value.size} writes, {cuts}" }])
+  counter("Extra", [
+    Run { text: "{run.counters.moves} moved + {run.counters.lost_writes} cut off{ratio}" },
+  ])
+  erases = totals.erases().with_noun("erase", "erases")
+  counter("Wear", [
+    Run { text: "{erases}, worst block {totals.worst_wear()}, gap {totals.wear_gap()}" },
+  ])
+}
+
+fn counter(name: Str, runs: [Run]) {
+  ui.styled_text([Run { text: " {name.pad_end(6)}", style: muted }] + runs, wraps: false)
+}
+
+fn upcoming(run: Bench) -> List<Run> {
+  var runs = List<Run>()
+  for index, write in run.writes.value[run.done..].first_items(writes_shown) {
+    runs.push(Run {
+      text: "{letter(write.page)}={write.value}",
+      style: Style { reverse: index == 0 },
+    })
+
+    runs.push(Run { text: " " })
+  }
+
+  if runs.is_empty() { runs.push(Run { text: "nothing: the list is finished" }) }
+  runs
+}
+
+fn page_map(run: Timeline) {
+  is_off = run.bench.card.phase is :off
+  title = if is_off { "Page map: lost" } else { "Page map (RAM)" }
+  border = Style { color: if is_off { :red } else { :usual } }
+  ui.panel(title, width: :fixed(22), height: :fixed(page_count + 3), border_style: border, () => {
+    ui.label("    at  reads acked", style: muted)
+    for page in 0..page_count { ui.styled_text(map_row(run, page), wraps: false) }
+  })
+}
+
+// Where the map points, what a read returns, and what the host was promised.
+fn map_row(run: Timeline, page: Page) -> List<Run> {
+  device = run.bench.card
+  entry = if device.ram.map[page] is some(at) { "→ {place(at)}" } else { "  -  " }
+  reads = if device.has_map() { value_text(device.read(page)) } else { "?" }
+  promised = value_text(run.bench.acknowledged[page])
+  style = if just_mapped(run) == page {
+    Style { color: :yellow, bold: true }
+  } else {
+    Style { dim: device.ram.map[page] is none }
+  }
+
+  [
+    Run { text: "{letter(page)} {entry}{reads.pad_start(6)}", style },
+    Run { text: "{promised.pad_start(5)} " },
+    verdict(run.bench, page),
+  ]
+}
+
+fn value_text(value: chip.Value?) -> Text {
+  if value is some(number) { "{number}" } else { "-" }
+}
+
+fn verdict(run: Bench, page: Page) -> Run {
+  if not run.card.has_map() { return Run { text: "" } }
+  match run.check(page) {
+    :as_acknowledged => Run {
+      text: if run.acknowledged[page] is none { "" } else { "✓" },
+      style: Style { color: :green },
+    }
+    :ahead => Run { text: "+", style: Style { color: :yellow, bold: true } }
+    :wrong => Run { text: "✗", style: Style { color: :red, bold: true } }
+  }
+}
+
+// The page whose entry the last step changed.
+fn just_mapped(run: Timeline) -> Page? {
+  :stepped(event) = run.latest else return none
+  match event {
+    :acknowledged(_, record, _) | :finished_move(_, _, record) => record.page
+    :scanned(_, :first_copy(record) | :replaces(_, record, _)) => record.page
+    else => none
+  }
+}
