@@ -2,9 +2,30 @@
 import ./timeline { Goal, Timeline }
 import ./write_list { WriteList }
 
-pub type Command = step | back | jump(Goal) | switch_power | restart
+// The time between steps as it plays, from slowest to fastest.
+const paces: [Duration] = [2s, 1s, 400ms, 150ms, 50ms, 15ms]
 
-pub type App { pub readonly list: WriteList, pub readonly run: Timeline }
+pub type Command =
+  | step
+  | back
+  | jump(Goal)
+  | switch_power
+  | restart
+  | play_or_pause
+  | faster
+  | slower
+  | toggle_help
+  | close
+
+pub type Screen = card | help
+
+pub type App {
+  pub readonly list: WriteList,
+  pub readonly run: Timeline,
+  pub readonly screen: Screen = :card,
+  pub readonly is_playing: Bool = false,
+  speed: Size = 2,
+}
 
 pub fn App.new(take list: WriteList) -> App {
   App { run: Timeline.new(list.writes, :greedy), list }
@@ -12,7 +33,17 @@ pub fn App.new(take list: WriteList) -> App {
 
 pub fn App.is_off(self) -> Bool { @run.bench.card.phase is :off }
 
+pub fn App.pace(self) -> Duration { paces[@speed] }
+
 pub fn App.apply(edit self, command: Command) {
+  // A change of speed is the only key that doesn't pause.
+  if command is not (:faster | :slower | :play_or_pause) { @is_playing = false }
+
+  // A key that acts on the card works from any screen, and shows what it did.
+  if command is :step | :back | :jump(_) | :switch_power | :restart | :play_or_pause {
+    @screen = :card
+  }
+
   match command {
     // The only way forward from a cut is to power up, so no forward key is ever dead there.
     :step | :jump(_) if @is_off() => @run.switch_power()
@@ -21,5 +52,16 @@ pub fn App.apply(edit self, command: Command) {
     :back => @run.step_back()
     :switch_power => @run.switch_power()
     :restart => @run = Timeline.new(@list.writes, @run.bench.card.policy)
+    :play_or_pause => {
+      if @is_off() { @run.switch_power() }
+      @is_playing = not @is_playing
+    }
+    :faster => @speed = min(@speed + 1, paces.size - 1)
+    :slower => @speed = max(@speed - 1, 0)
+    :toggle_help => @screen = if @screen is :help { :card } else { :help }
+    :close => @screen = :card
   }
 }
+
+// One beat of play, which ends with the list.
+pub fn App.tick(edit self) { @is_playing = @run.step() }

@@ -14,7 +14,7 @@ const muted = Style { dim: true }
 const writes_shown = 9
 
 pub fn show(state: App) {
-  ui.row(height: :fill, () => {
+  ui.row(() => {
     ui.column(width: :fixed(58), () => {
       heading(state)
       chip_view.show(state.run)

@@ -1,6 +1,6 @@
 // What the screen shows, and what each key does.
 import extra/term_ui as ui
-import extra/tui { Key }
+import extra/tui { Key, Run, Style }
 import ./app { App, Command }
 import ./card_view
 
@@ -14,6 +14,41 @@ const keys: [(Key, Command)] = [
   (:char('e'), :jump(:end)),
   (:char('x'), :switch_power),
   (:char('r'), :restart),
+  (:char('p'), :play_or_pause),
+  (:char('+'), :faster),
+  (:char('='), :faster),
+  (:char('-'), :slower),
+  (:char('?'), :toggle_help),
+  (:escape, :close),
+]
+
+const min_columns = 80
+const min_rows = 24
+
+const key_style = Style { color: :cyan, bold: true }
+
+const key_guide: [(Str, Str)] = [
+  ("Space  →", "take one step"),
+  ("←  Backspace", "go back one step, even past a cut"),
+  ("Enter", "finish this write, or this scan"),
+  ("n  e", "run to the next cleaning, or to the end of the list"),
+  ("p  +  -", "play or pause, faster, slower"),
+  ("x", "cut the power, or restore it"),
+  ("r", "restart on a new card"),
+  ("Esc  q", "back to the card, quit"),
+]
+
+const glossary: [(Str, Str)] = [
+  ("A#7′ 42", "a page's label (letter A, version 7, has been moved) and value"),
+  ("3.2", "a place on the chip: block 3, page 2"),
+  ("current", "the map points to this copy. Any other copy is stale"),
+  ("unknown", "the map doesn't cover this copy yet, as before a scan"),
+  ("torn", "caught half written or half erased, and useless until erased"),
+  ("spare", "the block that's kept blank for the next cleaning's survivors"),
+  ("✓", "the card reads back what it acknowledged"),
+  ("+", "it reads a newer write, which a cut caught before its ack"),
+  ("1.25× in all", "writes on the chip for each write that was acknowledged"),
+  ("gap", "erases of the most worn block, less those of the least worn"),
 ]
 
 // This runs again after every key or timer, so the state changes only inside a handler.
@@ -23,6 +58,59 @@ pub fn show(edit app: App) {
   }
 
   if ui.is_pressed(:char('q')) { ui.quit() }
+  if app.is_playing and ui.every("play", app.pace()) { app.tick() }
 
-  card_view.show(app)
+  ui.with_size((columns, rows) => {
+    if columns < min_columns or rows < min_rows {
+      return ui.text("Make the window at least {min_columns} by {min_rows}, or press q to quit.")
+    }
+
+    match app.screen {
+      :card => card_view.show(app)
+      :help => help()
+    }
+
+    key_bar(app)
+  })
+}
+
+fn help() {
+  ui.panel("Keys", width: :fixed(min_columns), padding: (1, 0), () => definitions(key_guide))
+  ui.panel(
+    "On the screen",
+    width: :fixed(min_columns),
+    padding: (1, 0),
+    () => definitions(glossary),
+  )
+}
+
+fn definitions(entries: [(Str, Str)]) {
+  for (term, meaning) in entries {
+    ui.styled_text(
+      [Run { text: term.pad_end(14), style: key_style }, Run { text: meaning }],
+      wraps: false,
+    )
+  }
+}
+
+fn key_bar(app: App) {
+  power = if app.is_off() { "power up" } else { "cut power" }
+  hints: List<(Str, Str)> = match app.screen {
+    :card if app.is_playing => [("p", "pause"), ("+ -", "speed"), ("x", power), ("q", "quit")]
+    :card => [
+      ("Space", "step"),
+      ("←", "back"),
+      ("x", power),
+      ("p", "play"),
+      ("?", "all keys"),
+      ("q", "quit"),
+    ]
+    :help => [("Esc", "back"), ("q", "quit")]
+  }
+
+  runs = hints.flat_map(((key, meaning)) => [
+    Run { text: " {key}", style: key_style },
+    Run { text: " {meaning} " },
+  ])
+  ui.styled_text(runs, wraps: false)
 }

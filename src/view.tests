@@ -76,3 +76,40 @@ test "no step or cut of the tour says more than fits on the screen" {
     }
   }
 }
+
+// Types the keys, and then lets time pass in frames of 10 ms.
+fn play(edit session: ui.Session, edit app: App, typed: Str, time: Duration) -> Text {
+  session.send_keys(typed)
+  for _ in 0..time.ms() / 10 {
+    _ = render(edit session, edit app)
+    session.advance(10ms)
+  }
+
+  render(edit session, edit app)
+}
+
+test "play steps by itself, until a cut stops it" {
+  var app = new_app(), session = ui.Session.new((80, 24))
+  expect play(edit session, edit app, "p", 1700ms).contains("0 ●A#1    10▶░ writing░")
+  expect play(edit session, edit app, "x", 2s).contains("POWER OFF") and not app.is_playing
+  expect play(edit session, edit app, "p", 900ms).contains("Recovery: reading 0.1")
+}
+
+test "the speed stops at each end of its range, and play stops with the list" {
+  var app = new_app(), session = ui.Session.new((80, 24))
+  expect play(edit session, edit app, "-----p", 2100ms).contains("Write, step 1 of 3")
+  expect play(edit session, edit app, "+++++++++", 4s).contains("40 of 40") and not app.is_playing
+}
+
+test "help fits, and the power can be cut from there" {
+  expect screen_after("?").contains("cut the power") and not screen_after("?").contains("…")
+  expect screen_after("??") == screen_after("")
+  expect screen_after(" ?x") == screen_after(" x")
+}
+
+test "a small window says what it needs, and q still works" {
+  var app = new_app(), session = ui.Session.new(each((79, 24), (80, 23)))
+  expect render(edit session, edit app).contains("at least 80 by 24")
+  _ = play(edit session, edit app, "q", 0s)
+  expect session.has_quit()
+}
