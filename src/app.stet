@@ -1,4 +1,6 @@
 // The state of the interface, and what the user can do to it. It knows nothing about the terminal.
+import ./policy { Policy }
+import ./score { Score }
 import ./timeline { Goal, Timeline }
 import ./write_list { WriteList }
 
@@ -14,10 +16,12 @@ pub type Command =
   | play_or_pause
   | faster
   | slower
+  | use_policy(Policy)
+  | toggle_comparison
   | toggle_help
   | close
 
-pub type Screen = card | help
+pub type Screen = card | comparison(List<Score>) | help
 
 pub type App {
   pub readonly list: WriteList,
@@ -58,6 +62,12 @@ pub fn App.apply(edit self, command: Command) {
     }
     :faster => @speed = min(@speed + 1, paces.size - 1)
     :slower => @speed = max(@speed - 1, 0)
+    :use_policy(chosen) => if chosen != @run.bench.card.policy { @run = @run.with_policy(chosen) }
+    :toggle_comparison => @screen = if @screen is :comparison(_) {
+      :card
+    } else {
+      :comparison(score.compare(@list.writes))
+    }
     :toggle_help => @screen = if @screen is :help { :card } else { :help }
     :close => @screen = :card
   }

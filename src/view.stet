@@ -3,6 +3,7 @@ import extra/term_ui as ui
 import extra/tui { Key, Run, Style }
 import ./app { App, Command }
 import ./card_view
+import ./score_view
 
 const keys: [(Key, Command)] = [
   (:char(' '), :step),
@@ -18,6 +19,11 @@ const keys: [(Key, Command)] = [
   (:char('+'), :faster),
   (:char('='), :faster),
   (:char('-'), :slower),
+  (:char('1'), :use_policy(:greedy)),
+  (:char('2'), :use_policy(:round_robin)),
+  (:char('3'), :use_policy(:cost_benefit)),
+  (:char('4'), :use_policy(:even_wear)),
+  (:char('c'), :toggle_comparison),
   (:char('?'), :toggle_help),
   (:escape, :close),
 ]
@@ -34,6 +40,7 @@ const key_guide: [(Str, Str)] = [
   ("n  e", "run to the next cleaning, or to the end of the list"),
   ("p  +  -", "play or pause, faster, slower"),
   ("x", "cut the power, or restore it"),
+  ("c  1 to 4", "compare the policies, or redo the writes so far under one"),
   ("r", "restart on a new card"),
   ("Esc  q", "back to the card, quit"),
 ]
@@ -67,6 +74,7 @@ pub fn show(edit app: App) {
 
     match app.screen {
       :card => card_view.show(app)
+      :comparison(scores) => score_view.show(app.list, scores, app.run.bench.card.policy)
       :help => help()
     }
 
@@ -102,9 +110,11 @@ fn key_bar(app: App) {
       ("←", "back"),
       ("x", power),
       ("p", "play"),
+      ("c", "compare"),
       ("?", "all keys"),
       ("q", "quit"),
     ]
+    :comparison(_) => [("1-4", "use a policy"), ("Esc", "back"), ("q", "quit")]
     :help => [("Esc", "back"), ("q", "quit")]
   }
 

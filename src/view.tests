@@ -113,3 +113,21 @@ test "a small window says what it needs, and q still works" {
   _ = play(edit session, edit app, "q", 0s)
   expect session.has_quit()
 }
+
+fn words_on(screen: Str) -> Text { screen.words().list().join(" ") }
+
+test "the comparison has each policy's totals for the whole list, whatever was cut" {
+  screen = screen_after("n xc")
+  expect words_on(screen).contains("▶1 Greedy 11 1.27× 6 2 2")
+  expect words_on(screen).contains("2 Round robin 19 1.48× 8 1* 0*")
+  expect words_on(screen).contains("3 Cost-benefit 7* 1.18× 5* 2 2")
+  expect not screen.contains("…")
+  expect screen.contains("█ █ █ █ █ █ █ █") and screen.contains("Esc back")
+  expect screen_after("n cc") == screen_after("n ")
+}
+
+test "a number redoes the writes so far under that policy" {
+  screen = screen_after("e2")
+  expect screen.contains("policy: Round robin") and screen.contains("19 moved + 0 cut off")
+  expect screen_after("n x1") == screen_after("n x")
+}

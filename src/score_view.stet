@@ -1,0 +1,86 @@
+// The screen that sets the policies side by side.
+import extra/term_ui as ui
+import extra/tui { Run, Style }
+import ./policy { Policy }
+import ./score { Score }
+import ./write_list { WriteList }
+
+const muted = Style { dim: true }
+const best = Style { color: :green, bold: true }
+const chart_rows = 7
+const eighths = [" ", "▁", "▂", "▃", "▄", "▅", "▆", "▇", "█"]
+
+pub fn show(list: WriteList, scores: [Score], chosen: Policy) {
+  ui.column(width: :fixed(80), () => {
+    size = list.writes.value.size.with_noun("write", "writes")
+    ui.label(" {list.name}: {size} under each policy, with no cuts", style: Style { bold: true })
+    ui.panel("Lower is better, and * marks the best", () => {
+      ui.label(
+        "                  extra writes    in all      erases   worst block    wear gap",
+        style: muted,
+      )
+      for entry in scores {
+        ui.styled_text(table_row(entry, scores, chosen), wraps: false)
+      }
+    })
+
+    // The charts share a scale, so that they can be compared by eye.
+    scale = scores.map(other => other.worst_wear()).max() else panic("there are policies")
+    ui.label(" Erases of each block, up to {scale}", style: muted)
+    ui.row(() => {
+      for entry in scores { wear_chart(entry, scale, chosen) }
+    })
+
+    for each_policy in Policy.all {
+      ui.styled_text(
+        [
+          Run { text: " {each_policy.title.pad_end(13)}" },
+          Run { text: "cleans {each_policy.rule}", style: muted },
+        ],
+        wraps: false,
+      )
+    }
+  })
+}
+
+fn table_row(row: Score, scores: [Score], chosen: Policy) -> List<Run> {
+  is_chosen = row.policy == chosen
+  name = "{if is_chosen { "▶" } else { " " }}{Int(row.policy) + 1} {row.policy.title}"
+  ratio = if row.amplification() is some(times) { "{times.to_fixed(2)}×" } else { "-" }
+  [
+    Run { text: name.pad_end(16), style: Style { bold: is_chosen } },
+    ranked(row, scores, 14, other => other.extra_writes),
+    Run { text: ratio.pad_start(10) },
+    ranked(row, scores, 12, other => other.erases()),
+    ranked(row, scores, 14, other => other.worst_wear()),
+    ranked(row, scores, 12, other => other.wear_gap()),
+  ]
+}
+
+fn ranked(row: Score, scores: [Score], width: Size, measure: fn(Score) -> Int) -> Run {
+  number = measure(row)
+  is_best = scores.all(other => number <= measure(other))
+  Run {
+    text: "{number}{if is_best { "*" } else { " " }}".pad_start(width),
+    style: if is_best { best } else { Style {} },
+  }
+}
+
+fn wear_chart(row: Score, scale: Int, chosen: Policy) {
+  style = Style { color: if row.policy == chosen { :cyan } else { :usual } }
+  ui.panel(row.policy.title, width: :fixed(20), border_style: style, () => {
+    for level in reverse 0..chart_rows {
+      bars = row.erase_counts.map(erases => bar_part(erases, scale, level)).join(" ")
+      ui.label(bars, style: Style { color: :yellow }, align: :center)
+    }
+
+    ui.label("0 1 2 3 4 5 6 7", style: muted, align: :center)
+  })
+}
+
+// One row of a bar, counted from the bottom. Heights round up, so that one erase still shows.
+fn bar_part(erases: Int, scale: Int, level: Int) -> Str {
+  if erases == 0 { return " " }
+  height = (erases * chart_rows * 8).ceil_div(scale)
+  eighths[(height - level * 8).clamp(0, 8)]
+}
