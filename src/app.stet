@@ -13,6 +13,7 @@ pub type Command =
   | jump(Goal)
   | switch_power
   | restart
+  | next_list
   | play_or_pause
   | faster
   | slower
@@ -24,16 +25,21 @@ pub type Command =
 pub type Screen = card | comparison(List<Score>) | help
 
 pub type App {
-  pub readonly list: WriteList,
+  lists: List<WriteList>,
+  selected: Size = 0,
   pub readonly run: Timeline,
   pub readonly screen: Screen = :card,
   pub readonly is_playing: Bool = false,
   speed: Size = 2,
 }
 
-pub fn App.new(take list: WriteList) -> App {
-  App { run: Timeline.new(list.writes, :greedy), list }
+// Starts on the first list that was loaded, or else on the tour.
+pub fn App.new(loaded: [WriteList]) -> App {
+  lists = loaded + write_list.built_in()
+  App { run: Timeline.new(lists[0].writes, :greedy), lists }
 }
+
+pub fn App.list(self) -> read WriteList { @lists[@selected] }
 
 pub fn App.is_off(self) -> Bool { @run.bench.card.phase is :off }
 
@@ -55,7 +61,8 @@ pub fn App.apply(edit self, command: Command) {
     :jump(goal) => @run.jump(goal)
     :back => @run.step_back()
     :switch_power => @run.switch_power()
-    :restart => @run = Timeline.new(@list.writes, @run.bench.card.policy)
+    :restart => @start_list(@selected)
+    :next_list => @start_list((@selected + 1) % @lists.size)
     :play_or_pause => {
       if @is_off() { @run.switch_power() }
       @is_playing = not @is_playing
@@ -66,7 +73,7 @@ pub fn App.apply(edit self, command: Command) {
     :toggle_comparison => @screen = if @screen is :comparison(_) {
       :card
     } else {
-      :comparison(score.compare(@list.writes))
+      :comparison(score.compare(@list().writes))
     }
     :toggle_help => @screen = if @screen is :help { :card } else { :help }
     :close => @screen = :card
@@ -75,3 +82,13 @@ pub fn App.apply(edit self, command: Command) {
 
 // One beat of play, which ends with the list.
 pub fn App.tick(edit self) { @is_playing = @run.step() }
+
+fn App.start_list(edit self, index: Size) {
+  @selected = index
+  @run = Timeline.new(@list().writes, @run.bench.card.policy)
+  @screen = if @screen is :comparison(_) {
+    :comparison(score.compare(@list().writes))
+  } else {
+    :card
+  }
+}

@@ -34,7 +34,7 @@ fn heading(state: App) {
   }
 
   ui.row(gap: 1, padding: (1, 0), () => {
-    ui.label(state.list.name, style: Style { bold: true }, width: :fill)
+    ui.label(state.list().name, style: Style { bold: true }, width: :fill)
     ui.label("policy: {state.run.bench.card.policy.title}")
     ui.label(power, style: Style { color, reverse: true, bold: true })
   })

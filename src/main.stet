@@ -1,4 +1,4 @@
-// memcard
+// memcard [FILE]...
 //
 // Steps writes through a made-up flash card, whose power can be cut at any moment.
 import cli
@@ -8,10 +8,14 @@ import terminal
 import extra/term_ui as ui
 import ./app { App }
 import ./view
-import ./write_list
+import ./write_list { WriteList }
 
 // Steps writes through a made-up flash card. Press ? for the keys.
-data Options is cli.Cli {}
+data Options {
+  files: List<cli.File>,  // lists of writes, such as A=42 B=7, with pages A to T and values 0 to 99
+}
+
+Options is cli.Cli { files as "FILE" }
 
 // How long the program has to finish after a signal such as SIGTERM.
 const time_to_stop = 5s
@@ -29,9 +33,29 @@ fn run_on_screen(edit app: App) -> ui.Ending {
   ending
 }
 
+fn load(path: Path) -> WriteList {
+  writes = write_list.parse(io.read_text(path))
+  WriteList { name: "{path.display()}", writes: Frozen.of(writes) }
+}
+
 fn main() -> u8 {
-  _ = cli.read<Options>("memcard") catch e { return cli.report(e) }
-  var app = App.new(write_list.built_in()[0])
+  options = cli.read<Options>("memcard") catch e { return cli.report(e) }
+  var loaded = List<WriteList>()
+  for file in options.files {
+    list = load(file.path()) catch e {
+      return match e {
+        io.Error(reason) => io.report(1, "memcard: {reason}")
+        write_list.BadWrite(bad) => io.report(
+          1,
+          "memcard: {file.path().display()}, line {bad.line_number}: {bad.word} isn't a write such as A=42, with a page from A to T and a value from 0 to 99",
+        )
+      }
+    }
+
+    loaded.push(list)
+  }
+
+  var app = App.new(loaded)
   ending = run_on_screen(edit app) catch e {
     return io.report(1, "memcard: can't use the terminal: {e}")
   }

@@ -1,9 +1,10 @@
 // These tests run the real main on a fake terminal. Time is simulated, so waiting takes no time.
 import sockets { FakeSignals }
-import system { FakeEnv, FakeLog, FakeStdin, FakeStdout }
+import system { FakeDisk, FakeEnv, FakeLog, FakeStdin, FakeStdout }
 import unix { FakeTerminal }
 
 with Env = FakeEnv.new(),
+  Fs, Disk, FileInfo, FileControl = FakeDisk.new(),
   Log = FakeLog.new(),
   Signals = FakeSignals.new(),
   Stdin = FakeStdin { input: [], stays_open: true },
@@ -35,4 +36,22 @@ test "the terminal is put back after SIGTERM" {
 test "it says so if there's no terminal" {
   Terminal.attached = false
   expect main() == 1 and Log.lines.any(line => line.contains("can't use the terminal"))
+}
+
+test "it starts on the list that's named" {
+  run_as_written()
+  Fs.files["mine.txt"] = copy "C=77 D=78".bytes
+  Env.arguments = ["mine.txt"]
+  Stdin.after(1s, "q")
+  expect main() == 0 and Stdout.out.contains("mine.txt") and Stdout.out.contains("C=77")
+}
+
+test "a list that's bad or missing is reported before the screen is taken" {
+  run_as_written()
+  Fs.files["bad.txt"] = copy "A=1\nZ=2".bytes
+  (name, message) =
+    each(("bad.txt", "bad.txt, line 2: \"Z=2\" isn't a write"), ("gone.txt", "no such file"))
+  Env.arguments = [name]
+  expect main() == 1 and Stdout.out.is_empty()
+  expect Log.lines.join("\n").contains(message)
 }

@@ -15,6 +15,7 @@ const keys: [(Key, Command)] = [
   (:char('e'), :jump(:end)),
   (:char('x'), :switch_power),
   (:char('r'), :restart),
+  (:char('l'), :next_list),
   (:char('p'), :play_or_pause),
   (:char('+'), :faster),
   (:char('='), :faster),
@@ -41,7 +42,7 @@ const key_guide: [(Str, Str)] = [
   ("p  +  -", "play or pause, faster, slower"),
   ("x", "cut the power, or restore it"),
   ("c  1 to 4", "compare the policies, or redo the writes so far under one"),
-  ("r", "restart on a new card"),
+  ("r  l", "start again on a new card, with this list or the next"),
   ("Esc  q", "back to the card, quit"),
 ]
 
@@ -74,7 +75,7 @@ pub fn show(edit app: App) {
 
     match app.screen {
       :card => card_view.show(app)
-      :comparison(scores) => score_view.show(app.list, scores, app.run.bench.card.policy)
+      :comparison(scores) => score_view.show(app.list(), scores, app.run.bench.card.policy)
       :help => help()
     }
 
@@ -111,10 +112,11 @@ fn key_bar(app: App) {
       ("x", power),
       ("p", "play"),
       ("c", "compare"),
-      ("?", "all keys"),
+      ("l", "list"),
+      ("?", "help"),
       ("q", "quit"),
     ]
-    :comparison(_) => [("1-4", "use a policy"), ("Esc", "back"), ("q", "quit")]
+    :comparison(_) => [("1-4", "use a policy"), ("l", "next list"), ("Esc", "back"), ("q", "quit")]
     :help => [("Esc", "back"), ("q", "quit")]
   }
 

@@ -1,5 +1,6 @@
 // A Session runs the view with no terminal.
-import ./write_list
+import ./card { Write }
+import ./write_list { WriteList }
 
 const left = "\x1b[D"
 
@@ -7,11 +8,9 @@ fn render(edit session: ui.Session, edit app: App) -> Text {
   session.render((edit provider) => with ui.View = edit provider { show(edit app) }).text()
 }
 
-fn new_app() -> App { App.new(write_list.built_in()[0]) }
-
 // Returns the text on the screen after these keys are typed.
 fn screen_after(typed: Str) -> Text {
-  var app = new_app(), session = ui.Session.new((80, 24))
+  var app = App.new([]), session = ui.Session.new((80, 24))
   session.send_keys(typed)
   render(edit session, edit app)
 }
@@ -65,7 +64,7 @@ test "the counters at the end of the tour" {
 }
 
 test "no step or cut of the tour says more than fits on the screen" {
-  var app = new_app(), session = ui.Session.new((80, 24))
+  var app = App.new([]), session = ui.Session.new((80, 24))
   while app.run.bench.pending() is not none {
     app.apply(:step)
     expect not render(edit session, edit app).contains("…")
@@ -89,14 +88,14 @@ fn play(edit session: ui.Session, edit app: App, typed: Str, time: Duration) -> 
 }
 
 test "play steps by itself, until a cut stops it" {
-  var app = new_app(), session = ui.Session.new((80, 24))
+  var app = App.new([]), session = ui.Session.new((80, 24))
   expect play(edit session, edit app, "p", 1700ms).contains("0 ●A#1    10▶░ writing░")
   expect play(edit session, edit app, "x", 2s).contains("POWER OFF") and not app.is_playing
   expect play(edit session, edit app, "p", 900ms).contains("Recovery: reading 0.1")
 }
 
 test "the speed stops at each end of its range, and play stops with the list" {
-  var app = new_app(), session = ui.Session.new((80, 24))
+  var app = App.new([]), session = ui.Session.new((80, 24))
   expect play(edit session, edit app, "-----p", 2100ms).contains("Write, step 1 of 3")
   expect play(edit session, edit app, "+++++++++", 4s).contains("40 of 40") and not app.is_playing
 }
@@ -108,7 +107,7 @@ test "help fits, and the power can be cut from there" {
 }
 
 test "a small window says what it needs, and q still works" {
-  var app = new_app(), session = ui.Session.new(each((79, 24), (80, 23)))
+  var app = App.new([]), session = ui.Session.new(each((79, 24), (80, 23)))
   expect render(edit session, edit app).contains("at least 80 by 24")
   _ = play(edit session, edit app, "q", 0s)
   expect session.has_quit()
@@ -130,4 +129,36 @@ test "a number redoes the writes so far under that policy" {
   screen = screen_after("e2")
   expect screen.contains("policy: Round robin") and screen.contains("19 moved + 0 cut off")
   expect screen_after("n x1") == screen_after("n x")
+}
+
+test "l goes round the lists, and keeps the policy" {
+  expect screen_after("2n l").starts_with(" Hot and cold")
+    and screen_after("2n l").contains("0 of 1000")
+  expect screen_after("2n llll") == screen_after("2")
+  expect screen_after("cl") == screen_after("lc")
+}
+
+test "every key works on an empty list" {
+  var app = App.new([WriteList { name: "empty", writes: Frozen.of([]) }])
+  var session = ui.Session.new((80, 24))
+  expect play(edit session, edit app, " \rnex \r2{left}p", 1s).contains("0 of 0 writes")
+  expect words_on(play(edit session, edit app, "c", 0s)).contains("1 Greedy 0* - 0* 0* 0*")
+}
+
+test "a version that's too long for its cell shows its last digits" {
+  writes = List.filled(12_345, Write { page: 0, value: 99 })
+  var app = App.new([WriteList { name: "long", writes: Frozen.of(writes) }])
+  var session = ui.Session.new((80, 24))
+  expect play(edit session, edit app, "e", 0s).contains("●A#…345 99")
+}
+
+// The screen would stay up after a panic in the real program, but here one fails the test.
+test "no keys cause a panic, a wrong read or text that doesn't fit" (choices: List<u8>) {
+  var app = App.new([]), session = ui.Session.new((80, 24))
+  for choice in choices.first_items(40) {
+    session.send_event(:key(keys[choice % keys.size].0, :plain))
+    session.advance(400ms)
+    screen = render(edit session, edit app)
+    expect not screen.contains("✗") and not screen.contains("…")
+  }
 }
