@@ -62,13 +62,21 @@ fn counters(run: Bench) {
 
   cuts = run.counters.cuts.with_noun("power cut", "power cuts")
   counter("Next", upcoming(run))
-  counter("Done", [Run { text: "{run.done} of {run.writes.value.size} writes, {cuts}" }])
+  counter("Done", [
+    Run {
+      text: "{run.done.with_commas()} of {run.writes.value.size.with_commas()} writes, {cuts}",
+    },
+  ])
   counter("Extra", [
-    Run { text: "{run.counters.moves} moved + {run.counters.lost_writes} cut off{ratio}" },
+    Run {
+      text: "{run.counters.moves.with_commas()} moved + {run.counters.lost_writes} cut off{ratio}",
+    },
   ])
   erases = totals.erases().with_noun("erase", "erases")
   counter("Wear", [
-    Run { text: "{erases}, worst block {totals.worst_wear()}, gap {totals.wear_gap()}" },
+    Run {
+      text: "{erases}, worst block {totals.worst_wear().with_commas()}, gap {totals.wear_gap().with_commas()}",
+    },
   ])
 }
 

@@ -26,7 +26,7 @@ pub fn show(list: WriteList, scores: [Score], chosen: Policy) {
 
     // The charts share a scale, so that they can be compared by eye.
     scale = scores.map(other => other.worst_wear()).max() else panic("there are policies")
-    ui.label(" Erases of each block, up to {scale}", style: muted)
+    ui.label(" Erases of each block, up to {scale.with_commas()}", style: muted)
     ui.row(() => {
       for entry in scores { wear_chart(entry, scale, chosen) }
     })
@@ -61,7 +61,7 @@ fn ranked(row: Score, scores: [Score], width: Size, measure: fn(Score) -> Int) -
   number = measure(row)
   is_best = scores.all(other => number <= measure(other))
   Run {
-    text: "{number}{if is_best { "*" } else { " " }}".pad_start(width),
+    text: "{number.with_commas()}{if is_best { "*" } else { " " }}".pad_start(width),
     style: if is_best { best } else { Style {} },
   }
 }

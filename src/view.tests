@@ -1,5 +1,6 @@
 // A Session runs the view with no terminal.
 import ./card { Write }
+import ./policy { Policy }
 import ./write_list { WriteList }
 
 const left = "\x1b[D"
@@ -64,15 +65,20 @@ test "the counters at the end of the tour" {
 }
 
 test "no step or cut of the tour says more than fits on the screen" {
+  set_time_limit(120s)
   var app = App.new([]), session = ui.Session.new((80, 24))
+  app.apply(:use_policy(each(Policy.all)))
   while app.run.bench.pending() is not none {
     app.apply(:step)
     expect not render(edit session, edit app).contains("…")
     var branch = copy app
-    for command in [Command.switch_power, :step, :jump(:next_write)] {
-      branch.apply(command)
+    branch.apply(:switch_power)
+    while not branch.run.bench.card.has_map() {
       expect not render(edit session, edit branch).contains("…")
+      branch.apply(:step)
     }
+
+    expect not render(edit session, edit branch).contains("…")
   }
 }
 
@@ -133,7 +139,7 @@ test "a number redoes the writes so far under that policy" {
 
 test "l goes round the lists, and keeps the policy" {
   expect screen_after("2n l").starts_with(" Hot and cold")
-    and screen_after("2n l").contains("0 of 1000")
+    and screen_after("2n l").contains("0 of 1,000")
   expect screen_after("2n llll") == screen_after("2")
   expect screen_after("cl") == screen_after("lc")
 }

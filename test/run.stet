@@ -1,8 +1,9 @@
 // Types into the built program, PROGRAM, on a terminal of its own, and checks what it draws.
-//
-// Keep this to starting, a key or two and quitting. Test whole screens with a ui.Session.
+// It loads a million writes, cuts the power in a cleaning, recovers, and finishes the list.
 import exec
+import io
 import net
+import random
 import settings
 import tasks
 import extra/tui
@@ -10,9 +11,19 @@ import extra/tui
 // Plays the program's output on `screen`, which is a terminal emulator, until that shows `text`.
 fn wait_for(terminal: net.Conn, edit screen: tui.Pane, text: Str) {
   while not screen.frame(0).text().contains(text) {
-    output = tasks.limit_waits(10s, () => terminal.next()) catch _ { none }
+    output = tasks.limit_waits(30s, () => terminal.next()) catch _ { none }
     _ = screen.push(output else panic("it didn't show {text}, but {screen.frame(0).text()}"))
   }
+}
+
+// Only the last write has the value 99.
+fn long_list() -> Text {
+  var rng = random.new(7), text = ""
+  for _ in 1..1_000_000 {
+    text.add("{Char("ABCDEFGHIJKLMNOPQRST"[rng.below(20)])}={rng.below(99)}\n")
+  }
+
+  text + "A=99\n"
 }
 
 fn main() {
@@ -25,16 +36,29 @@ fn main() {
     input_permit: exec.any_input(),
   }
 
-  // To pass arguments, write "{program} ARG" in place of `program`.
-  :started(child) = exec.start(program, options) else panic("it didn't start")
+  io.save("long.txt", long_list())
+  :started(child) = exec.start("{program} long.txt", options) else panic("it didn't start")
   terminal = Exec.stream(child, :input) else panic("it has no terminal")
   var screen = tui.Pane.new(80, 24, 0)
   wait_for(terminal, edit screen, "A new card")
-  terminal.add(" ".bytes)
-  wait_for(terminal, edit screen, "Write, step 1 of 3")
+  for (keys, text) in [
+    (" ", "Write, step 1 of 3"),
+    ("n x", "POWER OFF"),
+    ("  ", "Recovery: reading 0.0"),
+    ("\r", "the map is rebuilt"),
+    ("e", "1,000,000 of 1,000,000 writes, 1 power cut"),
+    ("x \r", "the map is rebuilt"),
+    ("", "99   99 ✓"),
+    ("\x7f", "Recovery: reading 7.3"),
+    ("c", "1,000,000 writes under each policy"),
+  ] {
+    terminal.add(keys.bytes)
+    wait_for(terminal, edit screen, text)
+  }
+
   terminal.add("q".bytes)
 
   // Read to the end, since it can't end while the terminal's buffer is full.
-  while tasks.limit_waits(10s, () => terminal.next()) is not none {}
+  while tasks.limit_waits(30s, () => terminal.next()) is not none {}
   if not exec.wait_for_end(child) is :exited(0) { panic("it didn't end cleanly") }
 }
