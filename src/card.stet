@@ -291,6 +291,7 @@ fn outranks(a: Record, b: Record) -> Bool {
 
 fn Card.scan(edit self, at: Address) -> Event {
   proved require @phase == :scanning(at)
+  claim never panics
 
   finding = match @chip.cells[at] {
     :erased => Finding.blank
