@@ -19,3 +19,18 @@
 5. No run of power cuts jams the card. Once the power stays on, the rest of the list gets written.
 6. The counters say what really happened on the chip, and every policy is compared on the same
    writes.
+
+## Other rules that a user would notice
+- After a cut the card stays off, so that the damage can be seen. `x` or any forward key powers it
+  up and starts the scan. A cut in the scan starts it again from the first page.
+- The card answers no reads from a cut to the end of the scan.
+- Erase counts belong to the chip and survive a cut. An erase that's cut short counts as wear.
+- Extra writes are the moves, finished or not, and the host's writes that a cut caught before their
+  acknowledgment.
+- The comparison always runs the whole list on a new card with no cuts. Switching policy drops the
+  cuts so far, and a write that's under way starts again.
+- A tie between blocks goes to the first one after the spare.
+- Every key that does something pauses play, apart from the speed keys.
+- A version or an erase count that's too long for its place on the chip shows its last digits.
+- A file that can't be read, or has a bad write, stops the program before it draws, with exit code 1.
+  Letters may be small, and a list may be empty.
