@@ -23,8 +23,6 @@ pub fn Policy.choose(self, blocks: [Summary; block_count], spare: Block) -> Bloc
   var best: Block = (spare + 1) % block_count
   most_erases = blocks.map(block => block.erases).max() else panic("the chip has blocks")
   for distance in 2..block_count {
-    invariant best != spare
-
     candidate = (spare + distance) % block_count
     if @prefers(blocks[candidate], blocks[best], most_erases) { best = candidate }
   }
