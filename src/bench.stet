@@ -1,6 +1,6 @@
 // A test bench: a card, a host that sends it a list of writes, a power switch and some counters.
 // Only the card loses its power.
-import ./card { Card, Event, Write }
+import ./card { Card, Event, Ram, Write }
 import ./chip { Page, Value, page_count }
 import ./policy { Policy }
 
@@ -67,6 +67,8 @@ pub fn Bench.step(edit self) -> Event? {
 }
 
 pub fn Bench.switch_power(edit self) {
+  claim if old @card.phase is not :off { @card.phase is :off and @card.ram == Ram {} }
+
   if @card.phase is :off { return @card.restore_power() }
   if @card.phase is :writing(_, _) | :written(_, _) { @counters.lost_writes += 1 }
   @counters.cuts += 1
