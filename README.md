@@ -8,9 +8,9 @@ the card rebuild its map from the labels on its pages.
     tmp/main                     # starts on a short tour
     tmp/main lists/camera.txt    # starts on a list of your own
 
-It needs a terminal of at least 80 by 24. To see the main idea, press `n` to reach the first
-cleaning, Space three times, and `x` to cut the power in the middle of a move. Then keep pressing
-Space.
+It needs a terminal of at least 80 by 24. To see the main idea on the tour, press `n` to reach the
+first cleaning, Space three times, and `x` to cut the power in the middle of a move. Then keep
+pressing Space.
 
 | Key | What it does |
 |-|-|
