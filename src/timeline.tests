@@ -4,6 +4,18 @@ fn tour(policy: Policy = :greedy) -> Timeline {
   Timeline.new(write_list.built_in()[0].writes, policy)
 }
 
+// A chip has a history that only proofs can read, so `==` can't compare whatever holds one.
+fn expect_same(a: Timeline, b: Timeline) {
+  expect a.latest == b.latest and a.position == b.position and a.switches == b.switches
+  expect a.bench.writes.value == b.bench.writes.value and a.bench.done == b.bench.done
+  expect a.bench.acknowledged == b.bench.acknowledged and a.bench.counters == b.bench.counters
+  first = a.bench.card
+  second = b.bench.card
+  expect first.policy == second.policy and first.phase == second.phase and first.ram == second.ram
+  expect first.chip.cells == second.chip.cells and first.chip.work == second.chip.work
+  expect first.chip.erase_counts == second.chip.erase_counts
+}
+
 type Action = step | switch | jump(Goal)
 
 test "stepping back undoes each step and each switch" (policy: Policy, actions: List<Action>) {
@@ -21,10 +33,25 @@ test "stepping back undoes each step and each switch" (policy: Policy, actions: 
 
     var undone = copy timeline
     undone.step_back()
-    expect undone.bench.card.chip.cells == before.bench.card.chip.cells
-    expect undone.bench.card.ram == before.bench.card.ram
-    expect undone.bench.counters == before.bench.counters and undone.latest == before.latest
-    expect undone.position == before.position and undone.switches == before.switches
+    expect_same(undone, before)
+  }
+}
+
+// Generated actions seldom reach an erase, so this cuts at each step of the first cleaning.
+test "a cleaning, a cut and its recovery can be stepped back through every state" {
+  var timeline = tour(each(Policy.all))
+  timeline.jump(:next_cleaning)
+  var states = List<Timeline>()
+  for action in List.filled(each(0..10), Action.step)
+      + [:switch, :switch]
+      + List.filled(45, :step) {
+    states.push(timeline)
+    if action is :switch { timeline.switch_power() } else { expect timeline.step() }
+  }
+
+  for state in reverse states {
+    timeline.step_back()
+    expect_same(timeline, state)
   }
 }
 
