@@ -1,6 +1,8 @@
 const sample = Record { page: 2, version: 1, value: 42 }
 
 fn chip_with(addresses: [Address]) -> Chip {
+  require Set.of(addresses).size == addresses.size
+
   var chip = Chip.new()
   for at in addresses {
     chip.start_write(at, sample)
@@ -35,7 +37,7 @@ test "an erase clears its own block and no other" {
 }
 
 test "a cut in an erase tears the whole block, and still wears it" {
-  var chip = chip_with([4])
+  var chip = chip_with([4, 8])
   chip.start_erase(1)
   chip.cut_power()
   expect chip.cells[4..8].all(cell => cell is :torn) and chip.erase_counts[1] == 1
