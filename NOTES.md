@@ -2,8 +2,8 @@
 
 ## Open questions about the spec
 - **What may a write that wasn't acknowledged leave behind?** The spec doesn't say. Here its page
-  reads as either the last acknowledged value or the new one, never anything else, and the host
-  sends the write again when the power is back.
+  reads as the new value if the write had reached the chip before the cut, and otherwise as the last
+  acknowledged one. Either way, the host sends the write again when the power is back.
 - **When is a block "chosen for erasing"?** The spec also has survivors moved before an erase, so
   there are two choices here. A policy chooses a block for *cleaning* while it may still hold
   current pages. It's chosen for *erasing* only when the last of those has been copied.

@@ -47,7 +47,8 @@ was moved less, which undoes an unfinished cleaning and gives the card its spare
 ## What's proved
 These hold for every list, every policy and any number of cuts at any steps:
 - Whenever the card answers reads, each page gives its last acknowledged value. The one exception is
-  a write that's still waiting for its acknowledgment, whose page may already give the new value.
+  a write that a cut caught after it reached the chip and before its acknowledgment. Its page gives
+  the new value from the end of the scan.
 - An erase starts only if each readable page in the block has a newer version, or an equal copy, in
   another block.
 - No page is written twice between erases.

@@ -21,24 +21,41 @@ pub type Bench {
   pub readonly done: Size = 0,
   // The host's own record of what it was promised.
   pub readonly acknowledged: [Value?; page_count] = [none; page_count],
+  // Whether a cut has caught the pending write after it reached the chip, so that recovery finds
+  // it.
+  pub readonly is_ahead: Bool = false,
   pub readonly counters: Counters = Counters {},
 }
+  claim @counters.lost_writes >= 0
   claim @done <= @writes.value.size
   claim @card.in_flight() is none or @card.in_flight() == @writes.value.get(@done)
   claim every page: Page {
     @acknowledged[page] == last_value(@writes.value[..@done], page)
   }
+  claim if @is_ahead { @done < @writes.value.size and @counters.lost_writes > 0 }
   // Every acknowledged write is on the chip, even with the power off.
-  claim every page: Page { is_right(@card.stored(page), @writes.value, @done, page) }
+  claim every page: Page {
+    @card.stored(page)
+      == right_value(@writes.value, @done, @is_ahead or @card.phase is :written(_, _), page)
+  }
   // And it reads back whenever the card answers reads.
   claim if @card.has_map() {
-    every page: Page { is_right(@card.read(page), @writes.value, @done, page) }
+    every page: Page {
+      @card.read(page) == right_value(@writes.value, @done, @is_ahead, page)
+    }
+  }
+  // Only a cut between a write's last two steps lets it be read before its acknowledgment.
+  claim every method {
+    if @is_ahead and not old @is_ahead { old @card.phase is :written(_, _) and @card.phase is :off }
   }
 
-// A page holds its last acknowledged value, or else that of the one write that's still waiting.
-spec fn is_right(found: Value?, writes: [Write], done: Int, page: Page) -> Bool {
-  found == last_value(writes[..done], page)
-    or (done < writes.size and writes[done].page == page and found == writes[done].value)
+// A page's last acknowledged value, or that of the pending write if it counts already.
+spec fn right_value(writes: [Write], done: Int, counts_pending: Bool, page: Page) -> Value? {
+  if counts_pending and writes.get(done) is some(write) and write.page == page {
+    return write.value
+  }
+
+  last_value(writes[..done], page)
 }
 
 spec fn last_value(writes: [Write], page: Page) -> Value? {
@@ -61,6 +78,7 @@ pub fn Bench.step(edit self) -> Event? {
     write = @writes.value[@done]
     @acknowledged[write.page] = write.value
     @done += 1
+    @is_ahead = false
   }
 
   event
@@ -71,6 +89,7 @@ pub fn Bench.switch_power(edit self) {
 
   if @card.phase is :off { return @card.restore_power() }
   if @card.phase is :writing(_, _) | :written(_, _) { @counters.lost_writes += 1 }
+  if @card.phase is :written(_, _) { @is_ahead = true }
   @counters.cuts += 1
   @card.cut_power()
 }
@@ -81,9 +100,13 @@ pub type Verdict = as_acknowledged | ahead | wrong
 pub fn Bench.check(self, page: Page) -> Verdict {
   require @card.has_map()
   claim result is not :wrong
+  claim (result is :as_acknowledged) == (@card.read(page) == @acknowledged[page])
 
   found = @card.read(page)
   if found == @acknowledged[page] { return :as_acknowledged }
-  if @pending() is some(write) and write.page == page and found == write.value { return :ahead }
+  if @is_ahead and @pending() is some(write) and write.page == page and found == write.value {
+    return :ahead
+  }
+
   :wrong
 }

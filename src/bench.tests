@@ -8,6 +8,9 @@ type Watcher {
   bench: Bench,
   last_acknowledged: [Value?; page_count] = [none; page_count],
   acknowledged_count: Int = 0,
+  // Whether the write that's waiting has been finished on the chip, and whether a cut came after.
+  has_landed: Bool = false,
+  was_cut_after_landing: Bool = false,
   was_written: [Bool; cell_count] = [false; cell_count],
   chip_writes: Int = 0,
   erases: [Int; block_count] = [0; block_count],
@@ -40,6 +43,7 @@ fn Watcher.step(edit self) -> Bool {
         expect newest_version(after.cells, page) == newest_version(before.cells, page)
       }
     }
+    (:writing(_, record), :idle) if record.moves == 0 => @has_landed = true
     (:erasing(block), :idle) => {
       for offset in 0..block_size { @was_written[block * block_size + offset] = false }
     }
@@ -50,6 +54,8 @@ fn Watcher.step(edit self) -> Bool {
     write = @bench.writes.value[@acknowledged_count]
     @last_acknowledged[write.page] = write.value
     @acknowledged_count += 1
+    @has_landed = false
+    @was_cut_after_landing = false
   }
 
   if @bench.card.has_map() { @expect_reads() }
@@ -64,13 +70,10 @@ fn Watcher.step(edit self) -> Bool {
 fn Watcher.expect_reads(self) {
   sent = @bench.writes.value.get(@acknowledged_count)
   for page in 0..page_count {
-    found = @bench.card.read(page)
-    if found == @last_acknowledged[page] {
-      expect @bench.check(page) is :as_acknowledged
-    } else {
-      expect @bench.counters.cuts > 0 and sent?.page == page and found == sent?.value
-      expect @bench.check(page) is :ahead
-    }
+    promised = @last_acknowledged[page]
+    right = if @was_cut_after_landing and sent?.page == page { sent?.value } else { promised }
+    expect @bench.card.read(page) == right
+    expect @bench.check(page) == if right == promised { :as_acknowledged } else { :ahead }
   }
 }
 
@@ -79,6 +82,7 @@ fn Watcher.take_steps(edit self, count: Int) {
 }
 
 fn Watcher.cut(edit self) {
+  @was_cut_after_landing = @has_landed
   @bench.switch_power()
   @bench.switch_power()
 }

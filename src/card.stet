@@ -119,10 +119,14 @@ pub fn Card.step(edit self, offered: Write?) -> Event? {
   // With power and a write to do, the card always has a next step.
   claim (result is none) == (old @phase is :off or (old @phase is :ready and offered is none))
 
-  // Only the host's own write changes what a page holds.
+  // Only the step that finishes the host's own write changes what a page holds.
+  claim (@phase is :written(_, _)) == (old @phase is :writing(_, _))
   claim every page: Page {
-    @stored(page) == (old self).stored(page)
-      or (offered is some(write) and write.page == page and @stored(page) == write.value)
+    if @phase is :written(_, record) and record.page == page {
+      @stored(page) == record.value
+    } else {
+      @stored(page) == (old self).stored(page)
+    }
   }
 
   // Reads show the host's write only from the step that acknowledges it.
@@ -131,6 +135,7 @@ pub fn Card.step(edit self, offered: Write?) -> Event? {
   }
 
   // A write is acknowledged only once it's on the chip.
+  claim (result is some(:acknowledged(_, _, _))) == (old @phase is :written(_, _))
   claim if result is some(:acknowledged(_, _, _)) {
     offered is some(write) and @stored(write.page) == write.value and @in_flight() is none
   }
