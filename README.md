@@ -42,7 +42,9 @@ become the new spare.
 | Even wear | Greedy's, but blocks more than 4 erases behind the most worn go first |
 
 Recovery keeps each page's highest version. Between two copies of one version it keeps the one that
-was moved less, which undoes an unfinished cleaning and gives the card its spare back.
+was moved less, which undoes an unfinished cleaning and gives the card its spare back. Of the
+blocks that hold nothing current, the spare is the one with the most erased pages, or the last such
+block in a tie. It's erased first unless it's blank.
 
 ## What's proved
 These hold for every list, every policy and any number of cuts at any steps:
@@ -53,7 +55,8 @@ These hold for every list, every policy and any number of cuts at any steps:
   another block.
 - No page is written twice between erases.
 - A cut clears all of the card's RAM.
-- The recovery scan never crashes, and always finds a block to use as the spare.
+- The recovery scan never crashes, and always takes the spare that's described above. It erases
+  nothing if any block is blank.
 
 ## What's only tested
 - That the rest of the list does get written once the power stays on.

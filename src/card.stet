@@ -330,9 +330,20 @@ fn Card.choose_spare(edit self) -> Event {
 
   // However the cuts fell, there is such a block.
   claim never panics
+  claim is_best_spare(@chip.cells, @ram, @ram.spare)
+
+  // Recovery wears no block if one is blank already.
+  claim (@phase is :ready) == any block in 0..block_count { is_blank_from(@chip.cells, block, 0) }
 
   var best: Block? = none
   for block in 0..block_count {
+    invariant if best is some(chosen) { chosen < block and is_free(@ram, chosen) }
+    invariant every other in 0..block {
+      if is_free(@ram, other) {
+        best is some(chosen) and is_no_better(@chip.cells, other, chosen)
+      }
+    }
+
     if @holds_current(block) { continue }
     if best is some(other) and @chip.erased_count(other) > @chip.erased_count(block) { continue }
     best = block
@@ -340,6 +351,7 @@ fn Card.choose_spare(edit self) -> Event {
 
   spare = best else panic("some block always holds nothing current")
   is_blank = @chip.erased_count(spare) == block_size
+  prove is_blank == is_blank_from(@chip.cells, spare, 0)
   @ram.spare = spare
   @phase = if is_blank { :ready } else { :spare_is_dirty }
   :chose_spare(spare, is_blank)

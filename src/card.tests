@@ -143,3 +143,21 @@ test "fifty cuts that each tear a move don't use up the card's room" {
   _ = complete(edit card, 19, 99)
   expect card.read(19) == 99 and card.read(2) == 2 and card.read(3) == 3
 }
+
+test "recovery takes the last blank block as the spare, and erases nothing" {
+  var card = Card.new(:greedy)
+  for _ in 0..each(0..=28) { _ = complete(edit card, 0, 1) }
+  expect cut_and_recover(edit card)[cell_count..] == [:chose_spare(7, true)]
+}
+
+test "with no blank block, recovery takes the last of those with the most erased pages" {
+  // Block 0 has one survivor, and blocks 1 to 5 have nothing current and no erased page.
+  var card = Card.new(:round_robin)
+  _ = complete(edit card, 1, 1)
+  for _ in 1..28 { _ = complete(edit card, 0, 1) }
+
+  // A cut in the move leaves block 7 three erased pages. After one in the erase, it holds the copy.
+  (steps, spare) = each((2, 7), (4, 5))
+  take_steps(edit card, steps, Write { page: 0, value: 2 })
+  expect cut_and_recover(edit card)[cell_count] == :chose_spare(spare, false)
+}

@@ -122,3 +122,23 @@ spec fn is_outranked(cells: [Cell; cell_count], block: Int) -> Bool {
 spec fn has_outranked_block(cells: [Cell; cell_count]) -> Bool {
   any block in 0..block_count { is_outranked(cells, block) }
 }
+
+// Of the blocks that hold nothing current, recovery takes the last with the most erased cells.
+spec fn is_best_spare(cells: [Cell; cell_count], ram: Ram, spare: Block) -> Bool {
+  is_free(ram, spare) and every other in 0..block_count {
+    if is_free(ram, other) { is_no_better(cells, other, spare) }
+  }
+}
+
+spec fn is_free(ram: Ram, block: Int) -> Bool {
+  is_unmapped(ram, block * block_size, (block + 1) * block_size)
+}
+
+spec fn is_no_better(cells: [Cell; cell_count], other: Block, spare: Block) -> Bool {
+  erased_in(cells, other) < erased_in(cells, spare)
+    or (erased_in(cells, other) == erased_in(cells, spare) and other <= spare)
+}
+
+spec fn erased_in(cells: [Cell; cell_count], block: Block) -> Int {
+  range_list(0, block_size).count(offset => cells[block * block_size + offset] is :erased)
+}
