@@ -38,8 +38,11 @@ become the new spare.
 |-|-|
 | Greedy | The one with the fewest current pages |
 | Round robin | The next in turn |
-| Cost-benefit | The best by pages freed × age of its newest data ÷ pages moved |
+| Cost-benefit | The best by pages freed × (age + 1) ÷ pages moved, so any with nothing to move is first |
 | Even wear | Greedy's, but blocks more than 4 erases behind the most worn go first |
+
+A block's age is the number of the host's writes that have reached the chip since its newest data,
+whether that's current or stale. A move doesn't make data any younger.
 
 Recovery keeps each page's highest version. Between two copies of one version it keeps the one that
 was moved less, which undoes an unfinished cleaning and gives the card its spare back. Of the

@@ -13,7 +13,7 @@ type Watcher {
   was_cut_after_landing: Bool = false,
   was_written: [Bool; cell_count] = [false; cell_count],
   chip_writes: Int = 0,
-  erases: [Int; block_count] = [0; block_count],
+  erases: [Size; block_count] = [0; block_count],
 }
 
 fn watch(writes: Frozen<List<Write>>, policy: Policy) -> Watcher {

@@ -14,7 +14,7 @@ pub data Write { page: Page, value: Value }
 
 pub data Ram {
   map: [Address?; page_count] = [none; page_count],
-  last_version: Int = 0,
+  last_version: Size = 0,
   spare: Block = block_count - 1,
 }
 

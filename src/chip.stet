@@ -19,7 +19,7 @@ pub type Value = Int where 0 <= it <= 99
 
 // A value and its label. Each of the host's writes gets a higher version. A copy that cleaning
 // makes keeps the version, and counts one more move.
-pub data Record { page: Page, version: Int, moves: Int = 0, value: Value }
+pub data Record { page: Page, version: Size, moves: Size = 0, value: Value }
 
 // A cell is torn from the start of a write or an erase to its end, and stays so if that never
 // comes.
@@ -31,7 +31,7 @@ pub type Chip {
   pub readonly cells: [Cell; cell_count] = [:erased; cell_count],
   pub readonly work: Work = :idle,
   // An erase wears its block even if it's cut short.
-  pub readonly erase_counts: [Int; block_count] = [0; block_count],
+  pub readonly erase_counts: [Size; block_count] = [0; block_count],
   // How many writes each cell has had since an erase of its block last finished.
   times_written: ProofOnly<[Int; cell_count]> = proof_only([0; cell_count]),
 }

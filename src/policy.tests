@@ -5,7 +5,7 @@ fn chip_with(changes: [(Block, Summary)]) -> [Summary; block_count] {
   blocks
 }
 
-fn holding(current_pages: Int, age: Int = 0, erases: Int = 10) -> Summary {
+fn holding(current_pages: PageCount, age: Size = 0, erases: Size = 10) -> Summary {
   Summary { current_pages, age, erases }
 }
 
@@ -29,6 +29,14 @@ test "cost-benefit takes a fuller block only if it's old enough to pay" {
   young = holding(1, age: 2)
   expect Policy.cost_benefit.choose(chip_with([(1, young), (2, holding(2, age: 7))]), 7) == 1
   expect Policy.cost_benefit.choose(chip_with([(1, young), (2, holding(2, age: 9))]), 7) == 2
+}
+
+test "cost-benefit counts from age + 1, so the newest block can win" {
+  // Block 1 scores 3 × 1 ÷ 1 = 3, and block 2 scores 2 × (age + 1) ÷ 2.
+  newest = holding(1, age: 0)
+  expect Policy.cost_benefit.choose(chip_with([(1, newest), (2, holding(2, age: 2))]), 7) == 1
+  expect Policy.cost_benefit.choose(chip_with([(0, holding(2, age: 2)), (1, newest)]), 7) == 0
+  expect Policy.cost_benefit.choose(chip_with([(1, newest), (2, holding(2, age: 3))]), 7) == 2
 }
 
 test "cost-benefit puts a block with nothing to move first, and one with nothing to free last" {

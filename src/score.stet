@@ -8,7 +8,7 @@ pub data Score {
   policy: Policy,
   host_writes: Int,
   extra_writes: Int,
-  erase_counts: [Int; block_count],
+  erase_counts: [Size; block_count],
 }
 
 pub fn Score.of(run: Bench) -> Score {
