@@ -57,13 +57,15 @@ These hold for every list, every policy and any number of cuts at any steps:
 - An erase starts only if each readable page in the block has a newer version, or an equal copy, in
   another block.
 - No page is written twice between erases.
+- A cleaning starts only when a write finds no erased page outside the spare. It takes the block that
+  the table says, going by each block's true current pages, age and erases, and erases that block.
 - A cut clears all of the card's RAM.
 - The recovery scan never crashes, and always takes the spare that's described above. It erases
   nothing if any block is blank.
 
 ## What's only tested
 - That the rest of the list does get written once the power stays on.
-- That each policy picks the block that the table says, and that the counters are right.
+- That the counters are right.
 - Reading lists, stepping back, the explanations, the keys and all that's drawn.
 
 The tests also watch the first three rules from outside the card, with a cut at every step of the

@@ -65,6 +65,7 @@ pub type Card {
   claim versions_agree(@chip.cells)
   claim entries_are_labeled(@chip.cells, @ram)
   claim map_is_up_to_date(@chip.cells, @ram, @phase)
+  claim last_version_is_mapped(@chip.cells, @ram, @phase)
   claim fits_phase(@chip, @ram, @phase)
 
 pub fn Card.new(policy: Policy) -> Card { Card { policy } }
@@ -140,6 +141,19 @@ pub fn Card.step(edit self, offered: Write?) -> Event? {
     offered is some(write) and @stored(write.page) == write.value and @in_flight() is none
   }
 
+  // A cleaning starts only when a write has nowhere to go, and takes the policy's block.
+  claim if @phase is :cleaning(job) and old @phase is not (:cleaning(_) | :moving(_, _)) {
+    offered is not none
+      and not has_fresh_cell(old @chip.cells, old @ram.spare)
+      and @policy.is_best((old self).summaries(), old @ram.spare, job.victim)
+  }
+
+  // That block is the one that's emptied and erased.
+  claim if old @phase is :cleaning(job) | :moving(job, _) {
+    (@phase is :cleaning(next) | :moving(next, _) and next.victim == job.victim)
+      or @chip.work == :erasing(job.victim)
+  }
+
   match @phase {
     :ready => {
       write = try offered
@@ -188,6 +202,10 @@ pub fn Card.current_at(self, at: Address) -> Record? {
 fn Card.start_write(edit self, at: Address, write: Write) -> Event {
   proved require @phase is :ready and @chip.cells[at] is :erased and at / block_size != @ram.spare
 
+  // Versions count the host's writes that have reached the chip, which is what ages are measured
+  // in.
+  claim result is :began_write(_, record) and record.version == highest_version(old @chip.cells) + 1
+
   record = Record { page: write.page, version: @ram.last_version + 1, value: write.value }
   @chip.start_write(at, record)
   @ram.last_version = record.version
@@ -211,7 +229,20 @@ fn Card.acknowledge(edit self, at: Address, record: Record) -> Event {
   :acknowledged(at, record, stale)
 }
 
+// What the policy is told about each block.
+pub fn Card.summaries(self) -> [Summary; block_count] {
+  proved require @phase is :ready
+  claim every block in 0..block_count { is_true_summary(@chip, @ram, block, result[block]) }
+
+  var blocks = [@summary(0); block_count]
+  for block in 1..block_count { blocks[block] = @summary(block) }
+  blocks
+}
+
 fn Card.summary(self, block: Block) -> Summary {
+  proved require @phase is :ready
+  claim is_true_summary(@chip, @ram, block, result)
+
   var current_pages = 0, newest = 0
   for offset in 0..block_size {
     at = address_of(block, offset)
@@ -225,8 +256,7 @@ fn Card.summary(self, block: Block) -> Summary {
 fn Card.start_cleaning(edit self) -> Event {
   proved require @phase is :ready
 
-  var blocks = [@summary(0); block_count]
-  for block in 1..block_count { blocks[block] = @summary(block) }
+  blocks = @summaries()
   victim = @policy.choose(blocks, @ram.spare)
   @phase = :cleaning(Cleaning { victim })
   :chose_victim(victim, blocks[victim].current_pages)

@@ -161,3 +161,26 @@ test "with no blank block, recovery takes the last of those with the most erased
   take_steps(edit card, steps, Write { page: 0, value: 2 })
   expect cut_and_recover(edit card)[cell_count] == :chose_spare(spare, false)
 }
+
+test "a block's age is the writes since its newest data, which neither a move nor a cut changes" {
+  var card = full_card(:greedy)
+  expect card.summaries().map(block => block.age) == [24, 20, 16, 12, 8, 4, 0, 28]
+  expect card.summaries().map(block => block.current_pages) == [2, 2, 2, 2, 4, 4, 4, 0]
+
+  // Versions 3 and 4 move to block 7, and block 0 is erased.
+  take_steps(edit card, 7, Write { page: 19, value: 99 })
+  expect card.summaries()[7] == Summary { current_pages: 2, age: 24, erases: 0 }
+  expect card.summaries()[0] == Summary { current_pages: 0, age: 28, erases: 1 }
+
+  before = card.summaries()
+  take_steps(edit card, 1, Write { page: 19, value: 99 })
+  _ = cut_and_recover(edit card)
+  expect card.summaries() == before
+}
+
+test "stale data counts toward a block's age" {
+  var card = Card.new(:greedy)
+  pages: [Page] = [0, 1, 2, 3, 3, 4]
+  for page in pages { _ = complete(edit card, page, 1) }
+  expect card.summaries()[0] == Summary { current_pages: 3, age: 2, erases: 0 }
+}

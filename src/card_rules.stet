@@ -36,6 +36,15 @@ spec fn map_is_up_to_date(cells: [Cell; cell_count], ram: Ram, phase: Phase) -> 
   }
 }
 
+// The last version that was given out belongs to a current page, or else to the write under way.
+spec fn last_version_is_mapped(cells: [Cell; cell_count], ram: Ram, phase: Phase) -> Bool {
+  ram.last_version == 0 or phase is :writing(_, _) | :written(_, _) or any page in 0..page_count {
+    ram.map[page] is some(at)
+      and cells[at] is :written(record)
+      and record.version == ram.last_version
+  }
+}
+
 spec fn is_known(phase: Phase, at: Int) -> Bool {
   match phase {
     :off => false
@@ -141,4 +150,36 @@ spec fn is_no_better(cells: [Cell; cell_count], other: Block, spare: Block) -> B
 
 spec fn erased_in(cells: [Cell; cell_count], block: Block) -> Int {
   range_list(0, block_size).count(offset => cells[block * block_size + offset] is :erased)
+}
+
+spec fn has_fresh_cell(cells: [Cell; cell_count], spare: Block) -> Bool {
+  any at in 0..cell_count { cells[at] is :erased and at / block_size != spare }
+}
+
+spec fn is_mapped(ram: Ram, at: Int) -> Bool {
+  any page in 0..page_count { ram.map[page] is some(entry) and entry == at }
+}
+
+// The age goes by the labels on the chip alone.
+spec fn is_true_summary(flash: Chip, ram: Ram, block: Block, summary: Summary) -> Bool {
+  start = block * block_size
+  summary.current_pages == range_list(0, block_size).count(offset => is_mapped(ram, start + offset))
+    and summary.age
+      == highest_version(flash.cells) - highest_version(flash.cells[start..start + block_size])
+    and summary.erases == flash.erase_counts[block]
+}
+
+spec fn highest_version(cells: [Cell]) -> Int {
+  claim result >= 0
+  claim every cell in cells {
+    if cell is :written(record) { record.version <= result }
+  }
+
+  claim result == 0 or any cell in cells { cell is :written(record) and record.version == result }
+
+  last = cells.last() else return 0
+  max(
+    highest_version(cells[..cells.size - 1]),
+    if last is :written(record) { record.version } else { 0 },
+  )
 }
