@@ -59,13 +59,14 @@ These hold for every list, every policy and any number of cuts at any steps:
 - No page is written twice between erases.
 - A cleaning starts only when a write finds no erased page outside the spare. It takes the block that
   the table says, going by each block's true current pages, age and erases, and erases that block.
+- The counts of moves, cut-off writes, cuts and each block's erases match what the chip did. Every
+  write that the chip began is counted once, as acknowledged or as extra, unless it's under way.
 - A cut clears all of the card's RAM.
 - The recovery scan never crashes, and always takes the spare that's described above. It erases
   nothing if any block is blank.
 
 ## What's only tested
 - That the rest of the list does get written once the power stays on.
-- That the counters are right.
 - Reading lists, stepping back, the explanations, the keys and all that's drawn.
 
 The tests also watch the first three rules from outside the card, with a cut at every step of the

@@ -26,7 +26,6 @@ pub type Bench {
   pub readonly is_ahead: Bool = false,
   pub readonly counters: Counters = Counters {},
 }
-  claim @counters.lost_writes >= 0
   claim @done <= @writes.value.size
   claim @card.in_flight() is none or @card.in_flight() == @writes.value.get(@done)
   claim every page: Page {
@@ -44,6 +43,12 @@ pub type Bench {
       @card.read(page) == right_value(@writes.value, @done, @is_ahead, page)
     }
   }
+  // The counters agree with the chip's own history. Each of the host's writes that it began has
+  // been acknowledged, or was cut off, or is under way.
+  claim @counters.moves == @card.chip.moves() and @counters.cuts == @card.chip.cuts()
+  claim @card.chip.host_writes()
+    == @done + @counters.lost_writes + Int(@card.in_flight() is not none)
+  claim 0 <= @counters.lost_writes <= @counters.cuts
   // Only a cut between a write's last two steps lets it be read before its acknowledgment.
   claim every method {
     if @is_ahead and not old @is_ahead { old @card.phase is :written(_, _) and @card.phase is :off }

@@ -13,6 +13,8 @@ type Watcher {
   was_cut_after_landing: Bool = false,
   was_written: [Bool; cell_count] = [false; cell_count],
   chip_writes: Int = 0,
+  copies: Int = 0,
+  cuts: Int = 0,
   erases: [Size; block_count] = [0; block_count],
 }
 
@@ -32,10 +34,11 @@ fn Watcher.step(edit self) -> Bool {
   event = @bench.step() else return false
   after = @bench.card.chip
   match (before.work, after.work) {
-    (:idle, :writing(at, _)) => {
+    (:idle, :writing(at, record)) => {
       expect not @was_written[at]
       @was_written[at] = true
       @chip_writes += 1
+      if newest_version(before.cells, record.page) == record.version { @copies += 1 }
     }
     (:idle, :erasing(block)) => {
       @erases[block] += 1
@@ -59,9 +62,10 @@ fn Watcher.step(edit self) -> Bool {
   }
 
   if @bench.card.has_map() { @expect_reads() }
-  if @bench.card.phase is :ready {
+  expect @bench.counters.moves == @copies and @bench.counters.cuts == @cuts
+  expect @erases == after.erase_counts and @bench.done == @acknowledged_count
+  if @bench.card.phase is not (:writing(_, _) | :written(_, _)) {
     expect @chip_writes == @bench.done + @bench.counters.extra_writes()
-    expect @erases == after.erase_counts and @bench.done == @acknowledged_count
   }
 
   true
@@ -83,6 +87,7 @@ fn Watcher.take_steps(edit self, count: Int) {
 
 fn Watcher.cut(edit self) {
   @was_cut_after_landing = @has_landed
+  @cuts += 1
   @bench.switch_power()
   @bench.switch_power()
 }

@@ -141,6 +141,11 @@ pub fn Card.step(edit self, offered: Write?) -> Event? {
     offered is some(write) and @stored(write.page) == write.value and @in_flight() is none
   }
 
+  // The events tell of every write that the chip begins.
+  claim @chip.moves() == (old @chip).moves() + Int(result is some(:began_move(_, _, _)))
+  claim @chip.host_writes() == (old @chip).host_writes() + Int(@phase is :writing(_, _))
+  claim @chip.cuts() == (old @chip).cuts()
+
   // A cleaning starts only when a write has nowhere to go, and takes the policy's block.
   claim if @phase is :cleaning(job) and old @phase is not (:cleaning(_) | :moving(_, _)) {
     offered is not none
@@ -174,6 +179,13 @@ pub fn Card.step(edit self, offered: Write?) -> Event? {
 pub fn Card.cut_power(edit self) {
   // Nothing in RAM survives, and the chip stays as it was.
   claim @ram == Ram {} and @phase is :off and @chip.cells == old @chip.cells
+
+  // Outside recovery, it's the spare that a scan would find nothing current in.
+  prove if @phase is not (:off | :scanning(_) | :spare_is_dirty) {
+    is_outranked(@chip.cells, @ram.spare)
+  }
+
+  prove has_outranked_block(@chip.cells)
 
   @chip.cut_power()
   @ram = Ram {}

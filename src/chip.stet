@@ -27,6 +27,8 @@ pub type Cell = erased | torn | written(Record)
 
 pub type Work = idle | writing(Address, Record) | erasing(Block)
 
+pub type Incident = began(Work) | lost_power
+
 pub type Chip {
   pub readonly cells: [Cell; cell_count] = [:erased; cell_count],
   pub readonly work: Work = :idle,
@@ -34,16 +36,34 @@ pub type Chip {
   pub readonly erase_counts: [Size; block_count] = [0; block_count],
   // How many writes each cell has had since an erase of its block last finished.
   times_written: ProofOnly<[Int; cell_count]> = proof_only([0; cell_count]),
+  // All that has happened to the chip, which the counters are proved against.
+  pub readonly history: ProofOnly<List<Incident>> = proof_only([]),
 }
   // No page is written twice between erases.
   claim every at in 0..cell_count { @times_written[at] <= 1 }
   claim every at in 0..cell_count {
     if @cells[at] is :erased { @times_written[at] == 0 }
   }
+  claim every at in 0..cell_count {
+    if @cells[at] is :written(_) { @times_written[at] == 1 }
+  }
+  claim if @work is :writing(at, _) { @times_written[at] == 1 }
   claim if @work is :writing(at, _) { @cells[at] is :torn }
   claim if @work is :erasing(block) {
     every at in 0..cell_count {
       if at / block_size == block { @cells[at] is :torn }
+    }
+  }
+  claim every block in 0..block_count {
+    @erase_counts[block] == @history.count(incident => incident == :began(:erasing(block)))
+  }
+  // The history has each write and erase once, and no cell changes except as part of one.
+  claim every method except [cut_power] {
+    @history == if @work is :idle { old @history } else { old @history + [:began(@work)] }
+  }
+  claim every method {
+    every at in 0..cell_count {
+      @cells[at] == (old @cells)[at] or touches(@work, at) or touches(old @work, at)
     }
   }
 
@@ -71,6 +91,7 @@ pub fn Chip.start_write(edit self, at: Address, record: Record) {
   @times_written = proof_only(with_count(@times_written, at, @times_written[at] + 1))
   @cells[at] = :torn
   @work = :writing(at, record)
+  @history = proof_only(@history + [:began(@work)])
 }
 
 pub fn Chip.start_erase(edit self, block: Block) {
@@ -86,6 +107,7 @@ pub fn Chip.start_erase(edit self, block: Block) {
   fill(edit @cells, block, :torn)
   @erase_counts[block] += 1
   @work = :erasing(block)
+  @history = proof_only(@history + [:began(@work)])
 }
 
 // Completes the write or the erase that's under way.
@@ -102,7 +124,12 @@ pub fn Chip.finish(edit self) {
   @work = :idle
 }
 
-pub fn Chip.cut_power(edit self) { @work = :idle }
+pub fn Chip.cut_power(edit self) {
+  claim @history == old @history + [:lost_power] and @cells == old @cells
+
+  @work = :idle
+  @history = proof_only(@history + [:lost_power])
+}
 
 fn fill(edit cells: [Cell; cell_count], block: Block, cell: Cell) {
   claim every at in 0..cell_count {
@@ -110,6 +137,25 @@ fn fill(edit cells: [Cell; cell_count], block: Block, cell: Cell) {
   }
 
   for offset in 0..block_size { cells[address_of(block, offset)] = cell }
+}
+
+// The writes that the chip has begun, finished or not: the host's own, and copies of earlier ones.
+pub spec fn Chip.host_writes(self) -> Int {
+  @history.count(incident => incident is :began(:writing(_, record)) and record.moves == 0)
+}
+
+pub spec fn Chip.moves(self) -> Int {
+  @history.count(incident => incident is :began(:writing(_, record)) and record.moves > 0)
+}
+
+pub spec fn Chip.cuts(self) -> Int { @history.count(incident => incident is :lost_power) }
+
+spec fn touches(work: Work, at: Int) -> Bool {
+  match work {
+    :idle => false
+    :writing(target, _) => at == target
+    :erasing(block) => at / block_size == block
+  }
 }
 
 // Whether another block has a newer version of this record's page, or the same version and value.

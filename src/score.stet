@@ -12,6 +12,16 @@ pub data Score {
 }
 
 pub fn Score.of(run: Bench) -> Score {
+  claim result.policy == run.card.policy and result.host_writes == run.done
+
+  // Every write that the chip began is counted once, apart from a host's write that's under way.
+  claim result.host_writes + result.extra_writes + Int(run.card.in_flight() is not none)
+    == run.card.chip.history.count(incident => incident is :began(:writing(_, _)))
+  claim every block in 0..block_count {
+    result.erase_counts[block]
+      == run.card.chip.history.count(incident => incident == :began(:erasing(block)))
+  }
+
   Score {
     policy: run.card.policy,
     host_writes: run.done,
