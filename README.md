@@ -61,12 +61,14 @@ These hold for every list, every policy and any number of cuts at any steps:
   the table says, going by each block's true current pages, age and erases, and erases that block.
 - The counts of moves, cut-off writes, cuts and each block's erases match what the chip did. Every
   write that the chip began is counted once, as acknowledged or as extra, unless it's under way.
+- The card never jams: once the power stays on, the rest of the list gets written. A write is
+  acknowledged within 49 steps under Greedy and Cost-benefit, and 126 under Round robin, counting
+  any scan. Even wear may take 126, and 11 more for each erase that each block is behind the most worn.
 - A cut clears all of the card's RAM.
 - The recovery scan never crashes, and always takes the spare that's described above. It erases
   nothing if any block is blank.
 
 ## What's only tested
-- That the rest of the list does get written once the power stays on.
 - Reading lists, stepping back, the explanations, the keys and all that's drawn.
 
 The tests also watch the first three rules from outside the card, with a cut at every step of the
@@ -74,5 +76,5 @@ tour and with storms of random cuts. A script runs a million writes through the 
 
 ## The code
 In src/, chip.stet is the flash, card.stet its controller and card_rules.stet what the proofs know
-about that. bench.stet adds the host, and timeline.stet steps it both ways. app.stet is the state of
+about that. card_progress.stet is the proof that it never jams. bench.stet adds the host, and timeline.stet steps it both ways. app.stet is the state of
 the interface, and the files whose names end in view.stet draw it.

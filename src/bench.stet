@@ -77,6 +77,16 @@ pub fn Bench.pending(self) -> Write? { @writes.value.get(@done) }
 
 // Returns none if the power is off, or if there's nothing left to do.
 pub fn Bench.step(edit self) -> Event? {
+  claim (result is none)
+    == (old @card.phase is :off or (old @card.phase is :ready and (old self).pending() is none))
+  claim if result is none { identical(self, old self) } else { @card.phase is not :off }
+
+  // Each step acknowledges the pending write, or else brings that nearer.
+  claim @done == old @done + Int(result is some(:acknowledged(_, _, _)))
+  claim if result is not none and @done == old @done {
+    0 < @card.steps_left() < (old @card).steps_left()
+  }
+
   event = try @card.step(@pending())
   if event is :began_move(_, _, _) { @counters.moves += 1 }
   if event is :acknowledged(_, _, _) {
@@ -89,7 +99,23 @@ pub fn Bench.step(edit self) -> Event? {
   event
 }
 
+// Once the power stays on, the rest of the list gets written, whatever cuts came before.
+pub fn Bench.finish(edit self) {
+  require @card.phase is not :off
+  claim terminates
+  claim @done == @writes.value.size and @card.phase is :ready
+  claim every page: Page { @card.read(page) == last_value(@writes.value, page) }
+
+  loop {
+    invariant @card.phase is not :off
+    decreases (@writes.value.size - @done, @card.steps_left())
+
+    if @step() is none { return }
+  }
+}
+
 pub fn Bench.switch_power(edit self) {
+  claim if old @card.phase is :off { @card.phase == :scanning(0) }
   claim if old @card.phase is not :off { @card.phase is :off and @card.ram == Ram {} }
 
   if @card.phase is :off { return @card.restore_power() }

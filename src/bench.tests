@@ -92,14 +92,25 @@ fn Watcher.cut(edit self) {
   @bench.switch_power()
 }
 
+// The most steps that README.md allows for the next write.
+fn Watcher.step_limit(self) -> Int {
+  most = @erases.max() else panic("the chip has blocks")
+  match @bench.card.policy {
+    :greedy | :cost_benefit => 49
+    :round_robin => 126
+    :even_wear => 126 + 11 * @erases.sum(count => most - count)
+  }
+}
+
 // With the power left on, the whole list has to get written.
 fn Watcher.finish(edit self) {
-  var steps_since_write = 0
+  var steps_since_write = 0, limit = @step_limit()
   loop {
     done = @bench.done
     if not @step() { break }
     steps_since_write = if @bench.done > done { 0 } else { steps_since_write + 1 }
-    expect steps_since_write < 10_000
+    expect steps_since_write < limit
+    if steps_since_write == 0 { limit = @step_limit() }
   }
 
   expect @acknowledged_count == @bench.writes.value.size
@@ -136,6 +147,24 @@ test "a storm of cuts, in scans and erases too, loses nothing and jams nothing" 
   watcher.finish()
 }
 
+test "a card with whole blocks of cold pages still takes every write" {
+  cold = List<Write>.filled_by(page_count, page => Write { page, value: 1 })
+  var watcher =
+    watch(Frozen.of(cold + List.filled(300, Write { page: 19, value: 2 })), each(Policy.all))
+  watcher.finish()
+}
+
+test "cuts that wear one block far beyond the others only delay the next write" {
+  var watcher = watch(built_in(0), each(Policy.all))
+  for _ in 0..100 {
+    while watcher.bench.card.phase is not :erasing { expect watcher.step() }
+    watcher.cut()
+  }
+
+  expect watcher.erases.max() == 100 and watcher.bench.done == 28
+  watcher.finish()
+}
+
 type Gap = Int where 0 <= it <= 60
 
 test "any writes survive any cuts" (policy: Policy, more: List<Write>, gaps: List<Gap>) {
@@ -156,6 +185,6 @@ test "a write that's cut off is counted as extra, and is sent again" {
   bench.switch_power()
   expect bench.step() is none and bench.acknowledged[0] is none
   bench.switch_power()
-  while bench.step() is not none {}
+  bench.finish()
   expect bench.counters == Counters { lost_writes: 1, cuts: 1 } and bench.acknowledged[0] == 5
 }

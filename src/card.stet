@@ -2,7 +2,7 @@
 // cell, and keeps a map in RAM from pages to their current copies. One block is kept as a spare, so
 // that cleaning always has somewhere to move a block's survivors. After a power cut, it rebuilds
 // all of that from the labels on the chip.
-part card_rules
+part card_rules, card_progress
 
 import ./chip {
   Address, Block, Cell, Chip, Page, Record, Value, address_of, block_count, block_of, block_size,
@@ -119,6 +119,12 @@ pub fn Card.step(edit self, offered: Write?) -> Event? {
 
   // With power and a write to do, the card always has a next step.
   claim (result is none) == (old @phase is :off or (old @phase is :ready and offered is none))
+  claim (@phase is :off) == (old @phase is :off)
+
+  // And each step brings the write's acknowledgment nearer, so it can't clean for ever.
+  claim if result is some(event) and event is not :acknowledged(_, _, _) {
+    0 < @steps_left() < (old self).steps_left()
+  }
 
   // Only the step that finishes the host's own write changes what a page holds.
   claim (@phase is :written(_, _)) == (old @phase is :writing(_, _))
@@ -266,10 +272,12 @@ fn Card.summary(self, block: Block) -> Summary {
 }
 
 fn Card.start_cleaning(edit self) -> Event {
-  proved require @phase is :ready
+  proved require @phase is :ready and not has_fresh_cell(@chip.cells, @ram.spare)
+  claim @steps_left() < (old self).steps_left()
 
   blocks = @summaries()
   victim = @policy.choose(blocks, @ram.spare)
+  proof choice_is_progress(@policy, @chip, @ram, blocks, victim)
   @phase = :cleaning(Cleaning { victim })
   :chose_victim(victim, blocks[victim].current_pages)
 }
@@ -277,6 +285,7 @@ fn Card.start_cleaning(edit self) -> Event {
 // Starts to move the victim's next survivor, or to erase the victim if it has none left.
 fn Card.continue_cleaning(edit self, job: Cleaning) -> Event {
   proved require @phase == :cleaning(job)
+  claim @steps_left() < (old self).steps_left()
 
   for offset in job.done..block_size {
     if @current_at(address_of(job.victim, offset)) is some(original) {
@@ -302,6 +311,7 @@ fn Card.start_move(edit self, job: Cleaning, original: Record) -> Event {
 
 fn Card.finish_move(edit self, job: Cleaning, record: Record) -> Event {
   proved require @phase == :moving(job, record)
+  claim @steps_left() < (old self).steps_left()
 
   to = address_of(@ram.spare, job.moved)
   @chip.finish()
@@ -323,6 +333,7 @@ fn Card.start_erase(edit self, block: Block) -> Event {
 
 fn Card.finish_erase(edit self) -> Event {
   proved require @phase is :erasing
+  claim @steps_left() < (old self).steps_left()
 
   @chip.finish()
   @phase = :ready

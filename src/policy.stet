@@ -21,6 +21,7 @@ pub fn Policy.choose(self, blocks: [Summary; block_count], spare: Block) -> Bloc
   // The spare is where the survivors go, so it can't be the block that they leave.
   claim result != spare
   claim @is_best(blocks, spare, result)
+  claim @is_worthwhile(blocks, spare, result)
 
   // Going round from the spare shares ties out, where a fixed order would wear the first blocks.
   var best: Block = (spare + 1) % block_count
@@ -69,6 +70,21 @@ pub spec fn Policy.is_best(
   }
 }
 
+// Cleaning a full block frees nothing. While another has room, it's done only to spread the wear.
+pub spec fn Policy.is_worthwhile(
+  self,
+  blocks: [Summary; block_count],
+  spare: Block,
+  victim: Block,
+) -> Bool {
+  blocks[victim].current_pages < block_size
+    or (every other in 0..block_count {
+      other == spare or blocks[other].current_pages == block_size
+    })
+    or (self is :round_robin and turn_of(victim, spare) == 1)
+    or (self is :even_wear and any other in blocks { other.erases > blocks[victim].erases })
+}
+
 spec fn Policy.goes_before(
   self,
   blocks: [Summary; block_count],
@@ -81,7 +97,8 @@ spec fn Policy.goes_before(
   (a_class, a_cost, turn_of(a, spare)) <= (b_class, b_cost, turn_of(b, spare))
 }
 
-spec fn turn_of(block: Block, spare: Block) -> Int {
+// How far round from the spare a block is.
+pub spec fn turn_of(block: Block, spare: Block) -> Int {
   if block >= spare { block - spare } else { block + block_count - spare }
 }
 

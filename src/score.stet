@@ -34,7 +34,7 @@ pub fn Score.of(run: Bench) -> Score {
 pub fn compare(writes: Frozen<List<Write>>) -> List<Score> {
   Policy.all.map(policy => {
     var run = Bench.new(writes, policy)
-    while run.step() is not none {}
+    run.finish()
     Score.of(run)
   })
 }
