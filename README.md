@@ -64,8 +64,9 @@ These hold for every list, every policy and any number of cuts at any steps:
 - The card never jams: once the power stays on, the rest of the list gets written. A write is
   acknowledged within 49 steps under Greedy and Cost-benefit, and 126 under Round robin, counting
   any scan. Even wear may take 126, and 11 more for each erase that each block is behind the most worn.
+- No step crashes, unless a version or a count passes 2^56. That's checked at run time.
 - A cut clears all of the card's RAM.
-- The recovery scan never crashes, and always takes the spare that's described above. It erases
+- The recovery scan always takes the spare that's described above. It erases
   nothing if any block is blank.
 
 ## What's only tested

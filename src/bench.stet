@@ -4,12 +4,14 @@ import ./card { Card, Event, Ram, Write }
 import ./chip { Page, Value, page_count }
 import ./policy { Policy }
 
+must only panic explicitly
+
 // Writes are counted when they start, since one that's torn wears the chip too.
 pub data Counters {
-  moves: Int = 0,
+  moves: Size = 0,
   // The host's writes that a cut caught before they were acknowledged.
-  lost_writes: Int = 0,
-  cuts: Int = 0,
+  lost_writes: Size = 0,
+  cuts: Size = 0,
 }
 
 pub fn Counters.extra_writes(self) -> Int { @moves + @lost_writes }
@@ -48,7 +50,7 @@ pub type Bench {
   claim @counters.moves == @card.chip.moves() and @counters.cuts == @card.chip.cuts()
   claim @card.chip.host_writes()
     == @done + @counters.lost_writes + Int(@card.in_flight() is not none)
-  claim 0 <= @counters.lost_writes <= @counters.cuts
+  claim @counters.lost_writes <= @counters.cuts
   // Only a cut between a write's last two steps lets it be read before its acknowledgment.
   claim every method {
     if @is_ahead and not old @is_ahead { old @card.phase is :written(_, _) and @card.phase is :off }

@@ -10,6 +10,8 @@ import ./chip {
 }
 import ./policy { Policy, Summary }
 
+must only panic explicitly
+
 pub data Write { page: Page, value: Value }
 
 pub data Ram {
@@ -224,9 +226,9 @@ fn Card.start_write(edit self, at: Address, write: Write) -> Event {
   // in.
   claim result is :began_write(_, record) and record.version == highest_version(old @chip.cells) + 1
 
-  record = Record { page: write.page, version: @ram.last_version + 1, value: write.value }
+  @ram.last_version += 1
+  record = Record { page: write.page, version: @ram.last_version, value: write.value }
   @chip.start_write(at, record)
-  @ram.last_version = record.version
   @phase = :writing(at, record)
   :began_write(at, record)
 }
@@ -302,7 +304,8 @@ fn Card.start_move(edit self, job: Cleaning, original: Record) -> Event {
   proved require @current_at(job.victim * block_size + job.done) == original
   proved require is_unmapped(@ram, job.victim * block_size, job.victim * block_size + job.done)
 
-  record = Record { ..original, moves: original.moves + 1 }
+  var record = original
+  record.moves += 1
   to = address_of(@ram.spare, job.moved)
   @chip.start_write(to, record)
   @phase = :moving(job, record)

@@ -1,6 +1,8 @@
 // The flash chip, which is all that survives a power cut. It's written a page at a time and erased
 // a block at a time, and both take long enough for a cut to land in the middle.
 
+must only panic explicitly
+
 pub const block_count = 8
 pub const block_size = 4
 pub const cell_count = block_count * block_size

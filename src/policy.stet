@@ -2,6 +2,8 @@
 // whichever block it's given.
 import ./chip { Block, block_count, block_size }
 
+must only panic explicitly
+
 // The widest gap in erase counts that `even_wear` lets pass.
 pub const max_wear_gap = 4
 
@@ -39,7 +41,7 @@ pub fn Policy.choose(self, blocks: [Summary; block_count], spare: Block) -> Bloc
   best
 }
 
-fn Policy.prefers(self, a: Summary, b: Summary, most_erases: Int) -> Bool {
+fn Policy.prefers(self, a: Summary, b: Summary, most_erases: Size) -> Bool {
   match self {
     :greedy => a.current_pages < b.current_pages
     :round_robin => false
@@ -54,7 +56,7 @@ fn Policy.prefers(self, a: Summary, b: Summary, most_erases: Int) -> Bool {
 fn benefit(block: Summary) -> Int { (block_size - block.current_pages) * (block.age + 1) }
 
 // Blocks that lag come first, and then the emptiest.
-fn wear_rank(block: Summary, most_erases: Int) -> (Bool, Int) {
+fn wear_rank(block: Summary, most_erases: Size) -> (Bool, Int) {
   (most_erases - block.erases <= max_wear_gap, block.current_pages)
 }
 
