@@ -64,6 +64,8 @@ These hold for every list, every policy and any number of cuts at any steps:
 - The card never jams: once the power stays on, the rest of the list gets written. A write is
   acknowledged within 49 steps under Greedy and Cost-benefit, and 126 under Round robin, counting
   any scan. Even wear may take 126, and 11 more for each erase that each block is behind the most worn.
+- The comparison scores each policy on the whole of the same list, with no cuts. Switching policy
+  redoes the same acknowledged writes.
 - No step crashes, unless a version or a count passes 2^56. That's checked at run time.
 - A cut clears all of the card's RAM.
 - The recovery scan always takes the spare that's described above. It erases

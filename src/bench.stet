@@ -51,6 +51,9 @@ pub type Bench {
   claim @card.chip.host_writes()
     == @done + @counters.lost_writes + Int(@card.in_flight() is not none)
   claim @counters.lost_writes <= @counters.cuts
+  claim every method {
+    @writes.value == old @writes.value and @card.policy == old @card.policy
+  }
   // Only a cut between a write's last two steps lets it be read before its acknowledgment.
   claim every method {
     if @is_ahead and not old @is_ahead { old @card.phase is :written(_, _) and @card.phase is :off }

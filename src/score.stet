@@ -30,13 +30,25 @@ pub fn Score.of(run: Bench) -> Score {
   }
 }
 
-// Runs the whole list under each policy, on a new card and with no cuts.
 pub fn compare(writes: Frozen<List<Write>>) -> List<Score> {
-  Policy.all.map(policy => {
-    var run = Bench.new(writes, policy)
-    run.finish()
-    Score.of(run)
-  })
+  claim terminates
+  claim result.size == Policy.all.size
+  claim every index, each_policy in Policy.all {
+    result[index] == Score.of(whole_run(writes, each_policy))
+  }
+
+  Policy.all.map(policy => Score.of(whole_run(writes, policy)))
+}
+
+// Runs the whole list on a new card, with no cuts.
+fn whole_run(writes: Frozen<List<Write>>, policy: Policy) -> Bench {
+  claim result.writes.value == writes.value and result.done == writes.value.size
+  claim result.card.policy == policy and result.card.in_flight() is none
+  claim result.card.chip.cuts() == 0 and result.counters.lost_writes == 0
+
+  var run = Bench.new(writes, policy)
+  run.finish()
+  run
 }
 
 // Writes on the chip for each of the host's, or none before the first of those.

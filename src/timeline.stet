@@ -52,7 +52,16 @@ pub fn Timeline.step_back(edit self) {
 }
 
 pub fn Timeline.jump(edit self, goal: Goal) {
-  while @step() {
+  claim terminates
+  claim if goal is :end and old @bench.card.phase is not :off {
+    @bench.done == @bench.writes.value.size
+  }
+
+  loop {
+    invariant (@bench.card.phase is :off) == (old @bench.card.phase is :off)
+    decreases (@bench.writes.value.size - @bench.done, @bench.card.steps_left())
+
+    if not @step() { return }
     if @latest is :stepped(event) and reaches(event, goal) { return }
   }
 }
@@ -69,7 +78,18 @@ fn reaches(event: Event, goal: Goal) -> Bool {
 // The same writes so far, under another policy. Its steps are different ones, so the cuts have no
 // place among them, and are dropped.
 pub fn Timeline.with_policy(self, policy: Policy) -> Timeline {
+  claim terminates
+  claim result.bench.writes.value == @bench.writes.value and result.bench.done == @bench.done
+  claim result.bench.card.policy == policy and result.bench.counters.cuts == 0
+
   var replay = Timeline.new(@bench.writes, policy)
-  while replay.bench.done < @bench.done { replay.jump(:next_write) }
+  while replay.bench.done < @bench.done {
+    invariant replay.bench.card.phase is not :off and replay.bench.done <= @bench.done
+    invariant replay.bench.counters.cuts == 0 and replay.bench.card.policy == policy
+    decreases (@bench.done - replay.bench.done, replay.bench.card.steps_left())
+
+    _ = replay.step()
+  }
+
   replay
 }
