@@ -67,7 +67,7 @@ These hold for every list, every policy and any number of cuts at any steps:
 - The comparison scores each policy on the whole of the same list, with no cuts. Switching policy
   redoes the same acknowledged writes.
 - No step crashes, unless a version or a count passes 2^56. That's checked at run time.
-- A cut clears all of the card's RAM.
+- A cut leaves the card nothing but its chip and its policy.
 - The recovery scan always takes the spare that's described above. It erases
   nothing if any block is blank.
 
