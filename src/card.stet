@@ -161,6 +161,11 @@ pub fn Card.step(edit self, offered: Write?) -> Event? {
       and @policy.is_best((old self).summaries(), old @ram.spare, job.victim)
   }
 
+  claim if result is some(:chose_victim(block, survivors)) {
+    @phase == :cleaning(Cleaning { victim: block })
+      and survivors == (old self).summaries()[block].current_pages
+  }
+
   // That block is the one that's emptied and erased.
   claim if old @phase is :cleaning(job) | :moving(job, _) {
     (@phase is :cleaning(next) | :moving(next, _) and next.victim == job.victim)

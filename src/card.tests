@@ -51,6 +51,13 @@ test "cleaning moves the survivors to the spare before it erases" {
   expect card.ram.spare == 0 and card.read(2) == 2 and card.read(3) == 3
 }
 
+test "a cleaning reports its own block's survivors" {
+  var card = Card.new(:greedy)
+  _ = complete(edit card, 1, 1)
+  for _ in 1..28 { _ = complete(edit card, 0, 1) }
+  expect card.step(Write { page: 0, value: 2 }) == :chose_victim(1, 0)
+}
+
 test "the card agrees with a plain array" (policy: Policy, writes: List<Write>) {
   var card = full_card(policy)
   var model = List<Value?>.filled_by(page_count, page => card.read(page))

@@ -64,6 +64,34 @@ test "the counters at the end of the tour" {
   expect screen.contains("6 erases, worst block 2, gap 2")
 }
 
+test "moves, cut-off writes and cuts are each shown as their own number" {
+  // The cuts come in the second move, in the scan, and in the write after the cleaning is redone.
+  screen = screen_after("n   x  x \rn       x")
+  expect screen.contains("28 of 40 writes, 3 power cuts")
+  expect screen.contains("4 moved + 1 cut off, so 1.18× in all")
+}
+
+test "each block shows its own erases, and the wear line sums them up" {
+  screen = screen_after("l4e")
+  for block, erases in [52, 52, 52, 55, 52, 52, 56, 53] {
+    expect screen.lines()[3 + block]
+      .contains("   {erases} {if block == 7 { "spare" } else { "     " }}│")
+  }
+
+  expect screen.contains("424 erases, worst block 56, gap 4")
+}
+
+test "an erase count that's too long for its place shows its last digits" {
+  var app = App.new([]), session = ui.Session.new((80, 24))
+  for _ in 0..10_012 {
+    while app.run.bench.card.phase is not :erasing { app.apply(:step) }
+    app.apply(:switch_power)
+  }
+
+  screen = render(edit session, edit app)
+  expect screen.contains("▒▒ torn ▒▒ …012") and screen.contains("worst block 10,012")
+}
+
 test "no step or cut of the tour says more than fits on the screen" {
   set_time_limit(120s)
   var app = App.new([]), session = ui.Session.new((80, 24))
@@ -129,6 +157,17 @@ test "the comparison has each policy's totals for the whole list, whatever was c
   expect not screen.contains("…")
   expect screen.contains("█ █ █ █ █ █ █ █") and screen.contains("Esc back")
   expect screen_after("n cc") == screen_after("n ")
+}
+
+test "the wear charts share a scale, and have a bar for each block in order" {
+  screen = screen_after("lc")
+  expect screen.contains("Erases of each block, up to 71")
+  expect screen.contains(
+    "│ █         ▁ █ ▄  ││ ▇ ▆ ▆ ▆ ▆ ▆ ▆ ▆  ││ ▂                ││                  │"
+  )
+  expect screen.contains(
+    "│ █ █ ▃ █ █ █ █ █  ││ █ █ █ █ █ █ █ █  ││ █ █ █ ▄ █ █ █ █  ││ █ █ █ █ █ █ █ █  │"
+  )
 }
 
 test "a number redoes the writes so far under that policy" {
