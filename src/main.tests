@@ -46,6 +46,17 @@ test "it starts on the list that's named" {
   expect main() == 0 and Stdout.out.contains("mine.txt") and Stdout.out.contains("C=77")
 }
 
+test "several lists can be named, and l goes to the next" {
+  run_as_written()
+  Fs.files["first.txt"] = copy "C=77".bytes
+  Fs.files["other.txt"] = copy "D=88".bytes
+  Env.arguments = ["first.txt", "other.txt"]
+  Stdin.after(1s, "l")
+  Stdin.after(2s, "q")
+  expect main() == 0
+  expect Stdout.out.cut_bytes("C=77") is (_, some(later)) and later.contains("D=88")
+}
+
 test "a list that's bad or missing is reported before the screen is taken" {
   run_as_written()
   Fs.files["bad.txt"] = copy "A=1\nZ=2".bytes

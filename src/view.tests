@@ -4,6 +4,7 @@ import ./policy { Policy }
 import ./write_list { WriteList }
 
 const left = "\x1b[D"
+const right = "\x1b[C"
 
 fn render(edit session: ui.Session, edit app: App) -> Text {
   session.render((edit provider) => with ui.View = edit provider { show(edit app) }).text()
@@ -134,6 +135,36 @@ test "the speed stops at each end of its range, and play stops with the list" {
   expect play(edit session, edit app, "+++++++++", 4s).contains("40 of 40") and not app.is_playing
 }
 
+test "every key but those for speed pauses play" {
+  var app = App.new([]), session = ui.Session.new((80, 24))
+  _ = play(edit session, edit app, "p", 0s)
+  (key, _) = each(keys)
+  session.send_event(:key(key, :plain))
+  _ = render(edit session, edit app)
+  expect app.is_playing == (key is :char('+' | '=' | '-'))
+}
+
+test "every forward key powers the card up after a cut" {
+  expect screen_after("n x{each(" ", right, "\r", "n", "e")}") == screen_after("n xx")
+}
+
+test "the arrows and Backspace step both ways" {
+  expect screen_after("n{right}") == screen_after("n ")
+  expect screen_after("n {each(left, "\x7f")}") == screen_after("n")
+}
+
+test "a key that acts on the card goes back to it from any screen" {
+  key = each(" ", left, "\r", "n", "e", "x", "r", "p")
+  expect screen_after("n{each("c", "?")}{key}") == screen_after("n{key}")
+}
+
+test "Esc goes back to the card" {
+  var app = App.new([]), session = ui.Session.new((80, 24))
+  _ = play(edit session, edit app, each("c", "?"), 0s)
+  session.send_event(:key(:escape, :plain))
+  expect render(edit session, edit app) == screen_after("")
+}
+
 test "help fits, and the power can be cut from there" {
   expect screen_after("?").contains("cut the power") and not screen_after("?").contains("…")
   expect screen_after("??") == screen_after("")
@@ -176,10 +207,18 @@ test "a number redoes the writes so far under that policy" {
   expect screen_after("n x1") == screen_after("n x")
 }
 
+test "each number is the policy that the comparison lists under it" {
+  (key, title) =
+    each(("1", "Greedy"), ("2", "Round robin"), ("3", "Cost-benefit"), ("4", "Even wear"))
+  expect screen_after("2{key}").contains("policy: {title}")
+  expect screen_after("2c{key}").contains("▶{key} {title}")
+}
+
 test "l goes round the lists, and keeps the policy" {
   expect screen_after("2n l").starts_with(" Hot and cold")
     and screen_after("2n l").contains("0 of 1,000")
   expect screen_after("2n llll") == screen_after("2")
+  expect screen_after("2ln xr") == screen_after("2l")
   expect screen_after("cl") == screen_after("lc")
 }
 
