@@ -202,8 +202,6 @@ pub fn Card.cut_power(edit self) {
     is_outranked(@chip.cells, @ram.spare)
   }
 
-  prove has_outranked_block(@chip.cells)
-
   @chip.cut_power()
   @ram = Ram {}
   @phase = :off
@@ -309,9 +307,10 @@ fn Card.continue_cleaning(edit self, job: Cleaning) -> Event {
 
 fn Card.start_move(edit self, job: Cleaning, original: Record) -> Event {
   proved require @phase is :cleaning(before) and job == Cleaning { ..before, done: job.done }
-  proved require job.moved <= job.done < block_size
+  proved require @phase is :cleaning(before) and before.done <= job.done < block_size
   proved require @current_at(job.victim * block_size + job.done) == original
   proved require is_unmapped(@ram, job.victim * block_size, job.victim * block_size + job.done)
+  claim @steps_left() < (old self).steps_left()
 
   var record = original
   record.moves += 1
@@ -323,6 +322,7 @@ fn Card.start_move(edit self, job: Cleaning, original: Record) -> Event {
 
 fn Card.finish_move(edit self, job: Cleaning, record: Record) -> Event {
   proved require @phase == :moving(job, record)
+  claim every page: Page { @stored(page) == (old self).stored(page) }
   claim @steps_left() < (old self).steps_left()
 
   to = address_of(@ram.spare, job.moved)
@@ -334,12 +334,16 @@ fn Card.finish_move(edit self, job: Cleaning, record: Record) -> Event {
 
 // The block becomes the spare, and what's left of the old spare is open to the host's writes.
 fn Card.start_erase(edit self, block: Block) -> Event {
-  proved require @phase is :cleaning(_) | :spare_is_dirty
+  proved require (@phase is :cleaning(job) and block == job.victim)
+    or (@phase is :spare_is_dirty and block == @ram.spare)
   proved require is_unmapped(@ram, block * block_size, (block + 1) * block_size)
+  claim every page: Page { @stored(page) == (old self).stored(page) }
+  claim @steps_left() < (old self).steps_left()
 
   @chip.start_erase(block)
   @ram.spare = block
   @phase = :erasing
+  proof erase_is_progress(@policy, old @chip, old @ram, old @phase, @chip, block)
   :began_erase(block)
 }
 

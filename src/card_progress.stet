@@ -131,25 +131,50 @@ proof fn choice_is_progress(
   some_cell_is_not_current(flash.cells, ram)
   prove every at in 0..cell_count {
     if not is_mapped(ram, at) { blocks[at / block_size].current_pages < block_size }
-  } by {
-    room_is_counted(flash, ram, at / block_size, blocks[at / block_size])
   }
 
-  room_is_counted(flash, ram, victim, blocks[victim])
-  if not frees_a_cell(ram, Cleaning { victim }) {
-    prove blocks[victim].current_pages == block_size
-    if rule is :round_robin {
-      prove turns_until_room(ram, ram.spare) < block_count
-      prove every at in 0..cell_count {
-        if turns_until(ram, ram.spare, at) < block_count {
-          turns_until(ram, victim, at) < turns_until(ram, ram.spare, at)
-        }
-      }
+  // So a full block is chosen only by round robin, which moves one nearer to a block with room, or
+  // by even wear, for a block that's behind.
+  prove if not frees_a_cell(ram, Cleaning { victim }) {
+    (rule is :round_robin and turns_until_room(ram, victim) < turns_until_room(ram, ram.spare))
+      or (rule is :even_wear and flash.erase_counts[victim] < most_of(flash.erase_counts))
+  }
+}
 
-      prove turns_until_room(ram, victim) < turns_until_room(ram, ram.spare)
-    } else {
-      prove rule is :even_wear and flash.erase_counts[victim] < most_of(flash.erase_counts)
+// Starting an erase adds nothing to the cleanings that are left, which had allowed for it.
+proof fn erase_is_progress(
+  rule: Policy,
+  before: Chip,
+  ram: Ram,
+  phase: Phase,
+  after: Chip,
+  block: Block,
+) {
+  require phase is :spare_is_dirty
+    or (phase is :cleaning(job)
+      and job.victim == block
+      and block != ram.spare
+      and 0 <= job.moved <= job.done <= block_size
+      and is_blank_from(after.cells, ram.spare, job.moved))
+  require every other in 0..block_count {
+    after.erase_counts[other] == before.erase_counts[other] + Int(other == block)
+  }
+
+  claim cleanings_left(rule, after, Ram { ..ram, spare: block }, :erasing)
+    <= cleanings_left(rule, before, ram, phase)
+
+  // One erase raises the highest count only if it's of a most worn block.
+  prove most_of(after.erase_counts)
+    == max(most_of(before.erase_counts), before.erase_counts[block] + 1)
+  prove total_lag(after.erase_counts) == lag_after_erase(before.erase_counts, block)
+
+  if phase is :cleaning(job) {
+    // The old spare's last cell is the one that's sure to be left.
+    prove if frees_a_cell(ram, job) {
+      after.cells[ram.spare * block_size + block_size - 1] is :erased
     }
+
+    prove turns_until_room(Ram { ..ram, spare: block }, block) <= turns_until_room(ram, block)
   }
 }
 
@@ -183,17 +208,4 @@ spec fn outside(spare: Block, n: Int) -> Int {
 spec fn page_outside(cells: [Cell], spare: Block, n: Int) -> Page {
   opaque
   if cells.get(outside(spare, n)) is some(:written(record)) { record.page } else { 0 }
-}
-
-proof fn room_is_counted(flash: Chip, ram: Ram, block: Block, summary: Summary) {
-  require is_true_summary(flash, ram, block, summary)
-  claim (summary.current_pages < block_size)
-    == any at in 0..cell_count { at / block_size == block and not is_mapped(ram, at) }
-
-  start = block * block_size
-  prove (summary.current_pages == block_size)
-    == (is_mapped(ram, start)
-      and is_mapped(ram, start + 1)
-      and is_mapped(ram, start + 2)
-      and is_mapped(ram, start + 3))
 }
