@@ -29,7 +29,9 @@
   acknowledgment.
 - The comparison always runs the whole list on a new card with no cuts. Switching policy drops the
   cuts so far, and a write that's under way starts again.
-- A tie between blocks goes to the first one after the spare.
+- Even wear cleans a lagging block even if that frees nothing. So after many cuts in one block's
+  erase, the next write can wait for many cleanings.
+- A tie between blocks to clean goes to the first one after the spare.
 - Every key that does something pauses play, apart from the speed keys.
 - A version or an erase count that's too long for its place on the chip shows its last digits.
 - A file that can't be read, or has a bad write, stops the program before it draws, with exit code 1.

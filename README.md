@@ -38,11 +38,12 @@ become the new spare.
 |-|-|
 | Greedy | The one with the fewest current pages |
 | Round robin | The next in turn |
-| Cost-benefit | The best by pages freed × (age + 1) ÷ pages moved, so any with nothing to move is first |
+| Cost-benefit | The best by pages freed × (age + 1) ÷ pages moved |
 | Even wear | Greedy's, but blocks more than 4 erases behind the most worn go first |
 
 A block's age is the number of the host's writes that have reached the chip since its newest data,
-whether that's current or stale. A move doesn't make data any younger.
+whether that's current or stale. A move doesn't make data any younger. Cost-benefit puts a block
+with nothing to move before all others.
 
 Recovery keeps each page's highest version. Between two copies of one version it keeps the one that
 was moved less, which undoes an unfinished cleaning and gives the card its spare back. Of the
@@ -57,27 +58,39 @@ These hold for every list, every policy and any number of cuts at any steps:
 - An erase starts only if each readable page in the block has a newer version, or an equal copy, in
   another block.
 - No page is written twice between erases.
-- A cleaning starts only when a write finds no erased page outside the spare. It takes the block that
-  the table says, going by each block's true current pages, age and erases, and erases that block.
-- The counts of moves, cut-off writes, cuts and each block's erases match what the chip did. Every
-  write that the chip began is counted once, as acknowledged or as extra, unless it's under way.
+- A cut leaves the card nothing but its chip and its policy.
 - The card never jams: once the power stays on, the rest of the list gets written. A write is
   acknowledged within 49 steps under Greedy and Cost-benefit, and 126 under Round robin, counting
-  any scan. Even wear may take 126, and 11 more for each erase that each block is behind the most worn.
+  any scan. Under Even wear it's 126, and 11 more for each erase that it would take to bring every
+  block level with the most worn.
+- The counts of moves, cut-off writes, cuts and each block's erases match what the chip did. Every
+  write that the chip began is counted once, as acknowledged or as extra, unless it's under way.
 - The comparison scores each policy on the whole of the same list, with no cuts. Switching policy
   redoes the same acknowledged writes.
-- No step crashes, unless a version or a count passes 2^56. That's checked at run time.
-- A cut leaves the card nothing but its chip and its policy.
-- The recovery scan always takes the spare that's described above. It erases
-  nothing if any block is blank.
+- A cleaning starts only when a write finds no erased page outside the spare. It takes the block
+  that the table says, going by each block's true current pages, age and erases, and erases no
+  other.
+- Recovery always takes the spare that's described above, and erases nothing if any block is blank.
+
+The proofs are about the made-up chip, where a cut always leaves what it catches unreadable. They
+start from a list that has been read, and stop at the values that the screen is given.
+
+## What's checked at run time
+A step stops with an error if a version or a count would pass 2^56. It's proved that no step can
+crash in any other way.
 
 ## What's only tested
 - Reading lists, stepping back, the explanations, the keys and all that's drawn.
+- The figures that are worked out from the counts: "in all", the total erases, the worst block and
+  the gap.
+- Which erased page a write goes to.
 
-The tests also watch the first three rules from outside the card, with a cut at every step of the
-tour and with storms of random cuts. A script runs a million writes through the built program.
+The tests also watch the reads, the erases, the counters and the limit on steps from outside the
+card, with a cut at every step of the tour and with storms of random cuts. A script runs a million
+writes through the built program.
 
 ## The code
-In src/, chip.stet is the flash, card.stet its controller and card_rules.stet what the proofs know
-about that. card_progress.stet is the proof that it never jams. bench.stet adds the host, and timeline.stet steps it both ways. app.stet is the state of
-the interface, and the files whose names end in view.stet draw it.
+In src/, chip.stet is the flash and card.stet its controller. card_rules.stet is what the proofs
+know about that, and card_progress.stet is why it never jams. policy.stet picks the block to clean,
+bench.stet adds the host, and timeline.stet steps it both ways. app.stet is the state of the
+interface, and the files whose names end in view.stet draw it.

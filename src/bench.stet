@@ -23,8 +23,7 @@ pub type Bench {
   pub readonly done: Size = 0,
   // The host's own record of what it was promised.
   pub readonly acknowledged: [Value?; page_count] = [none; page_count],
-  // Whether a cut has caught the pending write after it reached the chip, so that recovery finds
-  // it.
+  // Whether a cut has caught the pending write on the chip, where recovery will find it.
   pub readonly is_ahead: Bool = false,
   pub readonly counters: Counters = Counters {},
 }

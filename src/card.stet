@@ -193,8 +193,7 @@ pub fn Card.cut_power(edit self) {
   // Nothing in RAM survives, and the chip stays as it was.
   claim @ram == Ram {} and @phase is :off and @chip.cells == old @chip.cells
 
-  // Nor does anything else, even in a field that's added later: it's a new card around the old
-  // chip.
+  // It's a new card around the old chip, so a field that's added later can't survive either.
   claim identical(self, Card { policy: old @policy, chip: @chip, phase: :off })
 
   // Outside recovery, it's the spare that a scan would find nothing current in.
