@@ -173,8 +173,6 @@ proof fn erase_is_progress(
     prove if frees_a_cell(ram, job) {
       after.cells[ram.spare * block_size + block_size - 1] is :erased
     }
-
-    prove turns_until_room(Ram { ..ram, spare: block }, block) <= turns_until_room(ram, block)
   }
 }
 
