@@ -48,3 +48,29 @@ test "the scan tells an old version from a leftover copy" {
   for _ in 3..29 { _ = run.step() }
   expect said(run).starts_with("A#3 is at 0.2 too. This one is a copy from a cleaning")
 }
+
+fn Timeline.take_steps(edit self, count: Int) {
+  for _ in 0..count { expect @step() }
+}
+
+fn Timeline.cut_and_restore(edit self) {
+  @switch_power()
+  @switch_power()
+}
+
+test "the scan doesn't take a finished cleaning's copy for a leftover" {
+  var run = Timeline.new(write_list.built_in()[1].writes, :even_wear)
+  run.take_steps(382)
+  expect run.latest is :stepped(:finished_move(19, 15, _))
+
+  // The cut leaves four copies in block 3, and recovery takes another spare. The cleaning is then
+  // done again into block 5, and this time it finishes.
+  run.cut_and_restore()
+  run.take_steps(46)
+  expect run.latest is :stepped(:finished_erase(4)) and run.bench.card.current_at(20)?.version == 17
+
+  run.cut_and_restore()
+  run.take_steps(21)
+  expect said(run)
+    == "Q#17 is at 3.0 too, and has been moved just as often. Either would do, so the map keeps the first."
+}
