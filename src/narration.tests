@@ -1,3 +1,4 @@
+import random
 import ./timeline { Timeline }
 import ./write_list
 
@@ -73,4 +74,37 @@ test "the scan doesn't take a finished cleaning's copy for a leftover" {
   run.take_steps(21)
   expect said(run)
     == "Q#17 is at 3.0 too, and has been moved just as often. Either would do, so the map keeps the first."
+}
+
+// How the label that the scan has just read compares with the one that the map had for its page.
+fn true_words(found: Record, best: Record) -> Str {
+  if found.version > best.version { return "is newer" }
+  if found.version < best.version { return "is older" }
+  if found.moves < best.moves { return "moved less, so it wins" }
+  if found.moves > best.moves { return "moved more, so it's stale" }
+  "moved just as often"
+}
+
+test "whatever was cut before, the scan gives the reason that the two labels show" {
+  var rng = random.new(1), reasons = Set<Text>()
+  for each_policy in Policy.all {
+    var run = Timeline.new(write_list.built_in()[1].writes, each_policy)
+    loop {
+      before = run.bench.card
+      if before.phase is :cleaning(_) | :moving(_, _) | :erasing and rng.below(12) == 0 {
+        run.cut_and_restore()
+        continue
+      }
+
+      if not run.step() { break }
+      :stepped(:scanned(at, _)) = run.latest else continue
+      found = before.chip.record_at(at) else continue
+      best_at = before.ram.map[found.page] else continue
+      words = true_words(found, before.chip.record_at(best_at) else panic("it's mapped"))
+      expect said(run).contains(words) and said(run).contains("at {place(best_at)}")
+      reasons.add(words)
+    }
+  }
+
+  expect reasons.size == 5
 }
