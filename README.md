@@ -46,9 +46,9 @@ whether that's current or stale. A move doesn't make data any younger. Cost-bene
 with nothing to move before all others.
 
 Recovery keeps each page's highest version. Between two copies of one version it keeps the one that
-was moved less, which undoes an unfinished cleaning and gives the card its spare back. Of the
-blocks that hold nothing current, the spare is the one with the most erased pages, or the last such
-block in a tie. It's erased first unless it's blank.
+was moved less, or the first in a tie. That undoes an unfinished cleaning, so some block always
+holds nothing current. Of those blocks, the spare is the one with the most erased pages, or the last
+in a tie. It's erased first unless it's blank.
 
 ## What's proved
 These hold for every list, every policy and any number of cuts at any steps:

@@ -50,13 +50,13 @@ pub type Event =
   | scanned(at: Address, Finding)
   | chose_spare(Block, is_blank: Bool)
 
-// What recovery made of one cell. An address is that of the best copy that it had seen before.
+// What recovery made of one cell. `best` is the best copy that it had seen before, at that address.
 pub type Finding =
   | blank
   | unreadable
   | first_copy(Record)
-  | replaces(Address, Record, is_same_version: Bool)
-  | loses_to(Address, Record, is_same_version: Bool)
+  | replaces(Address, Record, best: Record)
+  | loses_to(Address, Record, best: Record)
 
 pub type Card {
   pub readonly policy: Policy,
@@ -384,11 +384,10 @@ fn Card.scan(edit self, at: Address) -> Event {
 fn Card.judge(self, record: Record) -> Finding {
   best_at = @ram.map[record.page] else return :first_copy(record)
   best = @chip.record_at(best_at) else panic("the map points only to readable cells")
-  is_same_version = record.version == best.version
   if outranks(record, best) {
-    :replaces(best_at, record, is_same_version)
+    :replaces(best_at, record, best)
   } else {
-    :loses_to(best_at, record, is_same_version)
+    :loses_to(best_at, record, best)
   }
 }
 

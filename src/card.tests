@@ -102,7 +102,8 @@ test "the scan goes by versions, and not by where a copy is" {
   expect card.ram.map[19] == 2  // It follows the two survivors of a second cleaning.
   events = cut_and_recover(edit card)
   expect events[2] is :scanned(2, :first_copy(_))
-    and events[31] is :scanned(31, :loses_to(2, _, false))
+    and events[31]
+      is :scanned(31, :loses_to(2, Record { version: 30, .. }, Record { version: 31, .. }))
   expect card.read(19) == 3
 }
 
@@ -118,7 +119,8 @@ test "a write that reached the chip is found, though it wasn't acknowledged" {
   var card = Card.new(:greedy)
   _ = complete(edit card, 7, 10)
   take_steps(edit card, 2, Write { page: 7, value: 11 })
-  expect cut_and_recover(edit card)[1] is :scanned(1, :replaces(0, _, false))
+  expect cut_and_recover(edit card)[1]
+    is :scanned(1, :replaces(0, Record { version: 2, .. }, Record { version: 1, .. }))
   expect card.read(7) == 11
 }
 

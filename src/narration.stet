@@ -82,20 +82,25 @@ fn describe_step(event: Event, policy: Policy) -> Caption {
   }
 }
 
+const why_moves_count = "That rule lets the card undo a cleaning that's cut off."
+
+// Labels don't show which of two copies a cut left behind, so this says only how they compare.
 fn describe_finding(finding: Finding) -> Text {
   match finding {
     :blank => "This page is erased, so it has no label."
     :unreadable => "This page was torn by a cut. Its label fails its checksum, so it's skipped."
     :first_copy(record) => "{label(record)} is the first {letter(record.page)} that the scan has seen, so the map points here for now."
-    :replaces(other, record, is_same_version) => if is_same_version {
-      "{label(record)} is at {place(other)} too. This one was moved less, so it wins, which undoes the cleaning that was cut off."
-    } else {
+    :replaces(other, record, best) => if record.version > best.version {
       "{label(record)} is newer than the copy at {place(other)}, so the map points here instead."
-    }
-    :loses_to(other, record, is_same_version) => if is_same_version {
-      "{label(record)} is at {place(other)} too. This one is a copy from a cleaning that was cut off, so it's stale."
     } else {
+      "{label(record)} is at {place(other)} too. This one was moved less, so it wins. {why_moves_count}"
+    }
+    :loses_to(other, record, best) => if record.version < best.version {
       "{label(record)} is older than the copy at {place(other)}, so it's stale."
+    } else if record.moves > best.moves {
+      "{label(record)} is at {place(other)} too. This one was moved more, so it's stale. {why_moves_count}"
+    } else {
+      "{label(record)} is at {place(other)} too, and has been moved just as often. Either would do, so the map keeps the first."
     }
   }
 }

@@ -47,7 +47,7 @@ test "the scan tells an old version from a leftover copy" {
   for _ in 0..3 { _ = run.step() }
   expect said(run) == "A#3 is newer than the copy at 0.0, so the map points here instead."
   for _ in 3..29 { _ = run.step() }
-  expect said(run).starts_with("A#3 is at 0.2 too. This one is a copy from a cleaning")
+  expect said(run).starts_with("A#3 is at 0.2 too. This one was moved more, so it's stale.")
 }
 
 fn Timeline.take_steps(edit self, count: Int) {
