@@ -4,6 +4,11 @@ test "a list may have comments, blank lines, small letters and Windows line ends
   expect parse("# nothing\n").is_empty()
 }
 
+test "a comment ends at a lone carriage return" {
+  expect parse("# first\rA=1 # second\rB=2\r")
+    == [Write { page: 0, value: 1 }, Write { page: 1, value: 2 }]
+}
+
 test "a bad write is reported with its line" {
   word = each("U=1", "A=100", "A=-1", "A=+1", "A=", "=1", "A", "AB=1", "A=1=2", "é=1", "A=1,B=2")
   expect parse("A=1\n\nB=2 {word}") fails BadWrite { line_number: 3, word }
