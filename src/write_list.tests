@@ -20,6 +20,27 @@ test "what's written out reads back the same" (writes: List<Write>) {
   expect parse(writes.map(write => "{letter(write.page)}={write.value}").join(" ")) == writes
 }
 
+table LineEnd | text: Str {
+  lf          | "\n"
+  cr_lf       | "\r\n"
+  cr          | "\r"
+}
+
+data Line { writes: List<Write>, comment: Text?, end: LineEnd }
+
+// Each line starts with a space, so that an empty one can't join a CR to an LF.
+fn Line.text(self) -> Text {
+  words = @writes.map(write => "{letter(write.page)}={write.value}").join(" ")
+  remark = @comment.map(text => "#" + text.replace("\r", "").replace("\n", "")) else ""
+  " {words}{remark}{@end.text}"
+}
+
+test "no mix of comments and line ends loses a write, or miscounts the lines" (lines: List<Line>) {
+  text = lines.map(line => line.text()).join("")
+  expect parse(text) == lines.flat_map(line => line.writes)
+  expect parse(text + "Z=1") fails BadWrite { line_number: lines.size + 1, word: "Z=1" }
+}
+
 test "any text is read or refused, without a panic" (text: Text) {
   _ = parse(text) catch _ {}
 }
