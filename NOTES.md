@@ -38,4 +38,4 @@
 - Every key that does something pauses play, apart from the speed keys.
 - A version or an erase count that's too long for its place on the chip shows its last digits.
 - A file that can't be read, or has a bad write, stops the program before it draws, with exit code 1.
-  Letters may be small, and a list may be empty.
+  Letters may be small, a list may be empty, and a line may end in LF, CR LF or CR.

@@ -8,6 +8,7 @@ pub data WriteList { name: Text, writes: Frozen<List<Write>> }
 
 pub data BadWrite { line_number: Int, word: Text }
 
+const line_ends = ascii_set("\r\n")
 const letters = "ABCDEFGHIJKLMNOPQRST"
 
 // Pages are named by letters, so that nobody takes one for a place on the chip.
@@ -16,7 +17,8 @@ pub fn letter(page: Page) -> Char { Char(letters[page]) }
 // Reads writes such as `A=42`, with white space between them. A # starts a comment.
 pub fn parse(text: Str) -> List<Write> {
   var writes = List<Write>()
-  for index, line in text.trim_prefix("\u{feff}").lines() {
+  plain = text.trim_prefix("\u{feff}").replace("\r\n", "\n")
+  for index, line in plain.split_in(line_ends) {
     (content, _) = line.cut('#')
     for word in content.words() {
       writes.push(parse_write(word) else fail BadWrite { line_number: index + 1, word })
