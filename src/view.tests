@@ -158,6 +158,10 @@ test "a key that acts on the card goes back to it from any screen" {
   expect screen_after("n{each("c", "?")}{key}") == screen_after("n{key}")
 }
 
+test "a policy's number leaves the help, to show what it did to the card" {
+  expect screen_after("n x?2") == screen_after("n x2")
+}
+
 test "Esc goes back to the card" {
   var app = App.new([]), session = ui.Session.new((80, 24))
   _ = play(edit session, edit app, each("c", "?"), 0s)
