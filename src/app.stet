@@ -46,6 +46,9 @@ pub fn App.is_off(self) -> Bool { @run.bench.card.phase is :off }
 pub fn App.pace(self) -> Duration { paces[@speed] }
 
 pub fn App.apply(edit self, command: Command) {
+  // The help shows nothing of the run, so no key changes the run behind it.
+  claim if @screen is :help { identical(@run, old @run) and @selected == old @selected }
+
   // A change of speed is the only key that doesn't pause.
   if command is not (:faster | :slower | :play_or_pause) { @is_playing = false }
 
