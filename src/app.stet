@@ -72,7 +72,12 @@ pub fn App.apply(edit self, command: Command) {
     }
     :faster => @speed = min(@speed + 1, paces.size - 1)
     :slower => @speed = max(@speed - 1, 0)
-    :use_policy(chosen) => if chosen != @run.bench.card.policy { @run = @run.with_policy(chosen) }
+    :use_policy(chosen) => {
+      if chosen != @run.bench.card.policy { @run = @run.with_policy(chosen) }
+
+      // The comparison stays, since it marks the policy that's in use.
+      if @screen is :help { @screen = :card }
+    }
     :toggle_comparison => @screen = if @screen is :comparison(_) {
       :card
     } else {
