@@ -20,6 +20,14 @@ test "q quits, and the terminal is put back" {
   expect Stdout.out.contains("Flash chip")
 }
 
+test "a key that arrives just after Esc isn't lost" {
+  run_as_written()
+  Stdin.after(1s, "?")
+  Stdin.after(2s, "\x1bx")
+  Stdin.after(3s, "q")
+  expect main() == 0 and Stdout.out.contains("POWER OFF")
+}
+
 test "Ctrl-C isn't a success" {
   run_as_written()
   Stdin.after(1s, "\x03")
