@@ -65,6 +65,12 @@ test "the counters at the end of the tour" {
   expect screen.contains("6 erases, worst block 2, gap 2")
 }
 
+test "a ratio that ends in a half is rounded up, whatever its digits" {
+  // These are 51, 59 and 47 writes for 40, or 1.275, 1.475 and 1.175.
+  (key, shown) = each(("1", "1.28×"), ("2", "1.48×"), ("3", "1.18×"))
+  expect screen_after("{key}e").contains(shown) and screen_after("c").contains(shown)
+}
+
 test "moves, cut-off writes and cuts are each shown as their own number" {
   // The cuts come in the second move, in the scan, and in the write after the cleaning is redone.
   screen = screen_after("n   x  x \rn       x")
