@@ -54,11 +54,7 @@ fn story(state: App) {
 
 fn counters(run: Bench) {
   totals = Score.of(run)
-  ratio = if totals.amplification() is some(times) {
-    ", so {times.to_fixed(2)}× in all"
-  } else {
-    ""
-  }
+  ratio = if totals.amplification() is some(times) { ", so {times}× in all" } else { "" }
 
   cuts = run.counters.cuts.with_noun("power cut", "power cuts")
   counter("Next", upcoming(run))

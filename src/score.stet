@@ -51,10 +51,22 @@ fn whole_run(writes: Frozen<List<Write>>, policy: Policy) -> Bench {
   run
 }
 
+pub type Ratio = Decimal(2)
+
 // Writes on the chip for each of the host's, or none before the first of those.
-pub fn Score.amplification(self) -> F64? {
+pub fn Score.amplification(self) -> Ratio? {
+  claim (result is none) == (@host_writes == 0)
+
+  // It's the nearest hundredth, and a half goes up.
+  claim if result is some(ratio) and @host_writes > 0 and @extra_writes >= 0 {
+    (2 * ratio.units - 1) * @host_writes
+      <= 200 * (@host_writes + @extra_writes)
+      < (2 * ratio.units + 1) * @host_writes
+  }
+
   if @host_writes == 0 { return none }
-  F64(@host_writes + @extra_writes) / F64(@host_writes)
+  Ratio.from_ratio(@host_writes + @extra_writes, @host_writes, :half_up)
+    else panic("the counts are too small to overflow a ratio")
 }
 
 pub fn Score.erases(self) -> Int { @erase_counts.sum() }

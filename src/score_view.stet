@@ -46,7 +46,7 @@ pub fn show(list: WriteList, scores: [Score], chosen: Policy) {
 fn table_row(row: Score, scores: [Score], chosen: Policy) -> List<Run> {
   is_chosen = row.policy == chosen
   name = "{if is_chosen { "▶" } else { " " }}{Int(row.policy) + 1} {row.policy.title}"
-  ratio = if row.amplification() is some(times) { "{times.to_fixed(2)}×" } else { "-" }
+  ratio = if row.amplification() is some(times) { "{times}×" } else { "-" }
   [
     Run { text: name.pad_end(16), style: Style { bold: is_chosen } },
     ranked(row, scores, 14, other => other.extra_writes),

@@ -61,7 +61,7 @@ test "the counters at the end of the tour" {
   screen = screen_after("e")
   expect screen.contains("the list is finished")
     and screen.contains("40 of 40 writes, 0 power cuts")
-  expect screen.contains("11 moved + 0 cut off, so 1.27× in all")
+  expect screen.contains("11 moved + 0 cut off, so 1.28× in all")
   expect screen.contains("6 erases, worst block 2, gap 2")
 }
 
@@ -70,6 +70,8 @@ test "a ratio that ends in a half is rounded up, whatever its digits" {
   (key, shown) = each(("1", "1.28×"), ("2", "1.48×"), ("3", "1.18×"))
   expect screen_after("{key}e").contains(shown) and screen_after("c").contains(shown)
 }
+
+expect screen_after("\r").contains("so 1.00× in all")
 
 test "moves, cut-off writes and cuts are each shown as their own number" {
   // The cuts come in the second move, in the scan, and in the write after the cleaning is redone.
@@ -192,7 +194,7 @@ fn words_on(screen: Str) -> Text { screen.words().list().join(" ") }
 
 test "the comparison has each policy's totals for the whole list, whatever was cut" {
   screen = screen_after("n xc")
-  expect words_on(screen).contains("▶1 Greedy 11 1.27× 6 2 2")
+  expect words_on(screen).contains("▶1 Greedy 11 1.28× 6 2 2")
   expect words_on(screen).contains("2 Round robin 19 1.48× 8 1* 0*")
   expect words_on(screen).contains("3 Cost-benefit 7* 1.18× 5* 2 2")
   expect not screen.contains("…")
