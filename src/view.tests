@@ -234,6 +234,15 @@ test "l goes round the lists, and keeps the policy" {
   expect screen_after("cl") == screen_after("lc")
 }
 
+test "a list's long path shows its end, where the file's name is" {
+  name = "firmware-course/week-03-flash-translation/exercises/first.txt"
+  var app = App.new([WriteList { name, writes: Frozen.of([]) }])
+  var session = ui.Session.new((80, 24))
+  expect play(edit session, edit app, "", 0s).contains("/first.txt policy: Greedy")
+  expect play(edit session, edit app, "c", 0s)
+    .contains("/first.txt: 0 writes under each policy, with no cuts")
+}
+
 test "every key works on an empty list" {
   var app = App.new([WriteList { name: "empty", writes: Frozen.of([]) }])
   var session = ui.Session.new((80, 24))
