@@ -37,6 +37,7 @@
 - A tie between blocks to clean goes to the first one after the spare.
 - Every key that does something pauses play, apart from the speed keys.
 - Alt with a key counts as Esc and then that key, since a terminal sends the two alike.
-- A version or an erase count that's too long for its place on the chip shows its last digits.
+- A version or an erase count that's too long for its place on the chip shows its last digits. A
+  list's path that's too long shows its end.
 - A file that can't be read, or has a bad write, stops the program before it draws, with exit code 1.
   Letters may be small, a list may be empty, and a line may end in LF, CR LF or CR.

@@ -1,4 +1,5 @@
 // The main screen: the chip, the page map beside the host's record, the story and the counters.
+import unicode
 import extra/term_ui as ui
 import extra/tui { Run, Style }
 import ./app { App }
@@ -34,7 +35,10 @@ fn heading(state: App) {
   }
 
   ui.row(gap: 1, padding: (1, 0), () => {
-    ui.label(state.list().name, style: Style { bold: true }, width: :fill)
+    ui.with_size(height: :fixed(1), (columns, _) => {
+      ui.label(unicode.truncate_start(state.list().name, columns), style: Style { bold: true })
+    })
+
     ui.label("policy: {state.run.bench.card.policy.title}")
     ui.label(power, style: Style { color, reverse: true, bold: true })
   })

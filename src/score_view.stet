@@ -1,4 +1,5 @@
 // The screen that sets the policies side by side.
+import unicode
 import extra/term_ui as ui
 import extra/tui { Run, Style }
 import ./policy { Policy }
@@ -7,13 +8,16 @@ import ./write_list { WriteList }
 
 const muted = Style { dim: true }
 const best = Style { color: :green, bold: true }
+const screen_width = 80
 const chart_rows = 7
 const eighths = [" ", "▁", "▂", "▃", "▄", "▅", "▆", "▇", "█"]
 
 pub fn show(list: WriteList, scores: [Score], chosen: Policy) {
-  ui.column(width: :fixed(80), () => {
+  ui.column(width: :fixed(screen_width), () => {
     size = list.writes.value.size.with_noun("write", "writes")
-    ui.label(" {list.name}: {size} under each policy, with no cuts", style: Style { bold: true })
+    terms = ": {size} under each policy, with no cuts"
+    name = unicode.truncate_start(list.name, screen_width - 1 - terms.size)
+    ui.label(" {name}{terms}", style: Style { bold: true })
     ui.panel("Lower is better, and * marks the best", () => {
       ui.label(
         "                  extra writes    in all      erases   worst block    wear gap",
