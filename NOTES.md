@@ -23,7 +23,6 @@
 ## Other rules that a user would notice
 - After a cut the card stays off, so that the damage can be seen. `x` or any forward key powers it
   up and starts the scan. A cut in the scan starts it again from the first page.
-- The card answers no reads from a cut to the end of the scan.
 - Recovery's spare needn't be the one from before the cut. A half-erased block, or an unfinished
   cleaning's copies, then stay until a policy picks that block, and a later scan may map those
   copies. Round robin goes on from the new spare, so it can skip blocks.

@@ -52,9 +52,9 @@ in a tie. It's erased first unless it's blank.
 
 ## What's proved
 These hold for every list, every policy and any number of cuts at any steps:
-- Whenever the card answers reads, each page gives its last acknowledged value. The one exception is
-  a write that a cut caught after it reached the chip and before its acknowledgment. Its page gives
-  the new value from the end of the scan.
+- The card answers reads at all times, except from a cut to the end of the scan. Each page gives its
+  last acknowledged value. The one exception is a write that a cut caught after it reached the chip
+  and before its acknowledgment. Its page gives the new value from the end of the scan.
 - An erase starts only if each readable page in the block has a newer version, or an equal copy, in
   another block.
 - No page is written twice between erases.

@@ -61,6 +61,8 @@ fn Watcher.step(edit self) -> Bool {
     @was_cut_after_landing = false
   }
 
+  // Only the scan keeps the host waiting.
+  expect @bench.card.has_map() == (event is not :scanned(_, _))
   if @bench.card.has_map() { @expect_reads() }
   expect @bench.counters.moves == @copies and @bench.counters.cuts == @cuts
   expect @erases == after.erase_counts and @bench.done == @acknowledged_count

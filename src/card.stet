@@ -123,6 +123,9 @@ pub fn Card.step(edit self, offered: Write?) -> Event? {
   claim (result is none) == (old @phase is :off or (old @phase is :ready and offered is none))
   claim (@phase is :off) == (old @phase is :off)
 
+  // The card answers reads from the end of the scan, and goes on answering until the next cut.
+  claim @has_map() == ((old self).has_map() or old @phase == :scanning(cell_count))
+
   // And each step brings the write's acknowledgment nearer, so it can't clean for ever.
   claim if result is some(event) and event is not :acknowledged(_, _, _) {
     0 < @steps_left() < (old self).steps_left()
