@@ -76,8 +76,8 @@ The proofs are about the made-up chip, where a cut always leaves what it catches
 start from a list that has been read, and stop at the values that the screen is given.
 
 ## What's checked at run time
-A step stops with an error if a version or a count would pass 2^56. It's proved that no step can
-crash in any other way.
+A step stops with an error if a version or a count would pass 2^56. It's proved that no step
+forward can crash in any other way.
 
 ## What's only tested
 - Reading lists, stepping back, the explanations, the keys and all that's drawn.

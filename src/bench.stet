@@ -1,7 +1,7 @@
 // A test bench: a card, a host that sends it a list of writes, a power switch and some counters.
 // Only the card loses its power.
 import ./card { Card, Event, Ram, Write }
-import ./chip { Page, Value, page_count }
+import ./chip { Page, Value, one_more, page_count }
 import ./policy { Policy }
 
 must only panic explicitly
@@ -92,7 +92,7 @@ pub fn Bench.step(edit self) -> Event? {
   }
 
   event = try @card.step(@pending())
-  if event is :began_move(_, _, _) { @counters.moves += 1 }
+  if event is :began_move(_, _, _) { @counters.moves = one_more(@counters.moves) }
   if event is :acknowledged(_, _, _) {
     write = @writes.value[@done]
     @acknowledged[write.page] = write.value

@@ -6,7 +6,7 @@ part card_rules, card_progress
 
 import ./chip {
   Address, Block, Cell, Chip, Page, Record, Value, address_of, block_count, block_of, block_size,
-  cell_count, page_count,
+  cell_count, one_more, page_count,
 }
 import ./policy { Policy, Summary }
 
@@ -235,7 +235,7 @@ fn Card.start_write(edit self, at: Address, write: Write) -> Event {
   // in.
   claim result is :began_write(_, record) and record.version == highest_version(old @chip.cells) + 1
 
-  @ram.last_version += 1
+  @ram.last_version = one_more(@ram.last_version)
   record = Record { page: write.page, version: @ram.last_version, value: write.value }
   @chip.start_write(at, record)
   @phase = :writing(at, record)
@@ -314,8 +314,7 @@ fn Card.start_move(edit self, job: Cleaning, original: Record) -> Event {
   proved require is_unmapped(@ram, job.victim * block_size, job.victim * block_size + job.done)
   claim @steps_left() < (old self).steps_left()
 
-  var record = original
-  record.moves += 1
+  record = Record { ..original, moves: one_more(original.moves) }
   to = address_of(@ram.spare, job.moved)
   @chip.start_write(to, record)
   @phase = :moving(job, record)

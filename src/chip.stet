@@ -71,6 +71,13 @@ pub type Chip {
 
 pub fn Chip.new() -> Chip { Chip {} }
 
+// A count that's too large for a Size is the only thing that can stop a step.
+pub fn one_more(count: Size) -> Size {
+  claim result == count + 1
+
+  Size.of(count + 1) else panic("a count has passed 2^56")
+}
+
 pub fn block_of(at: Address) -> Block { at / block_size }
 
 pub fn address_of(block: Block, offset: Int) -> Address {
@@ -107,7 +114,7 @@ pub fn Chip.start_erase(edit self, block: Block) {
   }
 
   fill(edit @cells, block, :torn)
-  @erase_counts[block] += 1
+  @erase_counts[block] = one_more(@erase_counts[block])
   @work = :erasing(block)
   @history = proof_only(@history + [:began(@work)])
 }

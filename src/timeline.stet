@@ -2,6 +2,7 @@
 // switched, so going back replays it, and needs no copies of earlier states.
 import ./bench { Bench }
 import ./card { Event, Phase, Write }
+import ./chip { one_more }
 import ./policy { Policy }
 
 pub type Happening = start | stepped(Event) | power_cut(during: Phase) | power_restored
@@ -23,9 +24,11 @@ pub fn Timeline.new(writes: Frozen<List<Write>>, policy: Policy) -> Timeline {
 
 // Returns false if there was nothing to do.
 pub fn Timeline.step(edit self) -> Bool {
+  claim never panics except [one_more]
+
   event = @bench.step() else return false
   @latest = :stepped(event)
-  @position += 1
+  @position = one_more(@position)
   true
 }
 
