@@ -26,6 +26,18 @@ test "a cleaning names its policy, its block and its survivors" {
   )
 }
 
+test "each step of a cleaning, and of the write after it, names the right places" {
+  (steps, words) = each(
+    (1, "A#3 at 0.2 is still current, so the card starts to copy it to 7.0 in the spare."),
+    (2, "The copy of A#3 is complete. The map points to 7.0, so the original at 0.2 is stale."),
+    (5, "Block 0 holds nothing current, so it's safe to erase."),
+    (6, "Block 0 is blank."),
+    (7, "sends A=12. The card starts to write it to the fresh page 7.2, with the label A#29."),
+    (8, "A#29 is safe on the chip at 7.2"),
+  )
+  expect said(tour_after(first_cleaning + steps)).contains(words)
+}
+
 test "a cut says what it caught" {
   (steps, words) = each(
     (0, "the chip is unharmed"),
@@ -57,6 +69,20 @@ fn Timeline.take_steps(edit self, count: Int) {
 fn Timeline.cut_and_restore(edit self) {
   @switch_power()
   @switch_power()
+}
+
+test "a scan says what each page holds, and whether its spare needs an erase" {
+  (cut_at, steps, words) = each(
+    (3, 1, "A#1 is the first A that the scan has seen"),
+    (3, 2, "This page is erased"),
+    (1, 1, "This page was torn"),
+    (3, 33, "Block 7 holds nothing current, so it's the spare. It's already blank."),
+    (first_cleaning + 1, 33, "so it's the spare. It has to be erased first."),
+  )
+  var run = tour_after(cut_at)
+  run.cut_and_restore()
+  run.take_steps(steps)
+  expect said(run).contains(words)
 }
 
 test "the scan doesn't take a finished cleaning's copy for a leftover" {
