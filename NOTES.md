@@ -10,6 +10,12 @@
 - **Does "any moment" include the middle of a write or an erase?** Here it does. The page, or the
   whole block, is then unreadable until it's erased. A real chip can also leave pages that look
   fine and aren't, which this one never does.
+- **May Even wear hold a write up for as long as it likes?** Here it cleans a lagging block even if
+  that frees nothing. After 20 cuts in one block's erase, a write of Hot and cold waits for 51
+  cleanings, against at most 4 with no cuts. It could instead level one block for each write, and
+  close the gap more slowly.
+- **Should a run that's replaced be kept?** Here `r`, `l` and a change of policy drop the user's
+  cuts at once, and stepping back doesn't bring them back. They could be undone like a step.
 
 ## Rules that must always hold
 1. Every acknowledged write reads back correctly after a power cut, whenever it comes.
@@ -31,8 +37,6 @@
   acknowledgment.
 - The comparison always runs the whole list on a new card with no cuts. Switching policy drops the
   cuts so far, and a write that's under way starts again.
-- Even wear cleans a lagging block even if that frees nothing. So after many cuts in one block's
-  erase, the next write can wait for many cleanings.
 - A tie between blocks to clean goes to the first one after the spare.
 - Every key that does something pauses play, apart from the speed keys.
 - Alt with a key counts as Esc and then that key, since a terminal sends the two alike.

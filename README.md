@@ -65,6 +65,7 @@ These hold for every list, every policy and any number of cuts at any steps:
   block level with the most worn.
 - The counts of moves, cut-off writes, cuts and each block's erases match what the chip did. Every
   write that the chip began is counted once, as acknowledged or as extra, unless it's under way.
+  "In all" is both kinds ÷ the acknowledged ones, to the nearest hundredth, with a half rounded up.
 - The comparison scores each policy on the whole of the same list, with no cuts. Switching policy
   redoes the same acknowledged writes.
 - A cleaning starts only when a write finds no erased page outside the spare. It takes the block
@@ -81,9 +82,8 @@ forward can crash in any other way.
 
 ## What's only tested
 - Reading lists, stepping back, the explanations, the keys and all that's drawn.
-- The figures that are worked out from the counts: "in all", the total erases, the worst block and
-  the gap.
-- Which erased page a write goes to.
+- The figures that are worked out from the erase counts: the total, the worst block and the gap.
+- Which erased page a write goes to, and which of two equal copies recovery keeps.
 
 The tests also watch the reads, the erases, the counters and the limit on steps from outside the
 card, with a cut at every step of the tour and with storms of random cuts. A script runs a million
