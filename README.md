@@ -82,7 +82,7 @@ forward can crash in any other way.
 
 ## What's only tested
 - Reading lists, stepping back, the explanations, the keys and all that's drawn.
-- The figures that are worked out from the erase counts: the total, the worst block and the gap.
+- The figures that are worked out from the erase counts: the total, the most per block and the gap.
 - Which erased page a write goes to, and which of two equal copies recovery keeps.
 
 The tests also watch the reads, the erases, the counters and the limit on steps from outside the

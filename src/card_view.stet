@@ -75,7 +75,7 @@ fn counters(run: Bench) {
   erases = totals.erases().with_noun("erase", "erases")
   counter("Wear", [
     Run {
-      text: "{erases}, worst block {totals.worst_wear().with_commas()}, gap {totals.wear_gap().with_commas()}",
+      text: "{erases}, max {totals.worst_wear().with_commas()} per block, gap {totals.wear_gap().with_commas()}",
     },
   ])
 }

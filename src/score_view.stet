@@ -20,7 +20,7 @@ pub fn show(list: WriteList, scores: [Score], chosen: Policy) {
     ui.label(" {name}{terms}", style: Style { bold: true })
     ui.panel("Lower is better, and * marks the best", () => {
       ui.label(
-        "                  extra writes    in all      erases   worst block    wear gap",
+        "                  extra writes    in all    erases   max per block    wear gap",
         style: muted,
       )
       for entry in scores {
@@ -55,8 +55,8 @@ fn table_row(row: Score, scores: [Score], chosen: Policy) -> List<Run> {
     Run { text: name.pad_end(16), style: Style { bold: is_chosen } },
     ranked(row, scores, 14, other => other.extra_writes),
     Run { text: ratio.pad_start(10) },
-    ranked(row, scores, 12, other => other.erases()),
-    ranked(row, scores, 14, other => other.worst_wear()),
+    ranked(row, scores, 10, other => other.erases()),
+    ranked(row, scores, 16, other => other.worst_wear()),
     ranked(row, scores, 12, other => other.wear_gap()),
   ]
 }

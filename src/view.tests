@@ -62,7 +62,7 @@ test "the counters at the end of the tour" {
   expect screen.contains("the list is finished")
     and screen.contains("40 of 40 writes, 0 power cuts")
   expect screen.contains("11 moved + 0 cut off, so 1.28× in all")
-  expect screen.contains("6 erases, worst block 2, gap 2")
+  expect screen.contains("6 erases, max 2 per block, gap 2")
 }
 
 test "a ratio that ends in a half is rounded up, whatever its digits" {
@@ -87,7 +87,7 @@ test "each block shows its own erases, and the wear line sums them up" {
       .contains("   {erases} {if block == 7 { "spare" } else { "     " }}│")
   }
 
-  expect screen.contains("424 erases, worst block 56, gap 4")
+  expect screen.contains("424 erases, max 56 per block, gap 4")
 }
 
 test "an erase count that's too long for its place shows its last digits" {
@@ -98,7 +98,7 @@ test "an erase count that's too long for its place shows its last digits" {
   }
 
   screen = render(edit session, edit app)
-  expect screen.contains("▒▒ torn ▒▒ …012") and screen.contains("worst block 10,012")
+  expect screen.contains("▒▒ torn ▒▒ …012") and screen.contains("max 10,012 per block")
 }
 
 test "no step or cut of the tour says more than fits on the screen" {
@@ -194,6 +194,7 @@ fn words_on(screen: Str) -> Text { screen.words().list().join(" ") }
 
 test "the comparison has each policy's totals for the whole list, whatever was cut" {
   screen = screen_after("n xc")
+  expect words_on(screen).contains("extra writes in all erases max per block wear gap")
   expect words_on(screen).contains("▶1 Greedy 11 1.28× 6 2 2")
   expect words_on(screen).contains("2 Round robin 19 1.48× 8 1* 0*")
   expect words_on(screen).contains("3 Cost-benefit 7* 1.18× 5* 2 2")
