@@ -9,18 +9,20 @@ must only panic explicitly
 // Writes are counted when they start, since one that's torn wears the chip too.
 pub data Counters {
   moves: Size = 0,
-  // The host's writes that a cut caught before they were acknowledged.
+  markers: Size = 0,
+  // The host's values that a cut caught before they were acknowledged.
   lost_writes: Size = 0,
   cuts: Size = 0,
 }
 
-pub fn Counters.extra_writes(self) -> Int { @moves + @lost_writes }
+pub fn Counters.extra_writes(self) -> Int { @moves + @markers + @lost_writes }
 
 pub type Bench {
   pub readonly card: Card,
   pub readonly writes: Frozen<List<Write>>,
-  // How many of the writes have been acknowledged.
+  // How many of the writes have been acknowledged, and how many of those were deletes.
   pub readonly done: Size = 0,
+  pub readonly deletes_done: Size = 0,
   // The host's own record of what it was promised.
   pub readonly acknowledged: [Value?; page_count] = [none; page_count],
   // Whether a cut has caught the pending write on the chip, where recovery will find it.
@@ -28,12 +30,17 @@ pub type Bench {
   pub readonly counters: Counters = Counters {},
 }
   claim @done <= @writes.value.size
+  claim @deletes_done == @writes.value[..@done].count(write => write.value is none)
   claim @card.in_flight() is none or @card.in_flight() == @writes.value.get(@done)
   claim every page: Page {
     @acknowledged[page] == last_value(@writes.value[..@done], page)
   }
-  claim if @is_ahead { @done < @writes.value.size and @counters.lost_writes > 0 }
-  // Every acknowledged write is on the chip, even with the power off.
+  claim if @is_ahead {
+    @done < @writes.value.size
+      and @counters.cuts > 0
+      and (@writes.value[@done].value is none or @counters.lost_writes > 0)
+  }
+  // Every acknowledged write or delete is on the chip, even with the power off.
   claim every page: Page {
     @card.stored(page)
       == right_value(@writes.value, @done, @is_ahead or @card.phase is :written(_, _), page)
@@ -44,11 +51,12 @@ pub type Bench {
       @card.read(page) == right_value(@writes.value, @done, @is_ahead, page)
     }
   }
-  // The counters agree with the chip's own history. Each of the host's writes that it began has
+  // The counters agree with the chip's own history. Each of the host's values that it began has
   // been acknowledged, or was cut off, or is under way.
   claim @counters.moves == @card.chip.moves() and @counters.cuts == @card.chip.cuts()
+  claim @counters.markers == @card.chip.markers()
   claim @card.chip.host_writes()
-    == @done + @counters.lost_writes + Int(@card.in_flight() is not none)
+    == @done - @deletes_done + @counters.lost_writes + Int(@card.is_writing_value())
   claim @counters.lost_writes <= @counters.cuts
   claim every method {
     @writes.value == old @writes.value and @card.policy == old @card.policy
@@ -86,17 +94,22 @@ pub fn Bench.step(edit self) -> Event? {
   claim if result is none { identical(self, old self) } else { @card.phase is not :off }
 
   // Each step acknowledges the pending write, or else brings that nearer.
-  claim @done == old @done + Int(result is some(:acknowledged(_, _, _)))
+  claim @done == old @done + Int(result is some(event) and event.is_acknowledgment())
   claim if result is not none and @done == old @done {
     0 < @card.steps_left() < (old @card).steps_left()
   }
 
   event = try @card.step(@pending())
   if event is :began_move(_, _, _) { @counters.moves = one_more(@counters.moves) }
-  if event is :acknowledged(_, _, _) {
+  if event is :began_write(_, record) and record.is_marker() {
+    @counters.markers = one_more(@counters.markers)
+  }
+
+  if event.is_acknowledgment() {
     write = @writes.value[@done]
     @acknowledged[write.page] = write.value
     @done += 1
+    if write.is_delete() { @deletes_done += 1 }
     @is_ahead = false
   }
 
@@ -123,7 +136,12 @@ pub fn Bench.switch_power(edit self) {
   claim if old @card.phase is not :off { @card.phase is :off and @card.ram == Ram {} }
 
   if @card.phase is :off { return @card.restore_power() }
-  if @card.phase is :writing(_, _) | :written(_, _) { @counters.lost_writes += 1 }
+
+  // A marker was counted as extra when it began.
+  if @card.phase is :writing(_, record) | :written(_, record) and not record.is_marker() {
+    @counters.lost_writes += 1
+  }
+
   if @card.phase is :written(_, _) { @is_ahead = true }
   @counters.cuts += 1
   @card.cut_power()

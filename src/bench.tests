@@ -14,6 +14,8 @@ type Watcher {
   was_written: [Bool; cell_count] = [false; cell_count],
   chip_writes: Int = 0,
   copies: Int = 0,
+  markers: Int = 0,
+  deletes: Int = 0,
   cuts: Int = 0,
   erases: [Size; block_count] = [0; block_count],
 }
@@ -38,7 +40,11 @@ fn Watcher.step(edit self) -> Bool {
       expect not @was_written[at]
       @was_written[at] = true
       @chip_writes += 1
-      if newest_version(before.cells, record.page) == record.version { @copies += 1 }
+      if newest_version(before.cells, record.page) == record.version {
+        @copies += 1
+      } else if record.value is none {
+        @markers += 1
+      }
     }
     (:idle, :erasing(block)) => {
       @erases[block] += 1
@@ -53,10 +59,11 @@ fn Watcher.step(edit self) -> Bool {
     else => {}
   }
 
-  if event is :acknowledged(_, _, _) {
+  if event is :acknowledged(_, _, _) | :already_empty(_) {
     write = @bench.writes.value[@acknowledged_count]
     @last_acknowledged[write.page] = write.value
     @acknowledged_count += 1
+    if write.value is none { @deletes += 1 }
     @has_landed = false
     @was_cut_after_landing = false
   }
@@ -66,8 +73,10 @@ fn Watcher.step(edit self) -> Bool {
   if @bench.card.has_map() { @expect_reads() }
   expect @bench.counters.moves == @copies and @bench.counters.cuts == @cuts
   expect @erases == after.erase_counts and @bench.done == @acknowledged_count
-  if @bench.card.phase is not (:writing(_, _) | :written(_, _)) {
-    expect @chip_writes == @bench.done + @bench.counters.extra_writes()
+  expect @bench.counters.markers == @markers and @bench.deletes_done == @deletes
+  if not (@bench.card.phase is :writing(_, record) | :written(_, record)
+      and record.value is not none) {
+    expect @chip_writes == @bench.done - @deletes + @bench.counters.extra_writes()
   }
 
   true
@@ -189,4 +198,14 @@ test "a write that's cut off is counted as extra, and is sent again" {
   bench.switch_power()
   bench.finish()
   expect bench.counters == Counters { lost_writes: 1, cuts: 1 } and bench.acknowledged[0] == 5
+}
+
+test "a marker that a cut catches is counted once, and is written again only if it was torn" {
+  var bench = Bench.new(Frozen.of(write_list.parse("A=1 A=-")), :greedy)
+  (steps, markers) = each((4, 2), (5, 1))
+  for _ in 0..steps { _ = bench.step() }
+  bench.switch_power()
+  bench.switch_power()
+  bench.finish()
+  expect bench.counters == Counters { markers, cuts: 1 } and bench.deletes_done == 1
 }

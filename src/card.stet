@@ -12,7 +12,10 @@ import ./policy { Policy, Summary }
 
 must only panic explicitly
 
-pub data Write { page: Page, value: Value }
+// A write with no value is a delete.
+pub data Write { page: Page, value: Value? }
+
+pub fn Write.is_delete(self) -> Bool { @value is none }
 
 pub data Ram {
   map: [Address?; page_count] = [none; page_count],
@@ -42,6 +45,8 @@ pub type Event =
   | began_write(at: Address, Record)
   | finished_write(at: Address, Record)
   | acknowledged(at: Address, Record, stale: Address?)
+  // A delete was acknowledged at once, since its page had no value.
+  | already_empty(Page)
   | chose_victim(Block, survivors: Int)
   | began_move(from: Address, to: Address, Record)
   | finished_move(from: Address, to: Address, Record)
@@ -49,6 +54,8 @@ pub type Event =
   | finished_erase(Block)
   | scanned(at: Address, Finding)
   | chose_spare(Block, is_blank: Bool)
+
+pub fn Event.is_acknowledgment(self) -> Bool { self is :acknowledged(_, _, _) | :already_empty(_) }
 
 // What recovery made of one cell. `best` is the best copy that it had seen before, at that address.
 pub type Finding =
@@ -84,6 +91,10 @@ pub spec fn Card.in_flight(self) -> Write? {
   }
 }
 
+pub spec fn Card.is_writing_value(self) -> Bool {
+  @in_flight() is some(write) and write.value is not none
+}
+
 spec fn newest(cells: [Cell], page: Page) -> Record? {
   claim if result is some(record) { record.page == page and cells.has(:written(record)) }
   claim every cell in cells {
@@ -104,7 +115,7 @@ spec fn newest(cells: [Cell], page: Page) -> Record? {
 // The map is incomplete from a cut to the end of the scan, so the card answers no reads then.
 pub fn Card.has_map(self) -> Bool { @phase is not (:off | :scanning(_)) }
 
-// Returns none for a page that has never been written.
+// Returns none for a page that has never been written, or has been deleted since.
 pub fn Card.read(self, page: Page) -> Value? {
   require @has_map()
   claim if @phase is not :written(_, _) { result == @stored(page) }
@@ -127,7 +138,7 @@ pub fn Card.step(edit self, offered: Write?) -> Event? {
   claim @has_map() == ((old self).has_map() or old @phase == :scanning(cell_count))
 
   // And each step brings the write's acknowledgment nearer, so it can't clean for ever.
-  claim if result is some(event) and event is not :acknowledged(_, _, _) {
+  claim if result is some(event) and not event.is_acknowledgment() {
     0 < @steps_left() < (old self).steps_left()
   }
 
@@ -148,13 +159,24 @@ pub fn Card.step(edit self, offered: Write?) -> Event? {
 
   // A write is acknowledged only once it's on the chip.
   claim (result is some(:acknowledged(_, _, _))) == (old @phase is :written(_, _))
-  claim if result is some(:acknowledged(_, _, _)) {
+  claim if result is some(event) and event.is_acknowledgment() {
     offered is some(write) and @stored(write.page) == write.value and @in_flight() is none
   }
 
+  // Deleting a page that has no value takes one step, and changes nothing.
+  claim (result is some(:already_empty(_)))
+    == (old @phase is :ready
+      and offered is some(write)
+      and write.value is none
+      and (old self).stored(write.page) is none)
+  claim if result is some(:already_empty(_)) { identical(self, old self) }
+
   // The events tell of every write that the chip begins.
   claim @chip.moves() == (old @chip).moves() + Int(result is some(:began_move(_, _, _)))
-  claim @chip.host_writes() == (old @chip).host_writes() + Int(@phase is :writing(_, _))
+  claim @chip.host_writes()
+    == (old @chip).host_writes() + Int(@phase is :writing(_, record) and record.value is not none)
+  claim @chip.markers()
+    == (old @chip).markers() + Int(@phase is :writing(_, record) and record.value is none)
   claim @chip.cuts() == (old @chip).cuts()
 
   // A cleaning starts only when a write has nowhere to go, and takes the policy's block.
@@ -178,6 +200,7 @@ pub fn Card.step(edit self, offered: Write?) -> Event? {
   match @phase {
     :ready => {
       write = try offered
+      if write.is_delete() and @read(write.page) is none { return :already_empty(write.page) }
       at = @fresh_cell() else return @start_cleaning()
       @start_write(at, write)
     }

@@ -1,7 +1,7 @@
 // Steps until the write is acknowledged, and returns what happened.
-fn complete(edit card: Card, page: Page, value: Value) -> List<Event> {
+fn complete(edit card: Card, page: Page, value: Value?) -> List<Event> {
   var events = List<Event>()
-  while events.last() is not some(:acknowledged(_, _, _)) {
+  while not (events.last() is some(last) and last.is_acknowledgment()) {
     events.push(card.step(Write { page, value }) else panic("the card ignored a write"))
     expect events.size < 500
   }
@@ -32,6 +32,35 @@ test "a second write goes to a fresh cell, and leaves the first one stale" {
     == [:began_write(1, second), :finished_write(1, second), :acknowledged(1, second, 0)]
   expect card.read(7) == 11
   expect card.chip.record_at(0)?.value == 10 and card.current_at(0) is none
+}
+
+test "a delete writes a marker with the next version, as a write would" {
+  var card = Card.new(:greedy)
+  _ = complete(edit card, 7, 10)
+  marker = Record { page: 7, version: 2, value: none }
+  expect complete(edit card, 7, none)
+    == [:began_write(1, marker), :finished_write(1, marker), :acknowledged(1, marker, 0)]
+  expect card.read(7) is none and card.current_at(1) == marker
+}
+
+test "a delete waits for a cleaning, and counts for its block's pages and for ages" {
+  var card = full_card(:greedy)
+  events = complete(edit card, 19, none)
+  expect events[0] == :chose_victim(0, 2)
+  expect events[7] == :began_write(30, Record { page: 19, version: 29, value: none })
+  expect card.summaries()[7] == Summary { current_pages: 3, age: 0, erases: 0 }
+  expect card.summaries()[6].age == 1
+}
+
+test "deleting an empty page takes one step, even on a card with no room" {
+  var card = Card.new(:greedy)
+  for _ in 0..26 { _ = complete(edit card, 0, 1) }
+  _ = complete(edit card, 1, 1)
+  _ = complete(edit card, 1, none)
+  before = card
+  page: Page = each(1, 2)
+  expect card.fresh_cell() is none and complete(edit card, page, none) == [:already_empty(page)]
+  expect card.chip.cells == before.chip.cells and card.ram == before.ram
 }
 
 test "cleaning moves the survivors to the spare before it erases" {

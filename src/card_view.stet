@@ -9,7 +9,7 @@ import ./chip_view
 import ./narration { place }
 import ./score { Score }
 import ./timeline { Timeline }
-import ./write_list { letter }
+import ./write_list { letter, spelling, value_text }
 
 const muted = Style { dim: true }
 const writes_shown = 9
@@ -87,10 +87,7 @@ fn counter(name: Str, runs: [Run]) {
 fn upcoming(run: Bench) -> List<Run> {
   var runs = List<Run>()
   for index, write in run.writes.value[run.done..].first_items(writes_shown) {
-    runs.push(Run {
-      text: "{letter(write.page)}={write.value}",
-      style: Style { reverse: index == 0 },
-    })
+    runs.push(Run { text: spelling(write), style: Style { reverse: index == 0 } })
 
     runs.push(Run { text: " " })
   }
@@ -126,10 +123,6 @@ fn map_row(run: Timeline, page: Page) -> List<Run> {
     Run { text: "{promised.pad_start(5)} " },
     verdict(run.bench, page),
   ]
-}
-
-fn value_text(value: chip.Value?) -> Text {
-  if value is some(number) { "{number}" } else { "-" }
 }
 
 fn verdict(run: Bench, page: Page) -> Run {

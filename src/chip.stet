@@ -20,8 +20,11 @@ pub type Page = Int where 0 <= it < page_count
 pub type Value = Int where 0 <= it <= 99
 
 // A value and its label. Each of the host's writes gets a higher version. A copy that cleaning
-// makes keeps the version, and counts one more move.
-pub data Record { page: Page, version: Size, moves: Size = 0, value: Value }
+// makes keeps the version, and counts one more move. A record with no value is a marker, which
+// says that its page was deleted.
+pub data Record { page: Page, version: Size, moves: Size = 0, value: Value? }
+
+pub fn Record.is_marker(self) -> Bool { @value is none }
 
 // A cell is torn from the start of a write or an erase to its end, and stays so if that never
 // comes.
@@ -148,9 +151,22 @@ fn fill(edit cells: [Cell; cell_count], block: Block, cell: Cell) {
   for offset in 0..block_size { cells[address_of(block, offset)] = cell }
 }
 
-// The writes that the chip has begun, finished or not: the host's own, and copies of earlier ones.
+// The writes that the chip has begun, finished or not: the host's values, the markers for its
+// deletes, and copies of either.
 pub spec fn Chip.host_writes(self) -> Int {
-  @history.count(incident => incident is :began(:writing(_, record)) and record.moves == 0)
+  @history.count(
+    incident => incident is :began(:writing(_, record))
+      and record.moves == 0
+      and record.value is not none
+  )
+}
+
+pub spec fn Chip.markers(self) -> Int {
+  @history.count(
+    incident => incident is :began(:writing(_, record))
+      and record.moves == 0
+      and record.value is none
+  )
 }
 
 pub spec fn Chip.moves(self) -> Int {

@@ -78,8 +78,12 @@ fn cell_text(device: Card, at: Address, look: Look) -> Text {
 }
 
 fn record_text(record: Record) -> Text {
-  label = "{letter(record.page)}#{last_digits(record.version, 4)}{if record.moves > 0 { "′" } else { "" }}"
-  label.pad_end(cell_width - 3) + "{record.value}".pad_start(2)
+  value = if record.value is some(number) { "{number}".pad_start(2) } else { "del" }
+  prime = if record.moves > 0 { "′" } else { "" }
+
+  // Only a marker that has been moved leaves too little room for four digits.
+  version = last_digits(record.version, if record.is_marker() and record.moves > 0 { 3 } else { 4 })
+  "{letter(record.page)}#{version}{prime}".pad_end(cell_width - 1 - value.size) + value
 }
 
 // Fits a number into `width` columns. Its last digits are the ones that tell it from its neighbors.
@@ -93,6 +97,7 @@ fn is_subject(latest: Happening, at: Address) -> Bool {
   match event {
     :began_write(target, _) | :finished_write(target, _) | :scanned(target, _) => at == target
     :acknowledged(target, _, stale) => at == target or stale == at
+    :already_empty(_) => false
     :began_move(from, to, _) | :finished_move(from, to, _) => at == from or at == to
     :chose_victim(block, _)
       | :began_erase(block)

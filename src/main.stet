@@ -12,7 +12,7 @@ import ./write_list { WriteList }
 
 // Steps writes through a made-up flash card. Press ? for the keys.
 data Options {
-  files: List<cli.File>,  // lists of writes, such as A=42 B=7, with pages A to T and values 0 to 99
+  files: List<cli.File>,  // lists such as A=42 B=7 A=-, with pages A to T, and values 0 to 99 or -
 }
 
 Options is cli.Cli { files as "FILE" }

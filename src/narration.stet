@@ -3,7 +3,7 @@ import ./card { Event, Finding, Phase }
 import ./chip { Address, Record, block_of, block_size }
 import ./policy { Policy }
 import ./timeline { Happening }
-import ./write_list { letter }
+import ./write_list { letter, value_text }
 
 pub data Caption { title: Text, body: Text }
 
@@ -38,7 +38,7 @@ pub fn describe(happening: Happening, policy: Policy) -> Caption {
 fn describe_step(event: Event, policy: Policy) -> Caption {
   match event {
     :began_write(at, record) => caption("Write, step 1 of 3", [
-      "The host sends {letter(record.page)}={record.value}. The card starts to write it to the",
+      "The host sends {letter(record.page)}={value_text(record.value)}. The card starts to write it to the",
       "fresh page {place(at)}, with the label {label(record)}. A cut now would tear that page.",
     ])
     :finished_write(at, record) => caption("Write, step 2 of 3", [
@@ -52,6 +52,10 @@ fn describe_step(event: Event, policy: Policy) -> Caption {
       } else {
         "It's the first copy of {letter(record.page)}, so nothing goes stale."
       },
+    ])
+    :already_empty(page) => caption("Delete, in one step", [
+      "The host sends {letter(page)}=-. {letter(page)} already reads -, so there's no value to hide.",
+      "The delete is acknowledged at once, and nothing is written or cleaned.",
     ])
     :chose_victim(block, survivors) => caption("Cleaning", [
       "Only the spare has fresh pages left. {policy.title} takes {policy.rule}.",

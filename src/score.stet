@@ -12,10 +12,10 @@ pub data Score {
 }
 
 pub fn Score.of(run: Bench) -> Score {
-  claim result.policy == run.card.policy and result.host_writes == run.done
+  claim result.policy == run.card.policy and result.host_writes == run.done - run.deletes_done
 
-  // Every write that the chip began is counted once, apart from a host's write that's under way.
-  claim result.host_writes + result.extra_writes + Int(run.card.in_flight() is not none)
+  // Every write that the chip began is counted once, apart from a host's value that's under way.
+  claim result.host_writes + result.extra_writes + Int(run.card.is_writing_value())
     == run.card.chip.history.count(incident => incident is :began(:writing(_, _)))
   claim every block in 0..block_count {
     result.erase_counts[block]
@@ -24,7 +24,7 @@ pub fn Score.of(run: Bench) -> Score {
 
   Score {
     policy: run.card.policy,
-    host_writes: run.done,
+    host_writes: run.done - run.deletes_done,
     extra_writes: run.counters.extra_writes(),
     erase_counts: run.card.chip.erase_counts,
   }

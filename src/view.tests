@@ -17,6 +17,15 @@ fn screen_after(typed: Str) -> Text {
   render(edit session, edit app)
 }
 
+// The same, on a list of the test's own.
+fn screen_on(list: Str, typed: Str) -> Text {
+  writes = write_list.parse(list) catch _ { panic("the test's list is valid") }
+  var app = App.new([WriteList { name: "list", writes: Frozen.of(writes) }])
+  var session = ui.Session.new((80, 24))
+  session.send_keys(typed)
+  render(edit session, edit app)
+}
+
 test "a write fills a fresh page in three steps" {
   expect screen_after("").contains("0 ·········· ··········")
   expect screen_after(" ").contains("0▶░ writing░ ··········")
@@ -256,6 +265,30 @@ test "a version that's too long for its cell shows its last digits" {
   var app = App.new([WriteList { name: "long", writes: Frozen.of(writes) }])
   var session = ui.Session.new((80, 24))
   expect play(edit session, edit app, "e", 0s).contains("●A#…345 99")
+}
+
+test "a delete takes three steps, and leaves a marker until the page is written again" {
+  expect screen_on("A=1 A=-", "     ").contains("Next  A=- ")
+  screen = screen_on("A=1 A=-", "      ")
+  expect screen.contains("0▶×A#1     1▶●A#2   del ··········") and screen.contains("is finished")
+  expect screen.contains("A → 0.1     -    - ") and screen.contains("2.00× in all")
+
+  rewritten = screen_on("A=1 A=- A=2", "e")
+  expect rewritten.contains("0 ×A#1     1▶×A#2   del▶●A#3     2 ··········")
+  expect rewritten.contains("A → 0.2     2    2 ✓") and rewritten.contains("1.50× in all")
+}
+
+test "a delete of an empty page takes one step, and Enter stops after it" {
+  list = "a=- B=1 B=- B=-"
+  expect screen_on(list, " ".repeat(7)).contains("Next  B=- ")
+  screen = screen_on(list, " ".repeat(8))
+  expect screen.contains("0 ×B#1     1 ●B#2   del ··········") and screen.contains("is finished")
+  expect screen_on(list, "\r") == screen_on(list, " ") and screen_on(list, "\r\r\r\r") == screen
+}
+
+test "a marker's long version leaves room for del" {
+  start = "B=1 ".repeat(1199) + "A=1 B=1 B=1 B=1 A=- "
+  expect screen_on(start, "e").contains("●A#1204del")
 }
 
 // The screen would stay up after a panic in the real program, but here one fails the test.

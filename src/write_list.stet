@@ -14,7 +14,15 @@ const letters = "ABCDEFGHIJKLMNOPQRST"
 // Pages are named by letters, so that nobody takes one for a place on the chip.
 pub fn letter(page: Page) -> Char { Char(letters[page]) }
 
-// Reads writes such as `A=42`, with white space between them. A # starts a comment.
+// A write as a list has it, such as `A=42` or `A=-`.
+pub fn spelling(write: Write) -> Text { "{letter(write.page)}={value_text(write.value)}" }
+
+pub fn value_text(value: Value?) -> Text {
+  if value is some(number) { "{number}" } else { "-" }
+}
+
+// Reads writes such as `A=42` and deletes such as `A=-`, with white space between them. A # starts
+// a comment.
 pub fn parse(text: Str) -> List<Write> {
   var writes = List<Write>()
   plain = text.trim_prefix("\u{feff}").replace("\r\n", "\n")
@@ -32,6 +40,7 @@ fn parse_write(word: Str) -> Write? {
   (name, some(digits)) = word.cut('=') else return none
   if name.size != 1 { return none }
   page = try Page.of(try letters.find(name[0].upper_ascii()))
+  if digits == "-" { return Write { page, value: none } }
   Write { page, value: try Value.of(try digits.parse_digits(10)) }
 }
 

@@ -4,20 +4,38 @@ test "a list may have comments, blank lines, small letters and Windows line ends
   expect parse("# nothing\n").is_empty()
 }
 
+test "a dash deletes" {
+  expect parse("a=- T=-#") == [Write { page: 0, value: none }, Write { page: 19, value: none }]
+}
+
 test "a comment ends at a lone carriage return" {
   expect parse("# first\rA=1 # second\rB=2\r")
     == [Write { page: 0, value: 1 }, Write { page: 1, value: 2 }]
 }
 
 test "a bad write is reported with its line" {
-  word = each("U=1", "A=100", "A=-1", "A=+1", "A=", "=1", "A", "AB=1", "A=1=2", "é=1", "A=1,B=2")
+  word = each(
+    "U=1",
+    "A=100",
+    "A=-1",
+    "A=--",
+    "U=-",
+    "A=+1",
+    "A=",
+    "=1",
+    "A",
+    "AB=1",
+    "A=1=2",
+    "é=1",
+    "A=1,B=2",
+  )
   expect parse("A=1\n\nB=2 {word}") fails BadWrite { line_number: 3, word }
 }
 
 expect parse("A=99999999999999999999999") fails BadWrite { line_number: 1, .. }
 
 test "what's written out reads back the same" (writes: List<Write>) {
-  expect parse(writes.map(write => "{letter(write.page)}={write.value}").join(" ")) == writes
+  expect parse(writes.map(write => spelling(write)).join(" ")) == writes
 }
 
 table LineEnd | text: Str {
@@ -30,7 +48,7 @@ data Line { writes: List<Write>, comment: Text?, end: LineEnd }
 
 // Each line starts with a space, so that an empty one can't join a CR to an LF.
 fn Line.text(self) -> Text {
-  words = @writes.map(write => "{letter(write.page)}={write.value}").join(" ")
+  words = @writes.map(write => spelling(write)).join(" ")
   remark = @comment.map(text => "#" + text.replace("\r", "").replace("\n", "")) else ""
   " {words}{remark}{@end.text}"
 }
