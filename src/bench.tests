@@ -1,5 +1,5 @@
-// These tests watch the chip from outside, and judge it by the words of the spec. They don't use
-// the card's map, or its idea of which copy is current.
+// These tests watch the chip from outside, and judge it by the words of the spec. They work out
+// what's current from the labels, and never take that from the card's map.
 import random
 import ./chip { Cell, block_count, block_size, cell_count }
 import ./write_list
@@ -30,9 +30,19 @@ fn newest_version(cells: [Cell], page: Page) -> Int? {
     .max()
 }
 
+fn has_value(cells: [Cell], page: Page) -> Bool {
+  cells.any(cell => cell is :written(r) and r.page == page and r.value is not none)
+}
+
+// A page's newest version is current, unless it's a marker with no older value left.
+fn current_version(cells: [Cell], page: Page) -> Int? {
+  if has_value(cells, page) { newest_version(cells, page) } else { none }
+}
+
 // Takes a step, checks every rule, and returns false if there was nothing to do.
 fn Watcher.step(edit self) -> Bool {
   before = @bench.card.chip
+  map_before = @bench.card.ram.map
   event = @bench.step() else return false
   after = @bench.card.chip
   match (before.work, after.work) {
@@ -41,6 +51,7 @@ fn Watcher.step(edit self) -> Bool {
       @was_written[at] = true
       @chip_writes += 1
       if newest_version(before.cells, record.page) == record.version {
+        expect current_version(before.cells, record.page) == record.version
         @copies += 1
       } else if record.value is none {
         @markers += 1
@@ -49,7 +60,9 @@ fn Watcher.step(edit self) -> Bool {
     (:idle, :erasing(block)) => {
       @erases[block] += 1
       for page in 0..page_count {
-        expect newest_version(after.cells, page) == newest_version(before.cells, page)
+        if current_version(before.cells, page) is some(version) {
+          expect newest_version(after.cells, page) == version
+        }
       }
     }
     (:writing(_, record), :idle) if record.moves == 0 => @has_landed = true
@@ -71,6 +84,12 @@ fn Watcher.step(edit self) -> Bool {
   // Only the scan keeps the host waiting.
   expect @bench.card.has_map() == (event is not :scanned(_, _))
   if @bench.card.has_map() { @expect_reads() }
+  match event {
+    :began_erase(_) => expect @bench.card.ram.map == map_before
+    :finished_write(_, _) | :scanned(_, _) => {}
+    else => @expect_map()
+  }
+
   expect @bench.counters.moves == @copies and @bench.counters.cuts == @cuts
   expect @erases == after.erase_counts and @bench.done == @acknowledged_count
   expect @bench.counters.markers == @markers and @bench.deletes_done == @deletes
@@ -89,6 +108,14 @@ fn Watcher.expect_reads(self) {
     right = if @was_cut_after_landing and sent?.page == page { sent?.value } else { promised }
     expect @bench.card.read(page) == right
     expect @bench.check(page) == if right == promised { :as_acknowledged } else { :ahead }
+  }
+}
+
+fn Watcher.expect_map(self) {
+  flash = @bench.card.chip
+  for page, entry in @bench.card.ram.map {
+    mapped = if entry is some(at) { flash.record_at(at)?.version } else { none }
+    expect mapped == current_version(flash.cells, page) and (entry is none) == (mapped is none)
   }
 }
 
@@ -155,6 +182,40 @@ test "a storm of cuts, in scans and erases too, loses nothing and jams nothing" 
   }
 
   expect watcher.bench.done > 100 and watcher.bench.counters.cuts == 500
+  watcher.finish()
+}
+
+// The start of the tour, which fills the card, and then writes of which about a third are deletes.
+fn with_deletes(edit rng: random.Rng, count: Int) -> Frozen<List<Write>> {
+  var writes = copy built_in(0).value[..28]
+  for _ in 0..count {
+    page = rng.below(if rng.below(2) == 0 { 4 } else { page_count })
+    writes.push(Write { page, value: if rng.below(3) == 0 { none } else { rng.below(100) } })
+  }
+
+  Frozen.of(writes)
+}
+
+test "a cut at any step among deletes loses nothing and brings nothing back" {
+  var rng = random.new(1)
+  var watcher = watch(with_deletes(edit rng, 40), each(Policy.all))
+  watcher.take_steps(28 * 3)
+  while watcher.step() {
+    var branch = copy watcher
+    branch.cut()
+    branch.finish()
+  }
+}
+
+test "a storm of cuts among deletes brings nothing back and jams nothing" {
+  var rng = random.new(each(1..=5))
+  var watcher = watch(with_deletes(edit rng, 1000), each(Policy.all))
+  for _ in 0..500 {
+    watcher.take_steps(scan_steps - 3 + rng.below(20))
+    watcher.cut()
+  }
+
+  expect watcher.deletes > 50
   watcher.finish()
 }
 

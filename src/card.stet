@@ -40,6 +40,9 @@ pub type Phase =
 // `done` of the victim's cells have been dealt with, and `moved` of those are now in the spare.
 pub data Cleaning { victim: Block, done: Int = 0, moved: Int = 0 }
 
+// For each cell, whether it holds a marker that has just gone stale.
+pub type Released = [Bool; cell_count]
+
 // What a step did.
 pub type Event =
   | began_write(at: Address, Record)
@@ -51,9 +54,9 @@ pub type Event =
   | began_move(from: Address, to: Address, Record)
   | finished_move(from: Address, to: Address, Record)
   | began_erase(Block)
-  | finished_erase(Block)
+  | finished_erase(Block, Released)
   | scanned(at: Address, Finding)
-  | chose_spare(Block, is_blank: Bool)
+  | chose_spare(Block, is_blank: Bool, Released)
 
 pub fn Event.is_acknowledgment(self) -> Bool { self is :acknowledged(_, _, _) | :already_empty(_) }
 
@@ -376,8 +379,25 @@ fn Card.finish_erase(edit self) -> Event {
   claim @steps_left() < (old self).steps_left()
 
   @chip.finish()
+  released = release_markers(edit @ram, @chip)
   @phase = :ready
-  :finished_erase(@ram.spare)
+  :finished_erase(@ram.spare, released)
+}
+
+// Empties the map's entry for each marker that has no older value left to hide.
+fn release_markers(edit ram: Ram, flash: Chip) -> Released {
+  var released = [false; cell_count]
+  for page in 0..page_count {
+    at = ram.map[page] else continue
+    if flash.record_at(at) is some(record)
+        and record.is_marker()
+        and not flash.has_older_value(record) {
+      ram.map[page] = none
+      released[at] = true
+    }
+  }
+
+  released
 }
 
 // The higher version wins. Between copies of one version, the one that was moved less wins, which
@@ -427,6 +447,8 @@ fn Card.choose_spare(edit self) -> Event {
   // Recovery wears no block if one is blank already.
   claim (@phase is :ready) == any block in 0..block_count { is_blank_from(@chip.cells, block, 0) }
 
+  // This comes first, since a block that holds only stale markers can be the spare.
+  released = release_markers(edit @ram, @chip)
   var best: Block? = none
   for block in 0..block_count {
     invariant if best is some(chosen) { chosen < block and is_free(@ram, chosen) }
@@ -436,7 +458,7 @@ fn Card.choose_spare(edit self) -> Event {
       }
     }
 
-    if @holds_current(block) { continue }
+    if @ram.points_into(block) { continue }
     if best is some(other) and @chip.erased_count(other) > @chip.erased_count(block) { continue }
     best = block
   }
@@ -446,9 +468,9 @@ fn Card.choose_spare(edit self) -> Event {
   prove is_blank == is_blank_from(@chip.cells, spare, 0)
   @ram.spare = spare
   @phase = if is_blank { :ready } else { :spare_is_dirty }
-  :chose_spare(spare, is_blank)
+  :chose_spare(spare, is_blank, released)
 }
 
-fn Card.holds_current(self, block: Block) -> Bool {
-  @ram.map.any(entry => entry is some(at) and block_of(at) == block)
+fn Ram.points_into(self, block: Block) -> Bool {
+  @map.any(entry => entry is some(at) and block_of(at) == block)
 }

@@ -1,3 +1,5 @@
+const no_markers: Released = [false; cell_count]
+
 // Steps until the write is acknowledged, and returns what happened.
 fn complete(edit card: Card, page: Page, value: Value?) -> List<Event> {
   var events = List<Event>()
@@ -74,7 +76,7 @@ test "cleaning moves the survivors to the spare before it erases" {
     :began_move(3, 29, second),
     :finished_move(3, 29, second),
     :began_erase(0),
-    :finished_erase(0),
+    :finished_erase(0, no_markers),
     :began_write(30, Record { page: 19, version: 29, value: 99 }),
   ]
   expect card.ram.spare == 0 and card.read(2) == 2 and card.read(3) == 3
@@ -121,7 +123,7 @@ test "the scan rebuilds what the RAM held" {
   var card = full_card(:greedy)
   _ = complete(edit card, 19, 99)
   before = card.ram
-  expect cut_and_recover(edit card).last() == :chose_spare(0, true)
+  expect cut_and_recover(edit card).last() == :chose_spare(0, true, no_markers)
   expect card.ram == before
 }
 
@@ -158,7 +160,7 @@ test "a cut among the moves undoes the cleaning, and the spare is erased again" 
   before = card.chip.cells
   take_steps(edit card, each(2..=5), Write { page: 19, value: 99 })
   expect cut_and_recover(edit card)[cell_count..]
-    == [:chose_spare(7, false), :began_erase(7), :finished_erase(7)]
+    == [:chose_spare(7, false, no_markers), :began_erase(7), :finished_erase(7, no_markers)]
   expect card.chip.cells == before
 }
 
@@ -166,7 +168,7 @@ test "after a cut in the erase, the moved copies count and the erase is done aga
   var card = full_card(:greedy)
   take_steps(edit card, 6, Write { page: 19, value: 99 })
   expect cut_and_recover(edit card)[cell_count..]
-    == [:chose_spare(0, false), :began_erase(0), :finished_erase(0)]
+    == [:chose_spare(0, false, no_markers), :began_erase(0), :finished_erase(0, no_markers)]
   expect card.ram.map[2] == 28 and card.read(2) == 2 and card.chip.erase_counts[0] == 2
 }
 
@@ -185,7 +187,7 @@ test "fifty cuts that each tear a move don't use up the card's room" {
 test "recovery takes the last blank block as the spare, and erases nothing" {
   var card = Card.new(:greedy)
   for _ in 0..each(0..=28) { _ = complete(edit card, 0, 1) }
-  expect cut_and_recover(edit card)[cell_count..] == [:chose_spare(7, true)]
+  expect cut_and_recover(edit card)[cell_count..] == [:chose_spare(7, true, no_markers)]
 }
 
 test "with no blank block, recovery takes the last of those with the most erased pages" {
@@ -197,7 +199,7 @@ test "with no blank block, recovery takes the last of those with the most erased
   // A cut in the move leaves block 7 three erased pages. After one in the erase, it holds the copy.
   (steps, spare) = each((2, 7), (4, 5))
   take_steps(edit card, steps, Write { page: 0, value: 2 })
-  expect cut_and_recover(edit card)[cell_count] == :chose_spare(spare, false)
+  expect cut_and_recover(edit card)[cell_count] == :chose_spare(spare, false, no_markers)
 }
 
 test "a block's age is the writes since its newest data, which neither a move nor a cut changes" {
@@ -221,4 +223,39 @@ test "stale data counts toward a block's age" {
   pages: [Page] = [0, 1, 2, 3, 3, 4]
   for page in pages { _ = complete(edit card, page, 1) }
   expect card.summaries()[0] == Summary { current_pages: 3, age: 2, erases: 0 }
+}
+
+test "a marker is moved even if its last older value is in the same block, and then goes stale" {
+  var card = Card.new(:round_robin)
+  _ = complete(edit card, 1, 1)
+  _ = complete(edit card, 1, none)
+  for _ in 2..28 { _ = complete(edit card, 0, 1) }
+  events = complete(edit card, 0, 2)
+  expect events[1] is :began_move(1, 28, Record { page: 1, value: none, .. })
+  expect events[4] is :finished_erase(0, released) and released.find(true) == 28
+  expect card.ram.map[1] is none
+}
+
+test "a scan lets markers go before it chooses the spare, and versions go on from what it found" {
+  // Block 0 has page 1's only value. Block 6 has its marker, version 25, and three torn cells.
+  var card = Card.new(:round_robin)
+  _ = complete(edit card, 1, 1)
+  _ = complete(edit card, 2, 1)
+  for _ in 2..24 { _ = complete(edit card, 0, 1) }
+  _ = complete(edit card, 1, none)
+  for _ in 0..3 {
+    take_steps(edit card, 1, Write { page: 0, value: 2 })
+    _ = cut_and_recover(edit card)
+  }
+
+  // Page 2 moves to block 7, and the cut comes in block 0's erase.
+  take_steps(edit card, 4, Write { page: 0, value: 2 })
+  expect card.phase is :erasing and card.ram.map[1] == 24
+  expect cut_and_recover(edit card)[cell_count] is :chose_spare(6, false, released)
+    and released.find(true) == 24
+  expect card.read(1) is none and card.ram.last_version == 25
+
+  // Recovery has erased the marker, so a second scan finds no trace of it.
+  _ = cut_and_recover(edit card)
+  expect card.read(1) is none and card.ram.last_version == 24
 }

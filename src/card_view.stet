@@ -4,7 +4,7 @@ import extra/term_ui as ui
 import extra/tui { Run, Style }
 import ./app { App }
 import ./bench { Bench }
-import ./chip { Page, page_count }
+import ./chip { Page, cell_count, page_count }
 import ./chip_view
 import ./narration { place }
 import ./score { Score }
@@ -112,7 +112,7 @@ fn map_row(run: Timeline, page: Page) -> List<Run> {
   entry = if device.ram.map[page] is some(at) { "→ {place(at)}" } else { "  -  " }
   reads = if device.has_map() { value_text(device.read(page)) } else { "?" }
   promised = value_text(run.bench.acknowledged[page])
-  style = if just_mapped(run) == page {
+  style = if was_just_changed(run, page) {
     Style { color: :yellow, bold: true }
   } else {
     Style { dim: device.ram.map[page] is none }
@@ -137,12 +137,15 @@ fn verdict(run: Bench, page: Page) -> Run {
   }
 }
 
-// The page whose entry the last step changed.
-fn just_mapped(run: Timeline) -> Page? {
-  :stepped(event) = run.latest else return none
+// Whether the last step changed a page's entry.
+fn was_just_changed(run: Timeline, page: Page) -> Bool {
+  :stepped(event) = run.latest else return false
   match event {
-    :acknowledged(_, record, _) | :finished_move(_, _, record) => record.page
-    :scanned(_, :first_copy(record) | :replaces(_, record, _)) => record.page
-    else => none
+    :acknowledged(_, record, _) | :finished_move(_, _, record) => record.page == page
+    :scanned(_, :first_copy(record) | :replaces(_, record, _)) => record.page == page
+    :finished_erase(_, released) | :chose_spare(_, _, released) => any at in 0..cell_count {
+      released[at] and run.bench.card.chip.record_at(at)?.page == page
+    }
+    else => false
   }
 }

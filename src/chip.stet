@@ -97,6 +97,16 @@ pub fn Chip.erased_count(self, block: Block) -> Int {
   @cells[block * block_size..(block + 1) * block_size].count(cell => cell is :erased)
 }
 
+// Whether a marker still has an older value of its page to hide.
+pub fn Chip.has_older_value(self, marker: Record) -> Bool {
+  @cells.any(
+    cell => cell is :written(other)
+      and other.page == marker.page
+      and other.version < marker.version
+      and not other.is_marker()
+  )
+}
+
 pub fn Chip.start_write(edit self, at: Address, record: Record) {
   proved require @work is :idle and @cells[at] is :erased
 
@@ -109,10 +119,11 @@ pub fn Chip.start_write(edit self, at: Address, record: Record) {
 pub fn Chip.start_erase(edit self, block: Block) {
   proved require @work is :idle
 
-  // A block is never erased while it holds the only current copy of a page.
+  // A block is never erased while it holds the only current copy of a page. A marker can also go
+  // once no value of its page is left anywhere.
   proved require every at in 0..cell_count {
     if at / block_size == block and @cells[at] is :written(record) {
-      survives_outside(@cells, block, record)
+      survives_outside(@cells, block, record) or not holds_value(@cells, record.page)
     }
   }
 
@@ -191,6 +202,12 @@ pub spec fn survives_outside(cells: [Cell; cell_count], block: Int, record: Reco
       and other.page == record.page
       and (other.version > record.version
         or (other.version == record.version and other.value == record.value))
+  }
+}
+
+pub spec fn holds_value(cells: [Cell; cell_count], page: Page) -> Bool {
+  any at in 0..cell_count {
+    cells[at] is :written(record) and record.page == page and record.value is not none
   }
 }
 

@@ -99,10 +99,9 @@ fn is_subject(latest: Happening, at: Address) -> Bool {
     :acknowledged(target, _, stale) => at == target or stale == at
     :already_empty(_) => false
     :began_move(from, to, _) | :finished_move(from, to, _) => at == from or at == to
-    :chose_victim(block, _)
-      | :began_erase(block)
-      | :finished_erase(block)
-      | :chose_spare(block, _) => block_of(at) == block
+    :chose_victim(block, _) | :began_erase(block) => block_of(at) == block
+    :finished_erase(block, released) | :chose_spare(block, _, released) =>
+      block_of(at) == block or released[at]
   }
 }
 

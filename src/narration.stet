@@ -73,12 +73,12 @@ fn describe_step(event: Event, policy: Policy) -> Caption {
       "Block {block} holds nothing current, so it's safe to erase. All of its pages go at once,",
       "and the block wears a little.",
     ])
-    :finished_erase(block) => caption("Erasing", [
+    :finished_erase(block, _) => caption("Erasing", [
       "Block {block} is blank. It's kept as the spare, so that the next cleaning has somewhere",
       "to move survivors.",
     ])
     :scanned(at, finding) => caption("Recovery: reading {place(at)}", [describe_finding(finding)])
-    :chose_spare(block, is_blank) => caption("Recovery: the map is rebuilt", [
+    :chose_spare(block, is_blank, _) => caption("Recovery: the map is rebuilt", [
       "The host can read again: compare its record with the card's answers on the right.",
       "Block {block} holds nothing current, so it's the spare.",
       if is_blank { "It's already blank." } else { "It has to be erased first." },

@@ -94,7 +94,8 @@ test "the scan doesn't take a finished cleaning's copy for a leftover" {
   // done again into block 5, and this time it finishes.
   run.cut_and_restore()
   run.take_steps(46)
-  expect run.latest is :stepped(:finished_erase(4)) and run.bench.card.current_at(20)?.version == 17
+  expect run.latest is :stepped(:finished_erase(4, _))
+    and run.bench.card.current_at(20)?.version == 17
 
   run.cut_and_restore()
   run.take_steps(21)

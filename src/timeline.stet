@@ -72,7 +72,7 @@ pub fn Timeline.jump(edit self, goal: Goal) {
 fn reaches(event: Event, goal: Goal) -> Bool {
   match goal {
     // The end of a scan is worth a stop too, to see what was recovered.
-    :next_write => event.is_acknowledgment() or event is :chose_spare(_, _)
+    :next_write => event.is_acknowledgment() or event is :chose_spare(_, _, _)
     :next_cleaning => event is :chose_victim(_, _)
     :end => false
   }

@@ -73,7 +73,7 @@ test "jumps stop at a write, a cleaning, the end of a scan and the end of the li
   expect timeline.latest is :power_cut(:cleaning(_))
   timeline.switch_power()
   timeline.jump(:next_write)
-  expect timeline.latest is :stepped(:chose_spare(7, true))
+  expect timeline.latest is :stepped(:chose_spare(7, true, _))
   timeline.jump(:end)
   expect timeline.bench.done == 40
 }

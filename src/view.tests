@@ -286,9 +286,39 @@ test "a delete of an empty page takes one step, and Enter stops after it" {
   expect screen_on(list, "\r") == screen_on(list, " ") and screen_on(list, "\r\r\r\r") == screen
 }
 
+// A's marker is all that's current in block 1, while A#1 stays in block 0 with B, C and D.
+const moved_marker = """
+  A=1 B=1 C=1 D=1 A=- E=1 E=2 E=3
+  F=1 G=1 H=1 I=1 J=1 K=1 L=1 M=1 N=1 O=1 P=1 Q=1 R=1 S=1 T=1
+  F=2 J=2 N=2 R=2 E=4 T=2 B=2 C=2 D=2
+  """
+
+test "a marker is moved while its old value is readable, and goes stale when that's erased" {
+  expect screen_on(moved_marker, "n")
+    .contains("1▶●A#5   del▶×E#6     1▶×E#7     2▶×E#8     3    0 clean")
+  expect screen_on(moved_marker, "n\r").contains("7 ●A#5′  del")
+  expect screen_on(moved_marker, "n\rxx\r").contains("A → 7.0     -    - ")
+  screen = screen_on(moved_marker, "n\rxx\re")
+  expect screen.contains("0 ·········· ·········· ·········· ··········    1 spare")
+  expect screen.contains("7 ×A#5′  del") and screen.contains("A   -       -    - ")
+}
+
+test "a marker stays current until the erase ends, or until the scan after a cut in it" {
+  erasing = screen_on(moved_marker, "nn   ")
+  expect erasing.contains("0▶░ erasing░") and erasing.contains("7 ●A#5′  del")
+  expect screen_on(moved_marker, "nn    ").contains("7▶×A#5′  del")
+  expect screen_on(moved_marker, "nn    {left}") == erasing
+
+  expect screen_on(moved_marker, "nn   xx{" ".repeat(32)}").contains("7 ●A#5′  del")
+  recovered = screen_on(moved_marker, "nn   xx\r")
+  expect recovered.contains("0▶▒▒ torn ▒▒") and recovered.contains("7▶×A#5′  del")
+  expect recovered.contains("A   -       -    - ")
+}
+
 test "a marker's long version leaves room for del" {
-  start = "B=1 ".repeat(1199) + "A=1 B=1 B=1 B=1 A=- "
+  start = "B=1 ".repeat(1202) + "A=1 A=- "
   expect screen_on(start, "e").contains("●A#1204del")
+  expect screen_on(start + "B=1 ".repeat(28), "2e").contains("A#…04′del")
 }
 
 // The screen would stay up after a panic in the real program, but here one fails the test.
