@@ -45,7 +45,7 @@ fn heading(state: App) {
 }
 
 fn story(state: App) {
-  caption = narration.describe(state.run.latest, state.run.bench.card.policy)
+  caption = narration.describe(state.run.latest, state.run.bench)
   border = Style { color: if state.is_off() { :red } else { :cyan } }
   ui.panel(
     caption.title,

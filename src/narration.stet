@@ -1,7 +1,7 @@
 // Says in plain words what the last step did, and why.
-import ./card { Event, Finding, Phase }
-import ./chip { Address, Record, block_of, block_size }
-import ./policy { Policy }
+import ./bench { Bench }
+import ./card { Event, Finding, Phase, Released }
+import ./chip { Address, Block, Chip, Record, block_of, block_size, cell_count }
 import ./timeline { Happening }
 import ./write_list { letter, value_text }
 
@@ -16,13 +16,14 @@ fn caption(title: Str, sentences: [Text]) -> Caption {
   Caption { title, body: sentences.join(" ") }
 }
 
-pub fn describe(happening: Happening, policy: Policy) -> Caption {
+// `run` is as the happening left it.
+pub fn describe(happening: Happening, run: Bench) -> Caption {
   match happening {
     :start => caption("A new card", [
       "A flash page can't be overwritten until its whole block is erased, so every write goes to a",
       "fresh page. Press Space to take a step, and x to cut the power whenever you like.",
     ])
-    :stepped(event) => describe_step(event, policy)
+    :stepped(event) => describe_marker_step(event, run.card.chip) else describe_step(event, run)
     :power_cut(phase) => caption("Power cut", [
       "The map was in RAM, and it's gone.",
       damage(phase),
@@ -35,11 +36,12 @@ pub fn describe(happening: Happening, policy: Policy) -> Caption {
   }
 }
 
-fn describe_step(event: Event, policy: Policy) -> Caption {
+fn describe_step(event: Event, run: Bench) -> Caption {
+  device = run.card
   match event {
     :began_write(at, record) => caption("Write, step 1 of 3", [
-      "The host sends {letter(record.page)}={value_text(record.value)}. The card starts to write it to the",
-      "fresh page {place(at)}, with the label {label(record)}. A cut now would tear that page.",
+      "The host sends {letter(record.page)}={value_text(record.value)}. The card starts to write it",
+      "to the fresh page {place(at)}, with the label {label(record)}. A cut now would tear that page.",
     ])
     :finished_write(at, record) => caption("Write, step 2 of 3", [
       "{label(record)} is safe on the chip at {place(at)}, but the map doesn't point to it yet,",
@@ -47,18 +49,27 @@ fn describe_step(event: Event, policy: Policy) -> Caption {
     ])
     :acknowledged(at, record, stale) => caption("Write, step 3 of 3", [
       "The map points {letter(record.page)} to {place(at)}, and the write is acknowledged.",
-      if stale is some(before) {
-        "The old copy at {place(before)} is now stale. It takes up room until its block is erased."
-      } else {
-        "It's the first copy of {letter(record.page)}, so nothing goes stale."
+      match stale {
+        some(before) if device.chip.record_at(before)?.is_marker() == true =>
+          "The marker at {place(before)} is now stale, since this write outranks every older value."
+        some(before) => "The old copy at {place(before)} is now stale. It takes up room until its block is erased."
+        // A deleted page can lose its entry, so this may not be its first write.
+        none if run.deletes_done > 0 =>
+          "{letter(record.page)} had no entry in the map, so nothing goes stale."
+        none => "It's the first copy of {letter(record.page)}, so nothing goes stale."
       },
     ])
     :already_empty(page) => caption("Delete, in one step", [
-      "The host sends {letter(page)}=-. {letter(page)} already reads -, so there's no value to hide.",
-      "The delete is acknowledged at once, and nothing is written or cleaned.",
+      "The host sends {letter(page)}=-. {letter(page)} already reads -, since the map",
+      if device.ram.map[page] is some(at) {
+        "points to its marker at {place(at)}."
+      } else {
+        "has no entry for it."
+      },
+      "So the delete is acknowledged at once, and nothing is written or cleaned.",
     ])
     :chose_victim(block, survivors) => caption("Cleaning", [
-      "Only the spare has fresh pages left. {policy.title} takes {policy.rule}.",
+      "Only the spare has fresh pages left. {device.policy.title} takes {device.policy.rule}.",
       "That's block {block}, with {survivors.with_noun("survivor", "survivors")} to move first.",
     ])
     :began_move(from, to, record) => caption("Cleaning: moving a survivor", [
@@ -73,17 +84,108 @@ fn describe_step(event: Event, policy: Policy) -> Caption {
       "Block {block} holds nothing current, so it's safe to erase. All of its pages go at once,",
       "and the block wears a little.",
     ])
+    :finished_erase(block, released) if released.has(true) => caption("Erasing", [
+      "Block {block} is blank, and is kept as the spare.",
+      describe_release(released, device.chip),
+    ])
     :finished_erase(block, _) => caption("Erasing", [
       "Block {block} is blank. It's kept as the spare, so that the next cleaning has somewhere",
       "to move survivors.",
     ])
-    :scanned(at, finding) => caption("Recovery: reading {place(at)}", [describe_finding(finding)])
-    :chose_spare(block, is_blank, _) => caption("Recovery: the map is rebuilt", [
-      "The host can read again: compare its record with the card's answers on the right.",
+    :scanned(at, finding) => caption(
+      "Recovery: reading {place(at)}",
+      [describe_finding(finding)] + marker_remark(at, device.chip),
+    )
+    :chose_spare(block, is_blank, released) => caption("Recovery: the map is rebuilt", [
+      if released.has(true) {
+        describe_release(released, device.chip)
+      } else {
+        "The host can read again: compare its record with the card's answers on the right."
+      },
       "Block {block} holds nothing current, so it's the spare.",
       if is_blank { "It's already blank." } else { "It has to be erased first." },
     ])
   }
+}
+
+// Returns none unless the step writes or moves a marker.
+fn describe_marker_step(event: Event, flash: Chip) -> Caption? {
+  match event {
+    :began_write(at, record) if record.is_marker() => caption("Delete, step 1 of 3", [
+      "The host sends {letter(record.page)}=-. A delete that's kept only in RAM is lost at a cut, and",
+      "the scan brings the old value back. So the card starts to write the marker {label(record)} to",
+      "the fresh page {place(at)}.",
+    ])
+    :finished_write(at, record) if record.is_marker() => caption("Delete, step 2 of 3", [
+      "The marker {label(record)} is safe on the chip at {place(at)}, but the map doesn't point to it",
+      "yet, and the host hasn't been told.",
+    ])
+    :acknowledged(at, record, some(before)) if record.is_marker() => caption(
+      "Delete, step 3 of 3",
+      [
+        "The map points {letter(record.page)} to the marker at {place(at)}, and the delete is acknowledged.",
+        "The value at {place(before)} is now stale, so no cleaning will move it. The marker stays until",
+        "every older value is erased.",
+      ],
+    )
+    :began_move(from, to, record) if record.is_marker() => caption("Cleaning: moving a marker", [
+      "The marker {label(record)} at {place(from)} is still current, because",
+      "{reason_to_keep(record, block_of(from), flash)}. Without the marker, a scan could",
+      "bring that back. The card starts to copy it to {place(to)}.",
+    ])
+    :finished_move(from, to, record) if record.is_marker() => caption("Cleaning: moving a marker", [
+      "The copy of the marker {label(record)} is complete. The map points to {place(to)}, so the",
+      "original at {place(from)} is stale. It counts as a move, like any other, and is shown as ′.",
+    ])
+    else => none
+  }
+}
+
+// Names the newest of the values that a marker hides. One that will outlast this cleaning goes
+// first.
+fn reason_to_keep(marker: Record, victim: Block, flash: Chip) -> Text {
+  var hidden = List<(Address, Record)>()
+  for at in 0..cell_count {
+    if flash.record_at(at) is some(record)
+        and record.page == marker.page
+        and not record.is_marker() {
+      hidden.push((at, record))
+    }
+  }
+
+  (at, record) = hidden.max_by(((at, record)) => (block_of(at) != victim, record.version))
+    else panic("a marker is moved only while it has an older value")
+  "the old value {label(record)} is still readable at {place(at)}"
+}
+
+// More letters than this wouldn't fit beside the rest of a caption.
+const max_letters = 6
+
+fn describe_release(released: Released, flash: Chip) -> Text {
+  var letters = List<Text>(), name = ""
+  for at in 0..cell_count {
+    if released[at] and flash.record_at(at) is some(marker) {
+      letters.push("{letter(marker.page)}")
+      name = "{label(marker)} at {place(at)}"
+    }
+  }
+
+  if letters.size == 1 {
+    return "The marker {name} goes stale and leaves the map, since no older value of {letters[0]} is left."
+  }
+
+  markers = if letters.size <= max_letters {
+    "The markers for {letters.sorted().join(", ")}"
+  } else {
+    "{letters.size} markers"
+  }
+
+  "{markers} go stale and leave the map, since no older value of theirs is left."
+}
+
+fn marker_remark(at: Address, flash: Chip) -> List<Text> {
+  if flash.record_at(at)?.is_marker() != true { return [] }
+  ["It's a marker, whose label counts like any other."]
 }
 
 const why_moves_count = "That rule lets the card undo a cleaning that's cut off."
@@ -111,6 +213,8 @@ fn describe_finding(finding: Finding) -> Text {
 
 fn damage(phase: Phase) -> Text {
   match phase {
+    :writing(at, record) if record.is_marker() => "The marker at {place(at)} is torn, so the old value stands. The host will send the delete again."
+    :written(_, record) if record.is_marker() => "The marker {label(record)} reached the chip, but the host wasn't told, so it will send that delete again."
     :writing(at, record) => "Page {place(at)} is torn. {label(record)} was never acknowledged, so the host will send it again."
     :written(_, record) => "{label(record)} reached the chip, but the host wasn't told, so it will send that write again."
     :cleaning(job) =>

@@ -1,6 +1,9 @@
 import random
+import extra/tui
+import ./card { Write }
 import ./timeline { Timeline }
 import ./write_list
+import ./policy { Policy }
 
 fn tour_after(steps: Int) -> Timeline {
   var run = Timeline.new(write_list.built_in()[0].writes, :greedy)
@@ -8,7 +11,7 @@ fn tour_after(steps: Int) -> Timeline {
   run
 }
 
-fn said(run: Timeline) -> Text { describe(run.latest, run.bench.card.policy).body }
+fn said(run: Timeline) -> Text { describe(run.latest, run.bench).body }
 
 // The tour's first 28 writes take three steps each.
 const first_cleaning = 28 * 3 + 1
@@ -134,4 +137,140 @@ test "whatever was cut before, the scan gives the reason that the two labels sho
   }
 
   expect reasons.size == 5
+}
+
+fn run_of(list: Str, policy: Policy = :greedy) -> Timeline {
+  writes = write_list.parse(list) catch _ { panic("the test's list is valid") }
+  Timeline.new(Frozen.of(writes), policy)
+}
+
+test "each step of a delete says what it does, and why" {
+  (steps, words) = each(
+    (1, "A already reads -, since the map has no entry for it."),
+    (5, "kept only in RAM is lost at a cut"),
+    (5, "starts to write the marker A#2 to the fresh page 0.1."),
+    (6, "The marker A#2 is safe on the chip at 0.1"),
+    (7, "to the marker at 0.1, and the delete is acknowledged. The value at 0.0 is now stale"),
+    (4, "A had no entry in the map, so nothing goes stale."),
+    (8, "since the map points to its marker at 0.1. So the delete is acknowledged at once"),
+    (11, "The marker at 0.1 is now stale, since this write outranks every older value."),
+  )
+  var run = run_of("A=- A=1 A=- A=- A=2")
+  run.take_steps(steps)
+  expect said(run).contains(words)
+}
+
+test "a cut says what became of a marker" {
+  (steps, words) = each(
+    (4, "The marker at 0.1 is torn, so the old value stands."),
+    (5, "The marker A#2 reached the chip, but the host wasn't told"),
+  )
+  var run = run_of("A=1 A=-")
+  run.take_steps(steps)
+  run.switch_power()
+  expect said(run).contains(words)
+}
+
+test "the scan says when it reads a marker" {
+  var run = run_of("A=1 A=-")
+  run.jump(:end)
+  run.cut_and_restore()
+  run.take_steps(1)
+  expect not said(run).contains("marker")
+  run.take_steps(1)
+  expect said(run).starts_with("A#2 is newer than the copy at 0.0")
+    and said(run).contains("It's a marker")
+}
+
+test "a marker's move names the value that needs it, and one in another block if there is one" {
+  // Round robin's first cleaning takes block 0, and greedy's takes block 1.
+  (policy, start, words) = each(
+    (
+      Policy.round_robin,
+      "A=1 A=2 A=- B=1 C=1 D=1 E=1 F=1",
+      "A#3 at 0.2 is still current, because the old value A#2 is still readable at 0.1.",
+    ),
+    (
+      Policy.greedy,
+      "A=1 B=1 C=1 D=1 A=2 A=3 A=4 A=-",
+      "A#8 at 1.3 is still current, because the old value A#1 is still readable at 0.0.",
+    ),
+  )
+  var run = run_of(
+    "{start} G=1 H=1 T=1 T=1 I=1 J=1 T=1 T=1 K=1 L=1 T=1 T=1 M=1 N=1 T=1 T=1 O=1 P=1 T=1 T=1 T=1",
+    policy,
+  )
+  run.jump(:next_cleaning)
+  run.take_steps(1)
+  expect said(run).contains(words) and said(run).ends_with("copy it to 7.0.")
+  run.take_steps(1)
+  expect said(run).starts_with("The copy of the marker")
+}
+
+test "the end of an erase or a scan says which markers go stale, and why" {
+  (start, words) = each(
+    (
+      "A=1 T=1 T=1 T=1 A=- T=1 T=1 T=1",
+      "The marker A#5 at 1.0 goes stale and leaves the map, since no older value of A is left.",
+    ),
+    (
+      "A=1 B=1 T=1 T=1 B=- A=- T=1 T=1",
+      "The markers for A, B go stale and leave the map, since no older value of theirs is left.",
+    ),
+  )
+  var run = run_of(start + " T=1".repeat(21), :round_robin)
+  run.jump(:next_cleaning)
+  run.take_steps(1)
+  if each(false, true) {
+    run.take_steps(1)
+  } else {
+    run.cut_and_restore()
+    run.jump(:next_write)
+  }
+
+  expect said(run).contains(words)
+}
+
+// Makes each version as long as those of a list of a million.
+fn with_long_versions(text: Str) -> Text {
+  parts = text.split('#').list()
+  parts[0] + parts[1..].map(part => "#9999999" + part[part.bytes.skip(0, digits)..]).join("")
+}
+
+const digits = ascii_set("0123456789")
+
+test "among deletes and cuts, every caption fits the four lines of its panel" {
+  var rng = random.new(1), writes = List<Write>(), captions = Set<Text>()
+  for index in 0..600 {
+    // Runs of deletes let many markers go stale at once.
+    is_delete = rng.below(8) < if index / 30 % 2 == 0 { 1 } else { 7 }
+    writes.push(Write { page: rng.below(20), value: if is_delete { none } else { 99 } })
+  }
+
+  var run = Timeline.new(Frozen.of(writes), each(Policy.all))
+  while run.bench.pending() is not none {
+    if run.bench.card.phase is :off or rng.below(40) == 0 {
+      run.switch_power()
+    } else {
+      run.take_steps(1)
+    }
+
+    captions.add(with_long_versions(said(run)))
+  }
+
+  for text in captions { expect tui.wrap([tui.Run { text }], 54).size <= 4 }
+  expect captions.any(
+    text => text.starts_with("The markers for") and text.contains("it's the spare")
+  )
+}
+
+test "too many stale markers to name are counted" {
+  var run = run_of(["A", "B", "C", "D", "E", "F", "G"].map(name => "{name}=1 {name}=-").join(" "))
+  run.jump(:end)
+  flash = run.bench.card.chip
+  var released = [false; cell_count]
+  for index in 0..6 { released[2 * index + 1] = true }
+  expect describe_release(released, flash).starts_with("The markers for A, B, C, D, E, F go stale")
+  released[13] = true
+  expect describe_release(released, flash).starts_with("7 markers go stale")
 }
