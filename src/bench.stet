@@ -25,6 +25,8 @@ pub type Bench {
   pub readonly deletes_done: Size = 0,
   // The host's own record of what it was promised.
   pub readonly acknowledged: [Value?; page_count] = [none; page_count],
+  // The record is none both for a deleted page and for an untouched one. This tells them apart.
+  pub readonly has_promise: [Bool; page_count] = [false; page_count],
   // Whether a cut has caught the pending write on the chip, where recovery will find it.
   pub readonly is_ahead: Bool = false,
   pub readonly counters: Counters = Counters {},
@@ -108,6 +110,7 @@ pub fn Bench.step(edit self) -> Event? {
   if event.is_acknowledgment() {
     write = @writes.value[@done]
     @acknowledged[write.page] = write.value
+    @has_promise[write.page] = true
     @done += 1
     if write.is_delete() { @deletes_done += 1 }
     @is_ahead = false

@@ -3,16 +3,19 @@ import unicode
 import extra/term_ui as ui
 import extra/tui { Run, Style }
 import ./app { App }
-import ./bench { Bench }
+import ./bench { Bench, Counters }
 import ./chip { Page, cell_count, page_count }
 import ./chip_view
 import ./narration { place }
-import ./score { Score }
+import ./score { Ratio, Score }
 import ./timeline { Timeline }
-import ./write_list { letter, spelling, value_text }
+import ./write_list { WriteList, letter, spelling, value_text }
 
 const muted = Style { dim: true }
 const writes_shown = 9
+
+// The columns that a line of counters has, after its name.
+const counter_width = 51
 
 pub fn show(state: App) {
   ui.row(() => {
@@ -20,7 +23,7 @@ pub fn show(state: App) {
       heading(state)
       chip_view.show(state.run)
       story(state)
-      counters(state.run.bench)
+      counters(state.run.bench, state.list())
     })
 
     page_map(state.run)
@@ -56,28 +59,56 @@ fn story(state: App) {
   )
 }
 
-fn counters(run: Bench) {
+fn counters(run: Bench, list: WriteList) {
   totals = Score.of(run)
-  ratio = if totals.amplification() is some(times) { ", so {times}× in all" } else { "" }
-
-  cuts = run.counters.cuts.with_noun("power cut", "power cuts")
-  counter("Next", upcoming(run))
-  counter("Done", [
-    Run {
-      text: "{run.done.with_commas()} of {run.writes.value.size.with_commas()} writes, {cuts}",
-    },
-  ])
-  counter("Extra", [
-    Run {
-      text: "{run.counters.moves.with_commas()} moved + {run.counters.lost_writes} cut off{ratio}",
-    },
-  ])
   erases = totals.erases().with_noun("erase", "erases")
+  counter("Next", upcoming(run))
+  counter("Done", [Run { text: progress(run, list) }])
+  counter("Extra", [Run { text: extras(run.counters, totals.amplification(), list.has_deletes()) }])
   counter("Wear", [
     Run {
       text: "{erases}, max {totals.worst_wear().with_commas()} per block, gap {totals.wear_gap().with_commas()}",
     },
   ])
+}
+
+fn progress(run: Bench, list: WriteList) -> Text {
+  done = run.done - run.deletes_done
+  writes = "{done.with_commas()} of {list.value_count().with_commas()} writes"
+  cuts = run.counters.cuts.with_noun("power cut", "power cuts")
+  if not list.has_deletes() { return "{writes}, {cuts}" }
+
+  deletes = "{run.deletes_done.with_commas()} of {list.deletes.with_commas()} deletes"
+  first_that_fits([
+    "{writes}, {deletes}, {cuts}",
+    "{writes}, {deletes}, {run.counters.cuts.with_noun("cut", "cuts")}",
+    "{done.with_noun("write", "writes")}, {run.deletes_done.with_noun("delete", "deletes")}, {cuts}",
+  ])
+}
+
+fn extras(counts: Counters, amplification: Ratio?, has_deletes: Bool) -> Text {
+  moved = "{counts.moves.with_commas()} moved"
+  cut_off = "{counts.lost_writes} cut off"
+  (in_all, ratio) = if amplification is some(times) {
+    (", so {times}× in all", ", {times}×")
+  } else {
+    ("", "")
+  }
+
+  if not has_deletes { return "{moved} + {cut_off}{in_all}" }
+
+  markers = counts.markers.with_noun("marker", "markers")
+  first_that_fits([
+    "{moved} + {markers} + {cut_off}{in_all}",
+    "{moved} + {markers} + {cut_off}{ratio}",
+    "{counts.moves} moved, {markers.replace(",", "")}, {cut_off}{ratio}",
+  ])
+}
+
+// The screen has no row to spare, so a long list's counters have shorter wordings.
+fn first_that_fits(wordings: [Text]) -> Text {
+  wordings.first_where(text => unicode.display_width(text) <= counter_width)
+    else wordings[wordings.size - 1]
 }
 
 fn counter(name: Str, runs: [Run]) {
@@ -129,7 +160,7 @@ fn verdict(run: Bench, page: Page) -> Run {
   if not run.card.has_map() { return Run { text: "" } }
   match run.check(page) {
     :as_acknowledged => Run {
-      text: if run.acknowledged[page] is none { "" } else { "✓" },
+      text: if run.has_promise[page] { "✓" } else { "" },
       style: Style { color: :green },
     }
     :ahead => Run { text: "+", style: Style { color: :yellow, bold: true } }

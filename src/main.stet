@@ -37,7 +37,7 @@ fn run_on_screen(edit app: App) -> ui.Ending {
 
 fn load(path: Path) -> WriteList {
   writes = write_list.parse(io.read_text(path))
-  WriteList { name: "{path.display()}", writes: Frozen.of(writes) }
+  WriteList("{path.display()}", writes)
 }
 
 fn main() -> u8 {

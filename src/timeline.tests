@@ -9,7 +9,8 @@ fn expect_same(a: Timeline, b: Timeline) {
   expect a.latest == b.latest and a.position == b.position and a.switches == b.switches
   expect a.bench.writes.value == b.bench.writes.value and a.bench.done == b.bench.done
   expect a.bench.acknowledged == b.bench.acknowledged and a.bench.counters == b.bench.counters
-  expect a.bench.is_ahead == b.bench.is_ahead
+  expect a.bench.is_ahead == b.bench.is_ahead and a.bench.deletes_done == b.bench.deletes_done
+  expect a.bench.has_promise == b.bench.has_promise
   first = a.bench.card
   second = b.bench.card
   expect first.policy == second.policy and first.phase == second.phase and first.ram == second.ram

@@ -20,7 +20,7 @@ fn screen_after(typed: Str) -> Text {
 // The same, on a list of the test's own.
 fn screen_on(list: Str, typed: Str) -> Text {
   writes = write_list.parse(list) catch _ { panic("the test's list is valid") }
-  var app = App.new([WriteList { name: "list", writes: Frozen.of(writes) }])
+  var app = App.new([WriteList("list", writes)])
   var session = ui.Session.new((80, 24))
   session.send_keys(typed)
   render(edit session, edit app)
@@ -246,7 +246,7 @@ test "l goes round the lists, and keeps the policy" {
 
 test "a list's long path shows its end, where the file's name is" {
   name = "firmware-course/week-03-flash-translation/exercises/first.txt"
-  var app = App.new([WriteList { name, writes: Frozen.of([]) }])
+  var app = App.new([WriteList(name, [])])
   var session = ui.Session.new((80, 24))
   expect play(edit session, edit app, "", 0s).contains("/first.txt policy: Greedy")
   expect play(edit session, edit app, "c", 0s)
@@ -254,7 +254,7 @@ test "a list's long path shows its end, where the file's name is" {
 }
 
 test "every key works on an empty list" {
-  var app = App.new([WriteList { name: "empty", writes: Frozen.of([]) }])
+  var app = App.new([WriteList("empty", [])])
   var session = ui.Session.new((80, 24))
   expect play(edit session, edit app, " \rnex \r2{left}p", 1s).contains("0 of 0 writes")
   expect words_on(play(edit session, edit app, "c", 0s)).contains("1 Greedy 0* - 0* 0* 0*")
@@ -262,7 +262,7 @@ test "every key works on an empty list" {
 
 test "a version that's too long for its cell shows its last digits" {
   writes = List.filled(12_345, Write { page: 0, value: 99 })
-  var app = App.new([WriteList { name: "long", writes: Frozen.of(writes) }])
+  var app = App.new([WriteList("long", writes)])
   var session = ui.Session.new((80, 24))
   expect play(edit session, edit app, "e", 0s).contains("●A#…345 99")
 }
@@ -271,7 +271,9 @@ test "a delete takes three steps, and leaves a marker until the page is written 
   expect screen_on("A=1 A=-", "     ").contains("Next  A=- ")
   screen = screen_on("A=1 A=-", "      ")
   expect screen.contains("0▶×A#1     1▶●A#2   del ··········") and screen.contains("is finished")
-  expect screen.contains("A → 0.1     -    - ") and screen.contains("2.00× in all")
+  expect screen.contains("A → 0.1     -    - ✓") and screen.contains("B   -       -    -  │")
+  expect screen.contains("1 of 1 writes, 1 of 1 deletes, 0 power cuts")
+  expect screen.contains("0 moved + 1 marker + 0 cut off, so 2.00× in all")
 
   rewritten = screen_on("A=1 A=- A=2", "e")
   expect rewritten.contains("0 ×A#1     1▶×A#2   del▶●A#3     2 ··········")
@@ -283,7 +285,42 @@ test "a delete of an empty page takes one step, and Enter stops after it" {
   expect screen_on(list, " ".repeat(7)).contains("Next  B=- ")
   screen = screen_on(list, " ".repeat(8))
   expect screen.contains("0 ×B#1     1 ●B#2   del ··········") and screen.contains("is finished")
+  expect screen.contains("1 of 1 writes, 3 of 3 deletes") and screen.contains("+ 1 marker +")
+  expect screen_on(list, " ").contains("0 moved + 0 markers + 0 cut off  ")
   expect screen_on(list, "\r") == screen_on(list, " ") and screen_on(list, "\r\r\r\r") == screen
+}
+
+test "a torn marker leaves the old value, and counts as a marker and not as cut off" {
+  recovered = screen_on("A=1 A=-", "    xx\r")
+  expect recovered.contains("0 ●A#1     1 ▒▒ torn ▒▒")
+    and recovered.contains("A → 0.0     1    1 ✓")
+  screen = screen_on("A=1 A=-", "    xx\re")
+  expect screen.contains("▒▒ torn ▒▒▶●A#2   del")
+  expect screen.contains("0 moved + 2 markers + 0 cut off, so 3.00× in all")
+}
+
+test "a marker that landed without its acknowledgment is ahead, and isn't written again" {
+  expect screen_on("A=1 A=-", "     xx\r").contains("A → 0.1     -    1 +")
+  screen = screen_on("A=1 A=-", "     xx\r ")
+  expect screen.contains("A → 0.1     -    - ✓") and screen.contains("●A#2   del ··········")
+  expect screen.contains("1 of 1 deletes") and screen.contains("0 moved + 1 marker + 0 cut off")
+}
+
+test "a long list's counters drop words to fit" {
+  (pairs, done, extra) = each(
+    (
+      100,
+      "100 of 100 writes, 100 of 100 deletes, 0 power cuts",
+      "0 moved + 100 markers + 0 cut off, so 2.00× in all",
+    ),
+    (
+      1000,
+      "1,000 writes, 1,000 deletes, 0 power cuts",
+      "0 moved + 1,000 markers + 0 cut off, 2.00×",
+    ),
+  )
+  screen = screen_on("A=1 A=- ".repeat(pairs), "e")
+  expect screen.contains(done) and screen.contains(extra)
 }
 
 // A's marker is all that's current in block 1, while A#1 stays in block 0 with B, C and D.
@@ -297,10 +334,12 @@ test "a marker is moved while its old value is readable, and goes stale when tha
   expect screen_on(moved_marker, "n")
     .contains("1▶●A#5   del▶×E#6     1▶×E#7     2▶×E#8     3    0 clean")
   expect screen_on(moved_marker, "n\r").contains("7 ●A#5′  del")
-  expect screen_on(moved_marker, "n\rxx\r").contains("A → 7.0     -    - ")
+  expect screen_on(moved_marker, "n\rxx\r").contains("A → 7.0     -    - ✓")
   screen = screen_on(moved_marker, "n\rxx\re")
   expect screen.contains("0 ·········· ·········· ·········· ··········    1 spare")
-  expect screen.contains("7 ×A#5′  del") and screen.contains("A   -       -    - ")
+  expect screen.contains("7 ×A#5′  del") and screen.contains("A   -       -    - ✓")
+  expect screen.contains("31 of 31 writes, 1 of 1 deletes")
+  expect screen.contains("2 moved + 1 marker + 0 cut off, so 1.10× in all")
 }
 
 test "a marker stays current until the erase ends, or until the scan after a cut in it" {
@@ -312,7 +351,7 @@ test "a marker stays current until the erase ends, or until the scan after a cut
   expect screen_on(moved_marker, "nn   xx{" ".repeat(32)}").contains("7 ●A#5′  del")
   recovered = screen_on(moved_marker, "nn   xx\r")
   expect recovered.contains("0▶▒▒ torn ▒▒") and recovered.contains("7▶×A#5′  del")
-  expect recovered.contains("A   -       -    - ")
+  expect recovered.contains("A   -       -    - ✓")
 }
 
 test "a marker's long version leaves room for del" {

@@ -4,7 +4,22 @@ import ./card { Write }
 import ./chip { Page, Value, page_count }
 
 // The writes are frozen because the screen's state is copied at every key, and a list can be long.
-pub data WriteList { name: Text, writes: Frozen<List<Write>> }
+pub type WriteList {
+  pub readonly name: Text,
+  pub readonly writes: Frozen<List<Write>>,
+  // Kept so that drawing a screen doesn't go through the list.
+  pub readonly deletes: Size,
+}
+  claim @deletes == @writes.value.count(write => write.value is none)
+
+pub fn WriteList.new(name: Str, take writes: List<Write>) -> WriteList {
+  WriteList { name, deletes: writes.count(write => write.is_delete()), writes: Frozen.of(writes) }
+}
+
+pub fn WriteList.has_deletes(self) -> Bool { @deletes > 0 }
+
+// How many of the writes aren't deletes.
+pub fn WriteList.value_count(self) -> Size { @writes.value.size - @deletes }
 
 pub data BadWrite { line_number: Int, word: Text }
 
@@ -62,8 +77,7 @@ table Pattern  | name_shown: Str {
 
 pub fn built_in() -> List<WriteList> {
   writes = parse(tour) catch _ { panic("the tour is a valid list") }
-  [WriteList { name: "Tour", writes: Frozen.of(writes) }]
-    + Pattern.all.map(pattern => sample(pattern))
+  [WriteList("Tour", writes)] + Pattern.all.map(pattern => sample(pattern))
 }
 
 // Fills the card once, and then rewrites it in a pattern. The seed is fixed, so that a class sees
@@ -82,5 +96,5 @@ fn sample(pattern: Pattern) -> WriteList {
     writes.push(Write { page, value: rng.below(100) })
   }
 
-  WriteList { name: pattern.name_shown, writes: Frozen.of(writes) }
+  WriteList(pattern.name_shown, writes)
 }
