@@ -1,6 +1,6 @@
 // The state of the interface, and what the user can do to it. It knows nothing about the terminal.
 import ./policy { Policy }
-import ./score { Score }
+import ./score { Comparison }
 import ./timeline { Goal, Timeline }
 import ./write_list { WriteList }
 
@@ -22,7 +22,7 @@ pub type Command =
   | toggle_help
   | close
 
-pub type Screen = card | comparison(List<Score>) | help
+pub type Screen = card | comparison(Comparison) | help
 
 pub type App {
   lists: List<WriteList>,
@@ -81,7 +81,7 @@ pub fn App.apply(edit self, command: Command) {
     :toggle_comparison => @screen = if @screen is :comparison(_) {
       :card
     } else {
-      :comparison(score.compare(@list().writes))
+      :comparison(Comparison.of(@list()))
     }
     :toggle_help => @screen = if @screen is :help { :card } else { :help }
     :close => @screen = :card
@@ -94,9 +94,5 @@ pub fn App.tick(edit self) { @is_playing = @run.step() }
 fn App.start_list(edit self, index: Size) {
   @selected = index
   @run = Timeline.new(@list().writes, @run.bench.card.policy)
-  @screen = if @screen is :comparison(_) {
-    :comparison(score.compare(@list().writes))
-  } else {
-    :card
-  }
+  @screen = if @screen is :comparison(_) { :comparison(Comparison.of(@list())) } else { :card }
 }

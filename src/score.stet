@@ -3,6 +3,7 @@ import ./bench { Bench }
 import ./card { Write }
 import ./chip { block_count }
 import ./policy { Policy }
+import ./write_list { WriteList }
 
 pub data Score {
   policy: Policy,
@@ -28,6 +29,29 @@ pub fn Score.of(run: Bench) -> Score {
     extra_writes: run.counters.extra_writes(),
     erase_counts: run.card.chip.erase_counts,
   }
+}
+
+// Each policy's score on a list, and if that has deletes, on the same list with those left out.
+pub data Comparison { scores: List<Score>, without_deletes: List<Score>? }
+
+pub fn Comparison.of(list: WriteList) -> Comparison {
+  claim terminates
+  claim result.scores == compare(list.writes)
+  claim (result.without_deletes is none) == list.writes.value.all(write => write.value is not none)
+  claim if result.without_deletes is some(scores) {
+    scores == compare(values_of(list.writes.value))
+  }
+
+  Comparison {
+    scores: compare(list.writes),
+    without_deletes: if list.has_deletes() { compare(values_of(list.writes.value)) } else { none },
+  }
+}
+
+fn values_of(writes: [Write]) -> Frozen<List<Write>> {
+  claim result.value == writes.filter(write => write.value is not none)
+
+  Frozen.of(writes.filter(write => not write.is_delete()))
 }
 
 pub fn compare(writes: Frozen<List<Write>>) -> List<Score> {

@@ -75,7 +75,7 @@ pub fn show(edit app: App) {
 
     match app.screen {
       :card => card_view.show(app)
-      :comparison(scores) => score_view.show(app.list(), scores, app.run.bench.card.policy)
+      :comparison(results) => score_view.show(app.list(), results, app.run.bench.card.policy)
       :help => help()
     }
 

@@ -360,6 +360,34 @@ test "a marker's long version leaves room for del" {
   expect screen_on(start + "B=1 ".repeat(28), "2e").contains("A#…04′del")
 }
 
+test "the comparison shows what the same list costs with its deletes left out" {
+  pages = "ABCDEFGHIJKLMNOPQRST".char_list()
+  list = pages.map(page => "{page}=1 ").join("")
+    + pages[10..].map(page => "{page}=- ").join("")
+    + "A=2 C=2 E=2 G=2 I=2 ".repeat(50)
+  screen = screen_on(list, "c")
+  expect screen.contains("list: 270 writes and 10 deletes under each policy, with no cuts")
+  expect words_on(screen).contains("with deletes without in all")
+  for row in [
+    "Greedy 10* 76 1.04×",
+    "Round robin 74 285 1.27×",
+    "Cost-benefit 10* 54* 1.04×",
+    "Even wear 22 133 1.08×",
+  ] {
+    expect words_on(screen).contains(row)
+  }
+
+  expect not screen.contains("…")
+    and screen.contains("lags in wear")
+    and screen.contains("Esc back")
+  expect not screen_after("c").contains("deletes")
+}
+
+test "a list of nothing but deletes can be run and compared" {
+  expect screen_on("A=- B=-", "e").contains("0 of 0 writes, 2 of 2 deletes")
+  expect words_on(screen_on("A=- B=-", "c")).contains("1 Greedy 0* 0* - 0* 0* 0*")
+}
+
 // The screen would stay up after a panic in the real program, but here one fails the test.
 test "no keys cause a panic, a wrong read or text that doesn't fit" (choices: List<u8>) {
   var app = App.new([]), session = ui.Session.new((80, 24))
