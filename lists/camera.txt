@@ -7,5 +7,6 @@ K=19 B=9 A=9     L=20 B=10 A=10   M=21 B=11 A=11   N=22 B=12 A=12
 O=23 B=13 A=13   P=24 B=14 A=14   Q=25 B=15 A=15   R=26 B=16 A=16
 
 # The first four photos are deleted, and four more are taken in their place.
+C=- D=- E=- F=-
 A=15 B=15        A=14 B=14        A=13 B=13        A=12 B=12
 C=31 B=13 A=13   D=32 B=14 A=14   E=33 B=15 A=15   F=34 B=16 A=16

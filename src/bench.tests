@@ -159,7 +159,7 @@ fn built_in(index: Int) -> Frozen<List<Write>> { write_list.built_in()[index].wr
 const scan_steps = cell_count + 1
 
 test "every built-in list gets written under every policy" {
-  var watcher = watch(built_in(each(0..4)), each(Policy.all))
+  var watcher = watch(built_in(each(0..5)), each(Policy.all))
   watcher.finish()
   expect watcher.bench.counters.lost_writes == 0
 }

@@ -35,3 +35,23 @@ test "on hot and cold data, even wear is paid for in extra writes" {
   expect greedy.extra_writes < even_wear.extra_writes < round_robin.extra_writes
   expect round_robin.wear_gap() <= 1 and even_wear.wear_gap() <= 5 and greedy.wear_gap() > 50
 }
+
+fn extra_writes(scores: [Score]) -> List<Int> { scores.map(score => score.extra_writes) }
+
+const camera: Str = embed "../lists/camera.txt"
+
+test "the camera's deletes don't always pay, since its pages are soon written again" {
+  list = WriteList("camera", write_list.parse(camera))
+  expect list.value_count() == 70 and list.deletes == 4
+  results = Comparison.of(list)
+  expect extra_writes(results.scores) == [29, 38, 34, 29]
+  expect results.without_deletes is some(scores) and extra_writes(scores) == [30, 33, 33, 30]
+}
+
+test "on Half deleted, the deletes pay under every policy" {
+  results = Comparison.of(write_list.built_in()[4])
+  others = results.without_deletes else panic("it has deletes")
+  for index, score in results.scores {
+    expect score.host_writes == 1000 and score.extra_writes < others[index].extra_writes
+  }
+}

@@ -239,7 +239,8 @@ test "each number is the policy that the comparison lists under it" {
 test "l goes round the lists, and keeps the policy" {
   expect screen_after("2n l").starts_with(" Hot and cold")
     and screen_after("2n l").contains("0 of 1,000")
-  expect screen_after("2n llll") == screen_after("2")
+  expect screen_after("llll").starts_with(" Half deleted")
+  expect screen_after("2n lllll") == screen_after("2")
   expect screen_after("2ln xr") == screen_after("2l")
   expect screen_after("cl") == screen_after("lc")
 }

@@ -77,7 +77,7 @@ table Pattern  | name_shown: Str {
 
 pub fn built_in() -> List<WriteList> {
   writes = parse(tour) catch _ { panic("the tour is a valid list") }
-  [WriteList("Tour", writes)] + Pattern.all.map(pattern => sample(pattern))
+  [WriteList("Tour", writes)] + Pattern.all.map(pattern => sample(pattern)) + [half_deleted()]
 }
 
 // Fills the card once, and then rewrites it in a pattern. The seed is fixed, so that a class sees
@@ -97,4 +97,18 @@ fn sample(pattern: Pattern) -> WriteList {
   }
 
   WriteList(pattern.name_shown, writes)
+}
+
+// Fills the card, deletes the second half, and rewrites the first at random.
+fn half_deleted() -> WriteList {
+  half = page_count / 2
+  var rng = random.new(1)
+  var writes = List<Write>()
+  for page in 0..page_count { writes.push(Write { page, value: rng.below(100) }) }
+  for page in half..page_count { writes.push(Write { page, value: none }) }
+  for _ in page_count..sample_size {
+    writes.push(Write { page: rng.below(half), value: rng.below(100) })
+  }
+
+  WriteList("Half deleted", writes)
 }

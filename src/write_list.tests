@@ -65,8 +65,18 @@ test "any text is read or refused, without a panic" (text: Text) {
 
 test "every built-in list fills the card" {
   lists = built_in()
-  expect lists.map(list => list.name) == ["Tour", "Hot and cold", "Random", "In order"]
+  expect lists.map(list => list.name)
+    == ["Tour", "Hot and cold", "Random", "In order", "Half deleted"]
   for list in lists {
     expect Set.of(list.writes.value.map(write => write.page)).size == page_count
   }
+}
+
+test "Half deleted writes A to T, deletes K to T, and then writes only A to J" {
+  writes = built_in()[4].writes.value
+  expect writes.size == 1010 and writes == built_in()[4].writes.value
+  for index, write in writes[..20] { expect write.page == index and not write.is_delete() }
+  expect writes[20..30] == parse("K=- L=- M=- N=- O=- P=- Q=- R=- S=- T=-")
+  expect writes[30..].all(write => write.page < 10 and not write.is_delete())
+  expect Set.of(writes[30..].map(write => write.page)).size == 10
 }
