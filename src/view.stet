@@ -37,7 +37,7 @@ const key_style = Style { color: :cyan, bold: true }
 const key_guide: [(Str, Str)] = [
   ("Space  →", "take one step"),
   ("←  Backspace", "go back one step, even past a cut"),
-  ("Enter", "finish this write, or this scan"),
+  ("Enter", "finish this write or delete, or this scan"),
   ("n  e", "run to the next cleaning, or to the end of the list"),
   ("p  +  -", "play or pause, faster, slower"),
   ("x", "cut the power, or restore it"),
@@ -48,13 +48,14 @@ const key_guide: [(Str, Str)] = [
 
 const glossary: [(Str, Str)] = [
   ("A#7′ 42", "a page's label (letter A, version 7, has been moved) and value"),
+  ("del", "a delete's marker, kept while an older value could come back"),
   ("3.2", "a place on the chip: block 3, page 2"),
   ("current", "the map points to this copy. Any other copy is stale"),
   ("unknown", "the map doesn't cover this copy yet, as before a scan"),
   ("torn", "caught half written or half erased, and useless until erased"),
   ("spare", "the block that's kept blank for the next cleaning's survivors"),
   ("✓", "the card reads back what it acknowledged"),
-  ("+", "it reads a newer write, which a cut caught before its ack"),
+  ("+", "it reads a write or delete that a cut caught before its ack"),
   ("1.25× in all", "writes on the chip for each write that was acknowledged"),
   ("gap", "erases of the most worn block, less those of the least worn"),
 ]
@@ -83,14 +84,13 @@ pub fn show(edit app: App) {
   })
 }
 
+// One panel holds both lists, since a second border wouldn't fit in 24 rows.
 fn help() {
-  ui.panel("Keys", width: :fixed(min_columns), padding: (1, 0), () => definitions(key_guide))
-  ui.panel(
-    "On the screen",
-    width: :fixed(min_columns),
-    padding: (1, 0),
-    () => definitions(glossary),
-  )
+  ui.panel("Keys", width: :fixed(min_columns), padding: (1, 0), () => {
+    definitions(key_guide)
+    ui.label("On the screen", style: Style { bold: true })
+    definitions(glossary)
+  })
 }
 
 fn definitions(entries: [(Str, Str)]) {

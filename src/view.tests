@@ -188,6 +188,8 @@ test "Esc goes back to the card" {
 
 test "help fits, and the power can be cut from there" {
   expect screen_after("?").contains("cut the power") and not screen_after("?").contains("…")
+  expect screen_after("?").contains("del           a delete's marker")
+  expect screen_after("?").contains("the least worn") and screen_after("?").contains("Esc back")
   expect screen_after("??") == screen_after("")
   expect screen_after(" ?x") == screen_after(" x")
 }
