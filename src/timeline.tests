@@ -20,8 +20,18 @@ fn expect_same(a: Timeline, b: Timeline) {
 
 type Action = step | switch | jump(Goal)
 
-test "stepping back undoes each step and each switch" (policy: Policy, actions: List<Action>) {
-  var timeline = tour(policy)
+// It starts with deletes of all three kinds of page: empty, written and already deleted.
+fn tour_with_deletes(policy: Policy) -> Timeline {
+  deletes = write_list.parse("A=- A=1 A=- A=- B=1 B=-") catch _ { panic("the list is valid") }
+  Timeline.new(Frozen.of(deletes + write_list.built_in()[0].writes.value[2..]), policy)
+}
+
+test "stepping back undoes each step and each switch" (
+  policy: Policy,
+  has_deletes: Bool,
+  actions: List<Action>,
+) {
+  var timeline = if has_deletes { tour_with_deletes(policy) } else { tour(policy) }
   for action in actions.first_items(30) {
     before = copy timeline
     match action {
@@ -86,4 +96,13 @@ test "another policy takes over at the same write, without the cuts" {
   other = timeline.with_policy(:round_robin)
   expect other.bench.card.policy is :round_robin and other.bench.card.phase is :ready
   expect other.bench.done == 30 and other.bench.counters.cuts == 0
+}
+
+test "another policy takes over at the same delete" {
+  var timeline = tour_with_deletes(:greedy)
+  (done, deletes) = each((1, 1), (3, 2), (4, 3), (40, 4))
+  for _ in 0..done { timeline.jump(:next_write) }
+  other = timeline.with_policy(:round_robin)
+  expect other.bench.done == done and other.bench.deletes_done == deletes
+  expect other.bench.acknowledged == timeline.bench.acknowledged
 }

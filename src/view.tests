@@ -392,8 +392,17 @@ test "a list of nothing but deletes can be run and compared" {
 }
 
 // The screen would stay up after a panic in the real program, but here one fails the test.
-test "no keys cause a panic, a wrong read or text that doesn't fit" (choices: List<u8>) {
-  var app = App.new([]), session = ui.Session.new((80, 24))
+test "no keys cause a panic, a wrong read or text that doesn't fit" (
+  has_deletes: Bool,
+  choices: List<u8>,
+) {
+  loaded: List<WriteList> = if has_deletes {
+    [WriteList("list", write_list.parse(moved_marker))]
+  } else {
+    []
+  }
+
+  var app = App.new(loaded), session = ui.Session.new((80, 24))
   for choice in choices.first_items(40) {
     session.send_event(:key(keys[choice % keys.size].0, :plain))
     session.advance(400ms)

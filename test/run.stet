@@ -1,5 +1,6 @@
 // Types into the built program, PROGRAM, on a terminal of its own, and checks what it draws.
-// It loads a million writes, cuts the power in a cleaning, recovers, and finishes the list.
+// It loads a million writes, cuts the power in a cleaning, recovers, and finishes the list. Then it
+// does the same with a list of that size that has deletes.
 import exec
 import io
 import net
@@ -26,6 +27,17 @@ fn long_list() -> Text {
   text + "A=99\n"
 }
 
+// Every fifth is a delete, and so is the last.
+fn long_list_with_deletes() -> Text {
+  var rng = random.new(7), text = ""
+  for index in 1..1_000_000 {
+    value = if index % 5 == 0 { "-" } else { "{rng.below(99)}" }
+    text.add("{Char("ABCDEFGHIJKLMNOPQRST"[rng.below(20)])}={value}\n")
+  }
+
+  text + "A=-\n"
+}
+
 fn main() {
   program = settings.program("PROGRAM") else panic("PROGRAM isn't set")
   options = exec.Start {
@@ -37,7 +49,9 @@ fn main() {
   }
 
   io.save("long.txt", long_list())
-  :started(child) = exec.start("{program} long.txt", options) else panic("it didn't start")
+  io.save("deletes.txt", long_list_with_deletes())
+  :started(child) =
+    exec.start("{program} long.txt deletes.txt", options) else panic("it didn't start")
   terminal = Exec.stream(child, :input) else panic("it has no terminal")
   var screen = tui.Pane.new(80, 24, 0)
   wait_for(terminal, edit screen, "A new card")
@@ -51,6 +65,12 @@ fn main() {
     ("", "99   99 ✓"),
     ("\x7f", "Recovery: reading 7.3"),
     ("c", "1,000,000 writes under each policy"),
+    ("l", "800,000 writes and 200,000 deletes under each policy"),
+    ("n x", "POWER OFF"),
+    (" \r", "the map is rebuilt"),
+    ("e", "800,000 writes, 200,000 deletes, 1 power cut"),
+    ("x \r", "the map is rebuilt"),
+    ("", "-    - ✓"),
   ] {
     terminal.add(keys.bytes)
     wait_for(terminal, edit screen, text)
