@@ -6,7 +6,7 @@ part card_rules, card_progress
 
 import ./chip {
   Address, Block, Cell, Chip, Page, Record, Value, address_of, block_count, block_of, block_size,
-  cell_count, one_more, page_count,
+  cell_count, hides_value, is_needed, one_more, page_count,
 }
 import ./policy { Policy, Summary }
 
@@ -77,13 +77,25 @@ pub type Card {
   claim versions_agree(@chip.cells)
   claim entries_are_labeled(@chip.cells, @ram)
   claim map_is_up_to_date(@chip.cells, @ram, @phase)
-  claim last_version_is_mapped(@chip.cells, @ram, @phase)
+  claim last_version_is_highest(@chip.cells, @ram, @phase)
+  claim mapped_markers_hide_values(@chip.cells, @ram, @phase)
   claim fits_phase(@chip, @ram, @phase)
 
 pub fn Card.new(policy: Policy) -> Card { Card { policy } }
 
 // The value of a page's newest readable copy. This goes by the chip alone, and not by the map.
 pub spec fn Card.stored(self, page: Page) -> Value? { newest(@chip.cells, page)?.value }
+
+// A marker is current exactly while it's needed. In an erase, that's settled at the end, and a new
+// write or marker takes over at its acknowledgment.
+pub proof fn marker_is_kept_while_needed(device: Card, at: Address, marker: Record) {
+  require device.has_map() and device.phase is not (:erasing | :written(_, _))
+  require device.chip.cells[at] == :written(marker) and marker.value is none
+  claim is_needed(device.chip.cells, marker)
+    == (device.ram.map[marker.page] is some(entry)
+      and device.chip.cells[entry] is :written(mapped)
+      and mapped.version == marker.version)
+}
 
 // The host's write that the card has begun, and hasn't acknowledged.
 pub spec fn Card.in_flight(self) -> Write? {
@@ -179,8 +191,19 @@ pub fn Card.step(edit self, offered: Write?) -> Event? {
   claim @chip.host_writes()
     == (old @chip).host_writes() + Int(@phase is :writing(_, record) and record.value is not none)
   claim @chip.markers()
-    == (old @chip).markers() + Int(@phase is :writing(_, record) and record.value is none)
+    == (old @chip).markers() + Int(result is some(:began_write(_, record)) and record.value is none)
   claim @chip.cuts() == (old @chip).cuts()
+
+  // Ages are measured in versions. Each write or marker takes the next, and a scan goes on from the
+  // highest that it found.
+  claim if (old self).has_map() {
+    @ram.last_version == old @ram.last_version + Int(@phase is :writing(_, _))
+  }
+
+  claim if old @phase == :scanning(cell_count) { @ram.last_version == highest_version(@chip.cells) }
+
+  // The start of an erase leaves the map alone, so no marker goes stale before its end.
+  claim if @phase is :erasing { @ram.map == old @ram.map }
 
   // A cleaning starts only when a write has nowhere to go, and takes the policy's block.
   claim if @phase is :cleaning(job) and old @phase is not (:cleaning(_) | :moving(_, _)) {
@@ -257,9 +280,13 @@ pub fn Card.current_at(self, at: Address) -> Record? {
 fn Card.start_write(edit self, at: Address, write: Write) -> Event {
   proved require @phase is :ready and @chip.cells[at] is :erased and at / block_size != @ram.spare
 
+  proved require write.value is not none or @read(write.page) is not none
+
   // Versions count the host's writes that have reached the chip, which is what ages are measured
   // in.
-  claim result is :began_write(_, record) and record.version == highest_version(old @chip.cells) + 1
+  claim result is :began_write(_, record)
+    and record.version == old @ram.last_version + 1
+    and record.version > highest_version(old @chip.cells)
 
   @ram.last_version = one_more(@ram.last_version)
   record = Record { page: write.page, version: @ram.last_version, value: write.value }
@@ -386,8 +413,22 @@ fn Card.finish_erase(edit self) -> Event {
 
 // Empties the map's entry for each marker that has no older value left to hide.
 fn release_markers(edit ram: Ram, flash: Chip) -> Released {
+  claim ram.last_version == old ram.last_version and ram.spare == old ram.spare
+  claim every page in 0..page_count {
+    ram.map[page] == kept_entry(flash.cells, (old ram).map[page])
+  }
+
   var released = [false; cell_count]
   for page in 0..page_count {
+    invariant every other in 0..page_count {
+      ram.map[other]
+        == if other < page {
+          kept_entry(flash.cells, (old ram).map[other])
+        } else {
+          (old ram).map[other]
+        }
+    }
+
     at = ram.map[page] else continue
     if flash.record_at(at) is some(record)
         and record.is_marker()

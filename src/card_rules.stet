@@ -24,24 +24,52 @@ spec fn entries_are_labeled(cells: [Cell; cell_count], ram: Ram) -> Bool {
   }
 }
 
-// Of the cells that the controller knows about, none is newer than the map's entry for its page.
+// Of the cells that the controller knows about, none is newer than the map's entry for its page. A
+// page with no entry has only markers left, and a scan maps even those.
 spec fn map_is_up_to_date(cells: [Cell; cell_count], ram: Ram, phase: Phase) -> Bool {
   every at in 0..cell_count {
     if is_known(phase, at) and cells[at] is :written(record) {
-      ram.map[record.page] is some(entry)
-        and cells[entry] is :written(mapped)
-        and record.version <= mapped.version
-        and if phase is :scanning(_) { not outranks(record, mapped) }
+      if ram.map[record.page] is some(entry) {
+        cells[entry] is :written(mapped)
+          and record.version <= mapped.version
+          and if phase is :scanning(_) { not outranks(record, mapped) }
+      } else {
+        record.value is none and phase is not :scanning(_)
+      }
     }
   }
 }
 
-// The last version that was given out belongs to a current page, or else to the write under way.
-spec fn last_version_is_mapped(cells: [Cell; cell_count], ram: Ram, phase: Phase) -> Bool {
-  ram.last_version == 0 or phase is :writing(_, _) | :written(_, _) or any page in 0..page_count {
-    ram.map[page] is some(at)
+// No label that the controller knows about is above the last version, and a scan has seen that one.
+spec fn last_version_is_highest(cells: [Cell; cell_count], ram: Ram, phase: Phase) -> Bool {
+  (every at in 0..cell_count {
+    if is_known(phase, at) and cells[at] is :written(record) { record.version <= ram.last_version }
+  })
+    and if phase is :scanning(_) and ram.last_version > 0 {
+      any at in 0..cell_count {
+        cells[at] is :written(record) and record.version == ram.last_version
+      }
+    }
+}
+
+// The map keeps no marker that has nothing to hide, except until an erase or a scan ends.
+spec fn mapped_markers_hide_values(cells: [Cell; cell_count], ram: Ram, phase: Phase) -> Bool {
+  phase is :erasing | :scanning(_) or every page in 0..page_count {
+    if ram.map[page] is some(at) and cells[at] is :written(record) and record.value is none {
+      hides_value(cells, record)
+    }
+  }
+}
+
+// What's left of an entry when an erase or a scan ends.
+spec fn kept_entry(cells: [Cell; cell_count], entry: Address?) -> Address? {
+  if entry is some(at)
       and cells[at] is :written(record)
-      and record.version == ram.last_version
+      and record.value is none
+      and not hides_value(cells, record) {
+    none
+  } else {
+    entry
   }
 }
 
@@ -104,6 +132,7 @@ spec fn is_new_write(cells: [Cell; cell_count], ram: Ram, at: Int, record: Recor
   at / block_size != ram.spare
     and is_blank_from(cells, ram.spare, 0)
     and record.version == ram.last_version
+    and (record.value is not none or hides_value(cells, record))
     and every other in 0..cell_count {
       if other != at and cells[other] is :written(earlier) { earlier.version < record.version }
     }
@@ -160,12 +189,11 @@ spec fn is_mapped(ram: Ram, at: Int) -> Bool {
   any page in 0..page_count { ram.map[page] is some(entry) and entry == at }
 }
 
-// The age goes by the labels on the chip alone.
+// The age goes by the last version, since the marker that had it may have been erased.
 spec fn is_true_summary(flash: Chip, ram: Ram, block: Block, summary: Summary) -> Bool {
   start = block * block_size
   summary.current_pages == range_list(0, block_size).count(offset => is_mapped(ram, start + offset))
-    and summary.age
-      == highest_version(flash.cells) - highest_version(flash.cells[start..start + block_size])
+    and summary.age == ram.last_version - highest_version(flash.cells[start..start + block_size])
     and summary.erases == flash.erase_counts[block]
 }
 

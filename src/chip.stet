@@ -99,6 +99,8 @@ pub fn Chip.erased_count(self, block: Block) -> Int {
 
 // Whether a marker still has an older value of its page to hide.
 pub fn Chip.has_older_value(self, marker: Record) -> Bool {
+  claim result == hides_value(@cells, marker)
+
   @cells.any(
     cell => cell is :written(other)
       and other.page == marker.page
@@ -109,6 +111,9 @@ pub fn Chip.has_older_value(self, marker: Record) -> Bool {
 
 pub fn Chip.start_write(edit self, at: Address, record: Record) {
   proved require @work is :idle and @cells[at] is :erased
+
+  // A stale marker is never moved.
+  proved require if record.value is none and record.moves > 0 { is_needed(@cells, record) }
 
   @times_written = proof_only(with_count(@times_written, at, @times_written[at] + 1))
   @cells[at] = :torn
@@ -208,6 +213,25 @@ pub spec fn survives_outside(cells: [Cell; cell_count], block: Int, record: Reco
 pub spec fn holds_value(cells: [Cell; cell_count], page: Page) -> Bool {
   any at in 0..cell_count {
     cells[at] is :written(record) and record.page == page and record.value is not none
+  }
+}
+
+// Whether an older value of the marker's page is readable.
+pub spec fn hides_value(cells: [Cell; cell_count], marker: Record) -> Bool {
+  any at in 0..cell_count {
+    cells[at] is :written(record)
+      and record.page == marker.page
+      and record.version < marker.version
+      and record.value is not none
+  }
+}
+
+// A marker is needed while it's its page's newest version, and hides a value.
+pub spec fn is_needed(cells: [Cell; cell_count], marker: Record) -> Bool {
+  hides_value(cells, marker) and every at in 0..cell_count {
+    if cells[at] is :written(record) and record.page == marker.page {
+      record.version <= marker.version
+    }
   }
 }
 
