@@ -15,7 +15,7 @@ pressing Space.
 | Key | What it does |
 |-|-|
 | Space or →, Backspace or ← | One step forward, or back |
-| Enter, `n`, `e` | Finish this write or scan, run to the next cleaning, or run to the end |
+| Enter, `n`, `e` | Finish this write, delete or scan, run to the next cleaning, or run to the end |
 | `p`, `+`, `-` | Play or pause, faster, slower |
 | `x` | Cut the power, or restore it |
 | `c` | Compare the cleaning policies on the whole list |
@@ -24,9 +24,10 @@ pressing Space.
 | `?`, Esc, `q` | Help, back to the card, quit |
 
 ## Lists
-A list is a text file of writes such as `A=42`, with spaces or new lines between them. The pages are
-A to T, a value is from 0 to 99, and `#` starts a comment. You can name several files. Four lists
-are built in: the tour, and 1,000 writes each of hot and cold, random and in-order data.
+A list is a text file of writes such as `A=42` and deletes such as `A=-`, with spaces or new lines
+between them. The pages are A to T, a value is from 0 to 99, and `#` starts a comment. You can name
+several files. Five lists are built in: the tour, 1,000 writes each of hot and cold, random and
+in-order data, and Half deleted, which deletes K to T and then rewrites only A to J.
 
 ## The card
 The chip has 8 blocks of 4 pages, and offers the host 20 pages. Each label has the page's letter, a
@@ -41,36 +42,55 @@ become the new spare.
 | Cost-benefit | The best by pages freed × (age + 1) ÷ pages moved |
 | Even wear | Greedy's, but blocks more than 4 erases behind the most worn go first |
 
-A block's age is the number of the host's writes that have reached the chip since its newest data,
-whether that's current or stale. A move doesn't make data any younger. Cost-benefit puts a block
-with nothing to move before all others.
+A block's age is the number of the host's writes and markers that have reached the chip since its
+newest data, whether that's current or stale. A move doesn't make data any younger. Cost-benefit
+puts a block with nothing to move before all others.
 
 Recovery keeps each page's highest version. Between two copies of one version it keeps the one that
 was moved less, or the first in a tie. That undoes an unfinished cleaning, so some block always
 holds nothing current. Of those blocks, the spare is the one with the most erased pages, or the last
 in a tie. It's erased first unless it's blank.
 
+## Deletes
+A delete that was kept only in RAM would be lost at a cut, and the scan would bring the old value
+back. So the card writes a *marker*, drawn as `del`, in the same way as a value. Deleting a page
+that already reads `-` takes one step and writes nothing.
+
+A marker is current, and is moved like any survivor, while an older value of its page is readable
+anywhere on the chip. It goes stale when the page is written again, or when the erase that takes the
+last such value ends. A scan checks that too, before it chooses the spare.
+
+Each marker is an extra write, but the deleted value is never moved again. To show whether that
+paid, the comparison also gives each policy's extra writes with the list's deletes left out.
+
 ## What's proved
 These hold for every list, every policy and any number of cuts at any steps:
 - The card answers reads at all times, except from a cut to the end of the scan. Each page gives its
-  last acknowledged value. The one exception is a write that a cut caught after it reached the chip
-  and before its acknowledgment. Its page gives the new value from the end of the scan.
+  last acknowledged value, or nothing if it has been deleted since, so a deleted page never comes
+  back. The one exception is a write or a delete that a cut caught after it reached the chip and
+  before its acknowledgment. That takes effect from the end of the scan.
 - An erase starts only if each readable page in the block has a newer version, or an equal copy, in
-  another block.
+  another block, or is a marker for a page that has no readable value left.
+- The map points to a marker exactly while it's the page's newest version and an older value is
+  readable. That's settled at an acknowledgment and at the end of an erase or a scan, and the start
+  of an erase changes no entry. No other marker is ever moved.
+- A delete is acknowledged in one step, with nothing changed, exactly when its page has no value.
 - No page is written twice between erases.
 - A cut leaves the card nothing but its chip and its policy.
-- The card never jams: once the power stays on, the rest of the list gets written. A write is
-  acknowledged within 49 steps under Greedy and Cost-benefit, and 126 under Round robin, counting
+- The card never jams: once the power stays on, the rest of the list gets done. A write or a delete
+  is acknowledged within 49 steps under Greedy and Cost-benefit, and 126 under Round robin, counting
   any scan. Under Even wear it's 126, and 11 more for each erase that it would take to bring every
   block level with the most worn.
-- The counts of moves, cut-off writes, cuts and each block's erases match what the chip did. Every
-  write that the chip began is counted once, as acknowledged or as extra, unless it's under way.
-  "In all" is both kinds ÷ the acknowledged ones, to the nearest hundredth, with a half rounded up.
-- The comparison scores each policy on the whole of the same list, with no cuts. Switching policy
-  redoes the same acknowledged writes.
+- The counts of moves, markers, cut-off writes, cuts and each block's erases match what the chip
+  did, and the count of deletes matches the list. Every write that the chip began is counted once,
+  as acknowledged or as extra, unless it's a value that's under way. "In all" is both kinds ÷ the
+  acknowledged writes, to the nearest hundredth, with a half rounded up.
+- The comparison scores each policy on the whole of the same list, with no cuts, and if that has
+  deletes, on just its writes too. Switching policy redoes the same acknowledged writes and deletes.
 - A cleaning starts only when a write finds no erased page outside the spare. It takes the block
   that the table says, going by each block's true current pages, age and erases, and erases no
-  other.
+  other. Ages are counted in versions: each write or marker takes the next, and a scan goes on from
+  the highest on the chip.
 - Recovery always takes the spare that's described above, and erases nothing if any block is blank.
 
 The proofs are about the made-up chip, where a cut always leaves what it catches unreadable. They
@@ -85,9 +105,9 @@ forward can crash in any other way.
 - The figures that are worked out from the erase counts: the total, the most per block and the gap.
 - Which erased page a write goes to, and which of two equal copies recovery keeps.
 
-The tests also watch the reads, the erases, the counters and the limit on steps from outside the
-card, with a cut at every step of the tour and with storms of random cuts. A script runs a million
-writes through the built program.
+The tests also watch the reads, the map, the erases, the counters and the limit on steps from
+outside the card, with and without deletes, with a cut at every step of a short list and with storms
+of random cuts. A script runs two lists of a million through the built program, one with deletes.
 
 ## The code
 In src/, chip.stet is the flash and card.stet its controller. card_rules.stet is what the proofs
