@@ -1,7 +1,13 @@
 # Notes
 
 ## Open questions about the spec
-None.
+- **Should a torn page end its block's data?** The ticket on skipping says so, but the card goes on
+  writing after a torn page. On `A=1 B=2`, press Space four times, restart and press `e`: B is
+  acknowledged at 0.2, behind the torn 0.1. A scan that skipped it would break rule 1, and if it
+  were a marker, rule 7. So for now a torn page skips the rest of its block only if no page there
+  has a readable label, which the card checks in the same step. To skip without looking, the card
+  would have to stop writing to a block once it has a torn page. That wastes up to three pages for
+  each cut, and changes where writes go and when cleanings start.
 
 ## Rules that must always hold
 1. Every acknowledged write reads back correctly after a power cut, whenever it comes.
@@ -18,6 +24,7 @@ None.
 8. A marker is current exactly while it's its page's newest version and an older value of that page
    is readable on the chip. A value that's being erased counts until the erase ends, or until the
    end of the scan if that's cut. A stale marker is never moved.
+9. A scan goes forward only, never skips a readable label, and takes at most 33 steps.
 
 ## Other rules that a user would notice
 - A write or a delete that a cut catches before its acknowledgment takes effect if it had reached
@@ -31,6 +38,11 @@ None.
   back.
 - After a cut the card stays off, so that the damage can be seen. `x` or any forward key powers it
   up and starts the scan. A cut in the scan starts it again from the first page.
+- A skip is one step, for Space, for play and for stepping back. It has ▶ on the page that was read
+  and on each that was skipped, and its title names the page that was read.
+- A torn page with a readable label anywhere after it in its block skips nothing, even if that copy
+  is stale or the next page is torn too. Its explanation says why.
+- Until the map is rebuilt, a copy that it points to is `○ best so far`, and no page is `● current`.
 - Recovery's spare needn't be the one from before the cut. A half-erased block, or an unfinished
   cleaning's copies, then stay until a policy picks that block, and a later scan may map those
   copies. Round robin goes on from the new spare, so it can skip blocks.
