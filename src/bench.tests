@@ -17,6 +17,8 @@ type Watcher {
   markers: Int = 0,
   deletes: Int = 0,
   cuts: Int = 0,
+  // The cells that the scan since the last cut has read, in order.
+  cells_read: List<Int> = [],
   erases: [Size; block_count] = [0; block_count],
 }
 
@@ -38,6 +40,21 @@ fn has_value(cells: [Cell], page: Page) -> Bool {
 fn current_version(cells: [Cell], page: Page) -> Int? {
   if has_value(cells, page) { newest_version(cells, page) } else { none }
 }
+
+// The cells that a scan reads, in order. It leaves a block at the first erased one.
+fn cells_to_read(cells: [Cell]) -> List<Int> {
+  var wanted = List<Int>()
+  for block in 0..block_count {
+    for at in block * block_size..(block + 1) * block_size {
+      wanted.push(at)
+      if cells[at] is :erased { break }
+    }
+  }
+
+  wanted
+}
+
+fn Watcher.scan_steps(self) -> Int { cells_to_read(@bench.card.chip.cells).size + 1 }
 
 // Takes a step, checks every rule, and returns false if there was nothing to do.
 fn Watcher.step(edit self) -> Bool {
@@ -81,12 +98,20 @@ fn Watcher.step(edit self) -> Bool {
     @was_cut_after_landing = false
   }
 
+  if event is :scanned(at, _, skipped) {
+    @cells_read.push(at)
+    expect @bench.card.phase == :scanning(at + skipped + 1)
+    expect after.cells[at + 1..at + skipped + 1].all(cell => cell is not :written(_))
+  }
+
+  if event is :chose_spare(_, _, _) { expect @cells_read == cells_to_read(after.cells) }
+
   // Only the scan keeps the host waiting.
-  expect @bench.card.has_map() == (event is not :scanned(_, _))
+  expect @bench.card.has_map() == (event is not :scanned(_, _, _))
   if @bench.card.has_map() { @expect_reads() }
   match event {
     :began_erase(_) => expect @bench.card.ram.map == map_before
-    :finished_write(_, _) | :scanned(_, _) => {}
+    :finished_write(_, _) | :scanned(_, _, _) => {}
     else => @expect_map()
   }
 
@@ -126,6 +151,7 @@ fn Watcher.take_steps(edit self, count: Int) {
 fn Watcher.cut(edit self) {
   @was_cut_after_landing = @has_landed
   @cuts += 1
+  @cells_read.clear()
   @bench.switch_power()
   @bench.switch_power()
 }
@@ -156,8 +182,6 @@ fn Watcher.finish(edit self) {
 
 fn built_in(index: Int) -> Frozen<List<Write>> { write_list.built_in()[index].writes }
 
-const scan_steps = cell_count + 1
-
 test "every built-in list gets written under every policy" {
   var watcher = watch(built_in(each(0..5)), each(Policy.all))
   watcher.finish()
@@ -177,7 +201,7 @@ test "a storm of cuts, in scans and erases too, loses nothing and jams nothing" 
   var rng = random.new(each(1..=3))
   var watcher = watch(built_in(each(1..=2)), each(Policy.all))
   for _ in 0..500 {
-    watcher.take_steps(scan_steps - 3 + rng.below(20))
+    watcher.take_steps(watcher.scan_steps() - 3 + rng.below(20))
     watcher.cut()
   }
 
@@ -211,7 +235,7 @@ test "a storm of cuts among deletes brings nothing back and jams nothing" {
   var rng = random.new(each(1..=5))
   var watcher = watch(with_deletes(edit rng, 1000), each(Policy.all))
   for _ in 0..500 {
-    watcher.take_steps(scan_steps - 3 + rng.below(20))
+    watcher.take_steps(watcher.scan_steps() - 3 + rng.below(20))
     watcher.cut()
   }
 

@@ -32,7 +32,7 @@ pub type Phase =
   | moving(Cleaning, Record)
   | erasing
   | off
-  // This many cells have been read.
+  // This many cells have been read or skipped.
   | scanning(Int)
   // Recovery has chosen a spare that isn't blank.
   | spare_is_dirty
@@ -55,7 +55,8 @@ pub type Event =
   | finished_move(from: Address, to: Address, Record)
   | began_erase(Block)
   | finished_erase(Block, Released)
-  | scanned(at: Address, Finding)
+  // The cell was read, and this many after it were skipped.
+  | scanned(at: Address, Finding, skipped: Int)
   | chose_spare(Block, is_blank: Bool, Released)
 
 pub fn Event.is_acknowledgment(self) -> Bool { self is :acknowledged(_, _, _) | :already_empty(_) }
@@ -463,8 +464,11 @@ fn Card.scan(edit self, at: Address) -> Event {
     @ram.last_version = max(@ram.last_version, record.version)
   }
 
-  @phase = :scanning(at + 1)
-  :scanned(at, finding)
+  // A block is written in order, so an erased cell is the end of its data.
+  block_end = (block_of(at) + 1) * block_size
+  next = if finding is :blank { block_end } else { at + 1 }
+  @phase = :scanning(next)
+  :scanned(at, finding, next - at - 1)
 }
 
 fn Card.judge(self, record: Record) -> Finding {

@@ -112,6 +112,11 @@ fn cut_and_recover(edit card: Card) -> List<Event> {
   events
 }
 
+// The same, from the end of the scan.
+fn recover_after_scan(edit card: Card) -> List<Event> {
+  cut_and_recover(edit card).filter(event => event is not :scanned(_, _, _))
+}
+
 test "a cut empties the RAM, and nothing happens until the power is back" {
   var card = full_card(:greedy)
   card.cut_power()
@@ -132,17 +137,25 @@ test "the scan goes by versions, and not by where a copy is" {
   for value in 1..=3 { _ = complete(edit card, 19, value) }
   expect card.ram.map[19] == 2  // It follows the two survivors of a second cleaning.
   events = cut_and_recover(edit card)
-  expect events[2] is :scanned(2, :first_copy(_))
-    and events[31]
-      is :scanned(31, :loses_to(2, Record { version: 30, .. }, Record { version: 31, .. }))
+  expect events[2] is :scanned(2, :first_copy(_), 0)
+    and events[events.size - 2]
+      is :scanned(31, :loses_to(2, Record { version: 30, .. }, Record { version: 31, .. }), 0)
   expect card.read(19) == 3
+}
+
+test "an erased cell ends its block's scan" {
+  var card = Card.new(:greedy)
+  written = each(0..block_size)
+  for _ in 0..written { _ = complete(edit card, 0, 1) }
+  expect cut_and_recover(edit card)[written..written + 2]
+    == [:scanned(written, :blank, 3 - written), :scanned(4, :blank, 3)]
 }
 
 test "a torn write leaves the old value, and its cell isn't used again" {
   var card = Card.new(:greedy)
   _ = complete(edit card, 7, 10)
   take_steps(edit card, 1, Write { page: 7, value: 11 })
-  expect cut_and_recover(edit card)[1] == :scanned(1, :unreadable)
+  expect cut_and_recover(edit card)[1] == :scanned(1, :unreadable, 0)
   expect card.read(7) == 10 and card.fresh_cell() == 2
 }
 
@@ -151,7 +164,7 @@ test "a write that reached the chip is found, though it wasn't acknowledged" {
   _ = complete(edit card, 7, 10)
   take_steps(edit card, 2, Write { page: 7, value: 11 })
   expect cut_and_recover(edit card)[1]
-    is :scanned(1, :replaces(0, Record { version: 2, .. }, Record { version: 1, .. }))
+    is :scanned(1, :replaces(0, Record { version: 2, .. }, Record { version: 1, .. }), 0)
   expect card.read(7) == 11
 }
 
@@ -159,7 +172,7 @@ test "a cut among the moves undoes the cleaning, and the spare is erased again" 
   var card = full_card(:greedy)
   before = card.chip.cells
   take_steps(edit card, each(2..=5), Write { page: 19, value: 99 })
-  expect cut_and_recover(edit card)[cell_count..]
+  expect recover_after_scan(edit card)
     == [:chose_spare(7, false, no_markers), :began_erase(7), :finished_erase(7, no_markers)]
   expect card.chip.cells == before
 }
@@ -167,7 +180,7 @@ test "a cut among the moves undoes the cleaning, and the spare is erased again" 
 test "after a cut in the erase, the moved copies count and the erase is done again" {
   var card = full_card(:greedy)
   take_steps(edit card, 6, Write { page: 19, value: 99 })
-  expect cut_and_recover(edit card)[cell_count..]
+  expect recover_after_scan(edit card)
     == [:chose_spare(0, false, no_markers), :began_erase(0), :finished_erase(0, no_markers)]
   expect card.ram.map[2] == 28 and card.read(2) == 2 and card.chip.erase_counts[0] == 2
 }
@@ -187,7 +200,7 @@ test "fifty cuts that each tear a move don't use up the card's room" {
 test "recovery takes the last blank block as the spare, and erases nothing" {
   var card = Card.new(:greedy)
   for _ in 0..each(0..=28) { _ = complete(edit card, 0, 1) }
-  expect cut_and_recover(edit card)[cell_count..] == [:chose_spare(7, true, no_markers)]
+  expect recover_after_scan(edit card) == [:chose_spare(7, true, no_markers)]
 }
 
 test "with no blank block, recovery takes the last of those with the most erased pages" {
@@ -199,7 +212,7 @@ test "with no blank block, recovery takes the last of those with the most erased
   // A cut in the move leaves block 7 three erased pages. After one in the erase, it holds the copy.
   (steps, spare) = each((2, 7), (4, 5))
   take_steps(edit card, steps, Write { page: 0, value: 2 })
-  expect cut_and_recover(edit card)[cell_count] == :chose_spare(spare, false, no_markers)
+  expect recover_after_scan(edit card)[0] == :chose_spare(spare, false, no_markers)
 }
 
 test "a block's age is the writes since its newest data, which neither a move nor a cut changes" {
@@ -251,7 +264,7 @@ test "a scan lets markers go before it chooses the spare, and versions go on fro
   // Page 2 moves to block 7, and the cut comes in block 0's erase.
   take_steps(edit card, 4, Write { page: 0, value: 2 })
   expect card.phase is :erasing and card.ram.map[1] == 24
-  expect cut_and_recover(edit card)[cell_count] is :chose_spare(6, false, released)
+  expect recover_after_scan(edit card)[0] is :chose_spare(6, false, released)
     and released.find(true) == 24
   expect card.read(1) is none and card.ram.last_version == 25
 

@@ -173,7 +173,7 @@ fn was_just_changed(run: Timeline, page: Page) -> Bool {
   :stepped(event) = run.latest else return false
   match event {
     :acknowledged(_, record, _) | :finished_move(_, _, record) => record.page == page
-    :scanned(_, :first_copy(record) | :replaces(_, record, _)) => record.page == page
+    :scanned(_, :first_copy(record) | :replaces(_, record, _), _) => record.page == page
     :finished_erase(_, released) | :chose_spare(_, _, released) => any at in 0..cell_count {
       released[at] and run.bench.card.chip.record_at(at)?.page == page
     }

@@ -95,7 +95,8 @@ fn last_digits(number: Int, width: Int) -> Text {
 fn is_subject(latest: Happening, at: Address) -> Bool {
   :stepped(event) = latest else return false
   match event {
-    :began_write(target, _) | :finished_write(target, _) | :scanned(target, _) => at == target
+    :began_write(target, _) | :finished_write(target, _) => at == target
+    :scanned(target, _, skipped) => target <= at <= target + skipped
     :acknowledged(target, _, stale) => at == target or stale == at
     :already_empty(_) => false
     :began_move(from, to, _) | :finished_move(from, to, _) => at == from or at == to

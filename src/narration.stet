@@ -30,8 +30,8 @@ pub fn describe(happening: Happening, run: Bench) -> Caption {
       "Press Space to power up and scan.",
     ])
     :power_restored => caption("Recovery", [
-      "The card wakes with an empty map. It will read every page's label, and keep the highest",
-      "version of each letter. Space reads one page, and Enter reads them all.",
+      "The card wakes with an empty map. It will read the labels in each block, and keep the",
+      "highest version of each letter. Space takes one step, and Enter finishes the scan.",
     ])
   }
 }
@@ -92,9 +92,9 @@ fn describe_step(event: Event, run: Bench) -> Caption {
       "Block {block} is blank. It's kept as the spare, so that the next cleaning has somewhere",
       "to move survivors.",
     ])
-    :scanned(at, finding) => caption(
+    :scanned(at, finding, skipped) => caption(
       "Recovery: reading {place(at)}",
-      [describe_finding(finding)] + marker_remark(at, device.chip),
+      [describe_finding(finding)] + marker_remark(at, device.chip) + skip_remark(at, skipped),
     )
     :chose_spare(block, is_blank, released) => caption("Recovery: the map is rebuilt", [
       if released.has(true) {
@@ -186,6 +186,21 @@ fn describe_release(released: Released, flash: Chip) -> Text {
 fn marker_remark(at: Address, flash: Chip) -> List<Text> {
   if flash.record_at(at)?.is_marker() != true { return [] }
   ["It's a marker, whose label counts like any other."]
+}
+
+fn skip_remark(at: Address, skipped: Int) -> List<Text> {
+  if skipped == 0 { return [] }
+  [
+    "A block is written in order, so its data ends here, and the scan skips {places_after(at, skipped)}.",
+  ]
+}
+
+fn places_after(at: Address, count: Int) -> Text {
+  match count {
+    1 => place(at + 1)
+    2 => "{place(at + 1)} and {place(at + 2)}"
+    else => "{place(at + 1)} to {place(at + count)}"
+  }
 }
 
 const why_moves_count = "That rule lets the card undo a cleaning that's cut off."

@@ -79,13 +79,23 @@ test "a scan says what each page holds, and whether its spare needs an erase" {
     (3, 1, "A#1 is the first A that the scan has seen"),
     (3, 2, "This page is erased"),
     (1, 1, "This page was torn"),
-    (3, 33, "Block 7 holds nothing current, so it's the spare. It's already blank."),
-    (first_cleaning + 1, 33, "so it's the spare. It has to be erased first."),
+    (3, 10, "Block 7 holds nothing current, so it's the spare. It's already blank."),
+    (first_cleaning + 1, 31, "so it's the spare. It has to be erased first."),
   )
   var run = tour_after(cut_at)
   run.cut_and_restore()
   run.take_steps(steps)
   expect said(run).contains(words)
+}
+
+test "an erased page says which pages are skipped, and why" {
+  (written, pages) = each((0, "0.1 to 0.3"), (1, "0.2 and 0.3"), (2, "0.3"))
+  var run = tour_after(3 * written)
+  run.cut_and_restore()
+  expect said(run).starts_with("The card wakes") and not said(run).contains("every page")
+  run.take_steps(written + 1)
+  expect said(run)
+    == "This page is erased, so it has no label. A block is written in order, so its data ends here, and the scan skips {pages}."
 }
 
 test "the scan doesn't take a finished cleaning's copy for a leftover" {
@@ -101,7 +111,7 @@ test "the scan doesn't take a finished cleaning's copy for a leftover" {
     and run.bench.card.current_at(20)?.version == 17
 
   run.cut_and_restore()
-  run.take_steps(21)
+  run.take_steps(18)
   expect said(run)
     == "Q#17 is at 3.0 too, and has been moved just as often. Either would do, so the map keeps the first."
 }
@@ -127,7 +137,7 @@ test "whatever was cut before, the scan gives the reason that the two labels sho
       }
 
       if not run.step() { break }
-      :stepped(:scanned(at, _)) = run.latest else continue
+      :stepped(:scanned(at, _, _)) = run.latest else continue
       found = before.chip.record_at(at) else continue
       best_at = before.ram.map[found.page] else continue
       words = true_words(found, before.chip.record_at(best_at) else panic("it's mapped"))

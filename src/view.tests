@@ -49,6 +49,70 @@ test "a cut tears the page, and the scan judges the others one at a time" {
   expect screen_after("\r\r\r x    ").contains("0 ×A#1    10 ●B#2    20▶●A#3    11 ▒▒ torn ▒▒")
 }
 
+// The places on the chip that have a ▶.
+fn pointed_at(screen: Str) -> Text {
+  var places = List<Text>()
+  for block, line in screen.lines()[3..11] {
+    for page in 0..4 {
+      if line.char_list()[2 + 11 * page] == '▶' { places.push("{block}.{page}") }
+    }
+  }
+
+  places.join(" ")
+}
+
+// The explanation, as one line.
+fn story_on(screen: Str) -> Text {
+  words_on(screen.lines()[14..18].map(line => line.split_text("│").list()[1]).join(" "))
+}
+
+// Checks that Space reads these places after the keys, and returns the screen of the next step.
+fn after_reading(list: Str, typed: Str, places: Str) -> Text {
+  for index, place in places.words().list() {
+    expect screen_on(list, typed + " ".repeat(index + 1)).contains("Recovery: reading {place}")
+  }
+
+  screen = screen_on(list, typed + " ".repeat(places.words().count() + 1))
+  expect screen.contains("Recovery: the map is rebuilt") and screen == screen_on(list, "{typed}\r")
+  screen
+}
+
+test "a new card's scan takes one step for each block" {
+  for block in 0..8 {
+    expect pointed_at(screen_after("xx" + " ".repeat(block + 1)))
+      == "{block}.0 {block}.1 {block}.2 {block}.3"
+  }
+
+  rebuilt = after_reading("A=1", "xx", "0.0 1.0 2.0 3.0 4.0 5.0 6.0 7.0")
+  expect story_on(rebuilt).contains("Block 7 holds nothing current, so it's the spare.")
+}
+
+const five_writes = "A=1 B=2 A=3 C=4 D=5"
+
+test "the scan reads each block as far as its first erased page" {
+  sixth = screen_on(five_writes, "exx" + " ".repeat(6))
+  expect story_on(sixth).starts_with("This page is erased")
+    and story_on(sixth).ends_with("skips 1.2 and 1.3.")
+  rebuilt = after_reading(five_writes, "exx", "0.0 0.1 0.2 0.3 1.0 1.1 2.0 3.0 4.0 5.0 6.0 7.0")
+  for row in ["A → 0.2     3", "B → 0.1     2", "C → 0.3     4", "D → 1.0     5"] {
+    expect rebuilt.contains(row)
+  }
+}
+
+test "a skip is one step back, and a cut there starts the scan again" {
+  back = "exx" + " ".repeat(7) + left
+  expect screen_on(five_writes, back).contains("Recovery: reading 1.1")
+  expect pointed_at(screen_on(five_writes, back)) == "1.1 1.2 1.3"
+  expect screen_on(five_writes, "{back}xx ").contains("Recovery: reading 0.0")
+}
+
+test "a block's last page leaves nothing to skip" {
+  fourth = screen_on("A=1 B=2 C=3", "exx    ")
+  expect pointed_at(fourth) == "0.3"
+  expect story_on(fourth) == "This page is erased, so it has no label."
+  _ = after_reading("A=1 B=2 C=3", "exx", "0.0 0.1 0.2 0.3 1.0 2.0 3.0 4.0 5.0 6.0 7.0")
+}
+
 test "going back undoes a cut, and a restart undoes everything" {
   expect screen_after("n x{left}") == screen_after("n ")
   expect screen_after("n x r") == screen_after("")
@@ -144,6 +208,11 @@ test "play steps by itself, until a cut stops it" {
   expect play(edit session, edit app, "p", 1700ms).contains("0 ●A#1    10▶░ writing░")
   expect play(edit session, edit app, "x", 2s).contains("POWER OFF") and not app.is_playing
   expect play(edit session, edit app, "p", 900ms).contains("Recovery: reading 0.1")
+}
+
+test "a skip is one beat of play" {
+  var app = App.new([]), session = ui.Session.new((80, 24))
+  expect play(edit session, edit app, "xp", 900ms).contains("Recovery: reading 1.0")
 }
 
 test "the speed stops at each end of its range, and play stops with the list" {
@@ -351,7 +420,7 @@ test "a marker stays current until the erase ends, or until the scan after a cut
   expect screen_on(moved_marker, "nn    ").contains("7▶×A#5′  del")
   expect screen_on(moved_marker, "nn    {left}") == erasing
 
-  expect screen_on(moved_marker, "nn   xx{" ".repeat(32)}").contains("7 ●A#5′  del")
+  expect screen_on(moved_marker, "nn   xx\r{left}").contains("7 ●A#5′  del")
   recovered = screen_on(moved_marker, "nn   xx\r")
   expect recovered.contains("0▶▒▒ torn ▒▒") and recovered.contains("7▶×A#5′  del")
   expect recovered.contains("A   -       -    - ✓")
