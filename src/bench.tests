@@ -41,14 +41,14 @@ fn current_version(cells: [Cell], page: Page) -> Int? {
   if has_value(cells, page) { newest_version(cells, page) } else { none }
 }
 
-// The cells that a scan reads, in order. It leaves a block at the first erased one.
+// The cells that a scan reads, in order. In each block, that's up to its last label, and one more.
 fn cells_to_read(cells: [Cell]) -> List<Int> {
   var wanted = List<Int>()
   for block in 0..block_count {
-    for at in block * block_size..(block + 1) * block_size {
-      wanted.push(at)
-      if cells[at] is :erased { break }
-    }
+    start = block * block_size
+    last_label = cells[start..start + block_size].find_last_where(cell => cell is :written(_))
+    count = if last_label is some(offset) { min(offset + 2, block_size) } else { 1 }
+    for offset in 0..count { wanted.push(start + offset) }
   }
 
   wanted

@@ -464,11 +464,20 @@ fn Card.scan(edit self, at: Address) -> Event {
     @ram.last_version = max(@ram.last_version, record.version)
   }
 
-  // A block is written in order, so an erased cell is the end of its data.
-  block_end = (block_of(at) + 1) * block_size
-  next = if finding is :blank { block_end } else { at + 1 }
-  @phase = :scanning(next)
-  :scanned(at, finding, next - at - 1)
+  skipped = @cells_to_skip(at)
+  @phase = :scanning(at + 1 + skipped)
+  :scanned(at, finding, skipped)
+}
+
+// A block is written in order, so an erased cell is the end of its data. A torn one may not be,
+// since the card goes on writing after it, and skipping those writes would lose them.
+fn Card.cells_to_skip(self, at: Address) -> Int {
+  rest = @chip.cells[at + 1..(block_of(at) + 1) * block_size]
+  match @chip.cells[at] {
+    :erased => rest.size
+    :torn if rest.all(cell => cell is not :written(_)) => rest.size
+    else => 0
+  }
 }
 
 fn Card.judge(self, record: Record) -> Finding {

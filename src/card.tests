@@ -155,8 +155,24 @@ test "a torn write leaves the old value, and its cell isn't used again" {
   var card = Card.new(:greedy)
   _ = complete(edit card, 7, 10)
   take_steps(edit card, 1, Write { page: 7, value: 11 })
-  expect cut_and_recover(edit card)[1] == :scanned(1, :unreadable, 0)
+  expect cut_and_recover(edit card)[1] == :scanned(1, :unreadable, 2)
   expect card.read(7) == 10 and card.fresh_cell() == 2
+}
+
+test "a write or a delete that went in behind torn cells is found" {
+  var card = Card.new(:greedy)
+  _ = complete(edit card, 7, 10)
+  torn = each(1, 2)
+  value: Value? = each(11, none)
+  for _ in 0..torn {
+    take_steps(edit card, 1, Write { page: 7, value })
+    _ = cut_and_recover(edit card)
+  }
+
+  _ = complete(edit card, 7, value)
+  events = cut_and_recover(edit card)
+  for at in 1..=torn { expect events[at] == :scanned(at, :unreadable, 0) }
+  expect card.read(7) == value and card.ram.map[7] == torn + 1
 }
 
 test "a write that reached the chip is found, though it wasn't acknowledged" {

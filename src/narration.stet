@@ -94,7 +94,9 @@ fn describe_step(event: Event, run: Bench) -> Caption {
     ])
     :scanned(at, finding, skipped) => caption(
       "Recovery: reading {place(at)}",
-      [describe_finding(finding)] + marker_remark(at, device.chip) + skip_remark(at, skipped),
+      [describe_finding(finding)]
+        + marker_remark(at, device.chip)
+        + skip_remark(at, finding, skipped),
     )
     :chose_spare(block, is_blank, released) => caption("Recovery: the map is rebuilt", [
       if released.has(true) {
@@ -188,11 +190,22 @@ fn marker_remark(at: Address, flash: Chip) -> List<Text> {
   ["It's a marker, whose label counts like any other."]
 }
 
-fn skip_remark(at: Address, skipped: Int) -> List<Text> {
-  if skipped == 0 { return [] }
-  [
-    "A block is written in order, so its data ends here, and the scan skips {places_after(at, skipped)}.",
-  ]
+fn skip_remark(at: Address, finding: Finding, skipped: Int) -> List<Text> {
+  if at % block_size == block_size - 1 { return [] }
+  match finding {
+    :blank => [
+      "A block is written in order, so its data ends here, and the scan skips",
+      "{places_after(at, skipped)}.",
+    ]
+    :unreadable if skipped > 0 => [
+      "No later page in the block has a readable label, so its data ends here, and the scan skips",
+      "{places_after(at, skipped)}.",
+    ]
+    :unreadable => [
+      "But the card went on writing in this block after that cut, so the scan reads on.",
+    ]
+    else => []
+  }
 }
 
 fn places_after(at: Address, count: Int) -> Text {

@@ -80,7 +80,7 @@ test "a scan says what each page holds, and whether its spare needs an erase" {
     (3, 2, "This page is erased"),
     (1, 1, "This page was torn"),
     (3, 10, "Block 7 holds nothing current, so it's the spare. It's already blank."),
-    (first_cleaning + 1, 31, "so it's the spare. It has to be erased first."),
+    (first_cleaning + 1, 30, "so it's the spare. It has to be erased first."),
   )
   var run = tour_after(cut_at)
   run.cut_and_restore()
@@ -152,6 +152,26 @@ test "whatever was cut before, the scan gives the reason that the two labels sho
 fn run_of(list: Str, policy: Policy = :greedy) -> Timeline {
   writes = write_list.parse(list) catch _ { panic("the test's list is valid") }
   Timeline.new(Frozen.of(writes), policy)
+}
+
+test "a torn page says what's skipped, or why nothing is" {
+  (before, after, remark) = each(
+    (
+      2,
+      0,
+      " No later page in the block has a readable label, so its data ends here, and the scan skips 0.3.",
+    ),
+    (2, 1, " But the card went on writing in this block after that cut, so the scan reads on."),
+    (3, 1, ""),
+  )
+  var run = tour_after(3 * before + 1)
+  run.cut_and_restore()
+  run.jump(:next_write)
+  run.take_steps(3 * after)
+  run.cut_and_restore()
+  run.take_steps(before + 1)
+  expect said(run)
+    == "This page was torn by a cut. Its label fails its checksum, so it's skipped.{remark}"
 }
 
 test "each step of a delete says what it does, and why" {

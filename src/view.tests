@@ -113,6 +113,38 @@ test "a block's last page leaves nothing to skip" {
   _ = after_reading("A=1 B=2 C=3", "exx", "0.0 0.1 0.2 0.3 1.0 2.0 3.0 4.0 5.0 6.0 7.0")
 }
 
+test "a torn page with no label after it ends its block" {
+  second = screen_on("A=1 B=2", "    xx  ")
+  expect pointed_at(second) == "0.1 0.2 0.3"
+  expect story_on(second).starts_with("This page was torn")
+    and story_on(second).ends_with("skips 0.2 and 0.3.")
+  rebuilt = after_reading("A=1 B=2", "    xx", "0.0 0.1 1.0 2.0 3.0 4.0 5.0 6.0 7.0")
+  expect rebuilt.contains("A → 0.0     1") and rebuilt.contains("B   -       -")
+}
+
+test "a write that was acknowledged behind a torn page isn't skipped" {
+  typed = "    xxexx"
+  expect pointed_at(screen_on("A=1 B=2", "{typed}  ")) == "0.1"
+  rebuilt = after_reading("A=1 B=2", typed, "0.0 0.1 0.2 0.3 1.0 2.0 3.0 4.0 5.0 6.0 7.0")
+  expect rebuilt.contains("B → 0.2     2    2 ✓")
+}
+
+test "a half-erased block is skipped in one step" {
+  typed = "n     xx"
+  first = screen_after("{typed} ")
+  expect first.contains("Recovery: reading 0.0") and pointed_at(first) == "0.0 0.1 0.2 0.3"
+  expect story_on(first).starts_with("This page was torn")
+    and story_on(first).ends_with("skips 0.1 to 0.3.")
+  for at in 4..=30 {
+    expect screen_after(typed + " ".repeat(at - 2)).contains("reading {at / 4}.{at % 4}")
+  }
+
+  rebuilt = screen_after(typed + " ".repeat(29))
+  expect rebuilt.contains("Recovery: the map is rebuilt")
+  expect story_on(rebuilt)
+    .ends_with("Block 0 holds nothing current, so it's the spare. It has to be erased first.")
+}
+
 test "going back undoes a cut, and a restart undoes everything" {
   expect screen_after("n x{left}") == screen_after("n ")
   expect screen_after("n x r") == screen_after("")
