@@ -11,20 +11,22 @@ const cell_width = 10
 const muted = Style { dim: true }
 
 // Whether a copy is current is known only to the map, so after a cut, each is `unknown` again.
-table Look | mark: Str | style: Style {
-  current  | "●"       | Style { color: :numbered(231), background: :numbered(28) }
-  stale    | "×"       | Style { color: :numbered(246), background: :numbered(237) }
-  unknown  | "?"       | Style { color: :numbered(231), background: :numbered(25) }
-  erased   | "·"       | muted
-  torn     | "▒"       | Style { color: :numbered(231), background: :numbered(124) }
-  busy     | "░"       | Style { color: :numbered(16), background: :numbered(220) }
+// Until the scan ends, a newer copy may be yet to come, so the map's is only the best so far.
+table Look    | mark: Str | style: Style {
+  current     | "●"       | Style { color: :numbered(231), background: :numbered(28) }
+  best_so_far | "○"       | Style { color: :numbered(231), background: :numbered(91) }
+  stale       | "×"       | Style { color: :numbered(246), background: :numbered(237) }
+  unknown     | "?"       | Style { color: :numbered(231), background: :numbered(25) }
+  erased      | "·"       | muted
+  torn        | "▒"       | Style { color: :numbered(231), background: :numbered(124) }
+  busy        | "░"       | Style { color: :numbered(16), background: :numbered(220) }
 }
 
 pub fn show(run: Timeline) {
   ui.panel("Flash chip", () => {
     ui.label("   page 0     page 1     page 2     page 3    erases", style: muted)
     for block in 0..block_count { ui.styled_text(block_row(run, block), wraps: false) }
-    ui.styled_text(legend(), wraps: false)
+    ui.styled_text(legend(run.bench.card), wraps: false)
   })
 }
 
@@ -63,9 +65,13 @@ fn look_of(device: Card, at: Address) -> Look {
       :off => :unknown
       :scanning(done) if at >= done => :unknown
       :written(new, _) if new == at => :unknown
-      else => if device.current_at(at) is none { :stale } else { :current }
+      else => if device.current_at(at) is none { :stale } else { mapped_look(device) }
     }
   }
+}
+
+fn mapped_look(device: Card) -> Look {
+  if device.phase is :scanning(_) { :best_so_far } else { :current }
 }
 
 fn cell_text(device: Card, at: Address, look: Look) -> Text {
@@ -112,12 +118,12 @@ fn role(device: Card, block: Block) -> Str {
   if block == device.ram.spare { "spare" } else { "" }
 }
 
-fn legend() -> List<Run> {
+fn legend(device: Card) -> List<Run> {
   var runs = List<Run>()
-  for look in [Look.current, Look.stale, Look.unknown, Look.erased] {
+  for look in [mapped_look(device), Look.stale, Look.unknown, Look.erased] {
     runs.push(Run { text: " " })
     runs.push(Run { text: look.mark, style: look.style })
-    runs.push(Run { text: " {look.name} ", style: muted })
+    runs.push(Run { text: " {look.name.replace("_", " ")} ", style: muted })
   }
 
   runs.push(Run { text: " ′ moved", style: muted })

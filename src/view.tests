@@ -45,8 +45,8 @@ test "survivors move to the spare, and then their block is erased" {
 
 test "a cut tears the page, and the scan judges the others one at a time" {
   expect screen_after("\r\r\r x").contains("0 ?A#1    10 ?B#2    20 ?A#3    11 ▒▒ torn ▒▒")
-  expect screen_after("\r\r\r x  ").contains("0▶●A#1    10 ?B#2    20 ?A#3    11 ▒▒ torn ▒▒")
-  expect screen_after("\r\r\r x    ").contains("0 ×A#1    10 ●B#2    20▶●A#3    11 ▒▒ torn ▒▒")
+  expect screen_after("\r\r\r x  ").contains("0▶○A#1    10 ?B#2    20 ?A#3    11 ▒▒ torn ▒▒")
+  expect screen_after("\r\r\r x    ").contains("0 ×A#1    10 ○B#2    20▶○A#3    11 ▒▒ torn ▒▒")
 }
 
 // The places on the chip that have a ▶.
@@ -97,6 +97,29 @@ test "the scan reads each block as far as its first erased page" {
   for row in ["A → 0.2     3", "B → 0.1     2", "C → 0.3     4", "D → 1.0     5"] {
     expect rebuilt.contains(row)
   }
+}
+
+test "until the map is rebuilt, its copies are only the best so far" {
+  expect screen_on(five_writes, "exx ").contains("0▶○A#1     1 ?B#2")
+  expect screen_on(five_writes, "exx   ").contains("0 ×A#1     1 ○B#2     2▶○A#3     3 ?C#4")
+  for steps in 0..=12 {
+    screen = screen_on(five_writes, "exx" + " ".repeat(steps))
+    expect screen.contains("RECOVERING") and not screen.contains("●")
+    expect screen.contains("│ ○ best so far  × stale  ? unknown  · erased  ′ moved   │")
+  }
+
+  rebuilt = screen_on(five_writes, "exx" + " ".repeat(13))
+  expect rebuilt.contains("0 ×A#1     1 ●B#2     2 ●A#3     3 ●C#4     4")
+  expect rebuilt.contains("1 ●D#5     5")
+  for screen in [rebuilt, screen_on(five_writes, "exx x")] {
+    expect screen.contains("● current") and not screen.contains("○")
+  }
+}
+
+test "a marker is only the best so far too" {
+  expect screen_on("A=1 A=-", "exx  ").contains("0 ×A#1     1▶○A#2   del")
+  rebuilt = after_reading("A=1 A=-", "exx", "0.0 0.1 0.2 1.0 2.0 3.0 4.0 5.0 6.0 7.0")
+  expect rebuilt.contains("0 ×A#1     1 ●A#2   del") and rebuilt.contains("A → 0.1     -    - ✓")
 }
 
 test "a skip is one step back, and a cut there starts the scan again" {
@@ -452,7 +475,7 @@ test "a marker stays current until the erase ends, or until the scan after a cut
   expect screen_on(moved_marker, "nn    ").contains("7▶×A#5′  del")
   expect screen_on(moved_marker, "nn    {left}") == erasing
 
-  expect screen_on(moved_marker, "nn   xx\r{left}").contains("7 ●A#5′  del")
+  expect screen_on(moved_marker, "nn   xx\r{left}").contains("7 ○A#5′  del")
   recovered = screen_on(moved_marker, "nn   xx\r")
   expect recovered.contains("0▶▒▒ torn ▒▒") and recovered.contains("7▶×A#5′  del")
   expect recovered.contains("A   -       -    - ✓")
