@@ -76,6 +76,7 @@ pub type Card {
   pub readonly phase: Phase = :ready,
 }
   claim versions_agree(@chip.cells)
+  claim is_written_in_order(@chip.cells)
   claim entries_are_labeled(@chip.cells, @ram)
   claim map_is_up_to_date(@chip.cells, @ram, @phase)
   claim last_version_is_highest(@chip.cells, @ram, @phase)
@@ -152,6 +153,20 @@ pub fn Card.step(edit self, offered: Write?) -> Event? {
 
   // The card answers reads from the end of the scan, and goes on answering until the next cut.
   claim @has_map() == ((old self).has_map() or old @phase == :scanning(cell_count))
+
+  // A scan goes forward only. It skips the rest of a block exactly when no label is left in that.
+  claim if old @phase is :scanning(at) and at < cell_count {
+    result is some(:scanned(cell, _, skipped))
+      and cell == at
+      and skipped
+        == if has_label_from(@chip.cells, at) { 0 } else { block_size - 1 - at % block_size }
+      and @phase == :scanning(at + 1 + skipped)
+  }
+
+  // So it never passes over a readable cell.
+  claim if old @phase is :scanning(at) and @phase is :scanning(next) {
+    at < next and every passed in at + 1..next { @chip.cells[passed] is not :written(_) }
+  }
 
   // And each step brings the write's acknowledgment nearer, so it can't clean for ever.
   claim if result is some(event) and not event.is_acknowledgment() {
@@ -280,7 +295,7 @@ pub fn Card.current_at(self, at: Address) -> Record? {
 
 fn Card.start_write(edit self, at: Address, write: Write) -> Event {
   proved require @phase is :ready and @chip.cells[at] is :erased and at / block_size != @ram.spare
-
+  proved require at % block_size == 0 or @chip.cells[at - 1] is not :erased
   proved require write.value is not none or @read(write.page) is not none
 
   // Versions count the host's writes that have reached the chip, which is what ages are measured
@@ -472,6 +487,8 @@ fn Card.scan(edit self, at: Address) -> Event {
 // A block is written in order, so an erased cell is the end of its data. A torn one may not be,
 // since the card goes on writing after it, and skipping those writes would lose them.
 fn Card.cells_to_skip(self, at: Address) -> Int {
+  claim result == if has_label_from(@chip.cells, at) { 0 } else { block_size - 1 - at % block_size }
+
   rest = @chip.cells[at + 1..(block_of(at) + 1) * block_size]
   match @chip.cells[at] {
     :erased => rest.size

@@ -15,6 +15,20 @@ spec fn versions_agree(cells: [Cell; cell_count]) -> Bool {
   }
 }
 
+// In each block, the erased cells come last. A torn cell can be anywhere before those.
+spec fn is_written_in_order(cells: [Cell; cell_count]) -> Bool {
+  every at in 1..cell_count {
+    if at % block_size > 0 and cells[at - 1] is :erased { cells[at] is :erased }
+  }
+}
+
+// Whether this cell, or a later one of its block, is readable.
+spec fn has_label_from(cells: [Cell; cell_count], start: Int) -> Bool {
+  any at in 0..cell_count {
+    start <= at and at / block_size == start / block_size and cells[at] is :written(_)
+  }
+}
+
 // Each entry of the map points to a readable copy of its own page.
 spec fn entries_are_labeled(cells: [Cell; cell_count], ram: Ram) -> Bool {
   every page in 0..page_count {
@@ -142,6 +156,7 @@ spec fn is_under_way(cells: [Cell; cell_count], ram: Ram, job: Cleaning) -> Bool
   job.victim != ram.spare
     and 0 <= job.moved <= job.done <= block_size
     and is_unmapped(ram, job.victim * block_size, job.victim * block_size + job.done)
+    and (job.moved == 0 or cells[ram.spare * block_size + job.moved - 1] is not :erased)
     and is_outranked(cells, ram.spare)
 }
 
