@@ -46,6 +46,11 @@ A block's age is the number of the host's writes and markers that have reached t
 newest data, whether that's current or stale. A move doesn't make data any younger. Cost-benefit
 puts a block with nothing to move before all others.
 
+A block is written in order, so when the scan reads an erased page, the same step skips the rest of
+that block. It does so at a torn page too, unless a later page of the block has a readable label,
+since the card goes on writing after a tear. Until the map is rebuilt, a copy that it points to is
+drawn `○`, as the best so far.
+
 Recovery keeps each page's highest version. Between two copies of one version it keeps the one that
 was moved less, or the first in a tie. That undoes an unfinished cleaning, so some block always
 holds nothing current. Of those blocks, the spare is the one with the most erased pages, or the last
@@ -91,6 +96,9 @@ These hold for every list, every policy and any number of cuts at any steps:
   that the table says, going by each block's true current pages, age and erases, and erases no
   other. Ages are counted in versions: each write or marker takes the next, and a scan goes on from
   the highest on the chip.
+- In each block, the erased pages come last. A scan goes forward only, takes at most 33 steps, and
+  never skips a readable label. A step skips the rest of its block exactly when there's no such label
+  on the page that it reads or on a later one there.
 - Recovery always takes the spare that's described above, and erases nothing if any block is blank.
 
 The proofs are about the made-up chip, where a cut always leaves what it catches unreadable. They
@@ -103,11 +111,12 @@ forward can crash in any other way.
 ## What's only tested
 - Reading lists, stepping back, the explanations, the keys and all that's drawn.
 - The figures that are worked out from the erase counts: the total, the most per block and the gap.
-- Which erased page a write goes to, and which of two equal copies recovery keeps.
+- Which block a write goes to, and which of two equal copies recovery keeps.
 
-The tests also watch the reads, the map, the erases, the counters and the limit on steps from
-outside the card, with and without deletes, with a cut at every step of a short list and with storms
-of random cuts. A script runs two lists of a million through the built program, one with deletes.
+The tests also watch the reads, the map, the erases, the scan's path, the counters and the limit on
+steps from outside the card, with and without deletes, with a cut at every step of a short list and
+with storms of random cuts. A script runs two lists of a million through the built program, one with
+deletes.
 
 ## The code
 In src/, chip.stet is the flash and card.stet its controller. card_rules.stet is what the proofs
