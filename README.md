@@ -97,8 +97,8 @@ These hold for every list, every policy and any number of cuts at any steps:
   other. Ages are counted in versions: each write or marker takes the next, and a scan goes on from
   the highest on the chip.
 - In each block, the erased pages come last. A scan goes forward only, takes at most 33 steps, and
-  never skips a readable label. A step skips the rest of its block exactly when there's no such label
-  on the page that it reads or on a later one there.
+  never skips a readable label. A step skips the rest of its block exactly when there's no such
+  label on the page that it reads or on a later one there.
 - Recovery always takes the spare that's described above, and erases nothing if any block is blank.
 
 The proofs are about the made-up chip, where a cut always leaves what it catches unreadable. They
