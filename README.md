@@ -76,9 +76,9 @@ These hold for every list, every policy and any number of cuts at any steps:
   before its acknowledgment. That takes effect from the end of the scan.
 - An erase starts only if each readable page in the block has a newer version, or an equal copy, in
   another block, or is a marker for a page that has no readable value left.
-- The map points to a marker exactly while it's the page's newest version and an older value is
-  readable. That's settled at an acknowledgment and at the end of an erase or a scan, and the start
-  of an erase changes no entry. No other marker is ever moved.
+- A marker is current exactly while it's its page's newest version and an older value is readable,
+  and no other marker is ever moved. During a write, an erase or a scan the map can lag behind that
+  rule, and it catches up at the end.
 - A delete is acknowledged in one step, with nothing changed, exactly when its page has no value.
 - No page is written twice between erases.
 - A cut leaves the card nothing but its chip and its policy.
@@ -87,26 +87,29 @@ These hold for every list, every policy and any number of cuts at any steps:
   any scan. Under Even wear it's 126, and 11 more for each erase that it would take to bring every
   block level with the most worn.
 - The counts of moves, markers, cut-off writes, cuts and each block's erases match what the chip
-  did, and the count of deletes matches the list. Every write that the chip began is counted once,
-  as acknowledged or as extra, unless it's a value that's under way. "In all" is both kinds ÷ the
-  acknowledged writes, to the nearest hundredth, with a half rounded up.
+  did, and the count of deletes matches the list.
+- Every write that the chip began is counted once, as acknowledged or as extra, apart from a host's
+  value that's still under way. "In all" is (acknowledged + extra) ÷ acknowledged, to the nearest
+  hundredth, with a half rounded up.
 - The comparison scores each policy on the whole of the same list, with no cuts, and if that has
   deletes, on just its writes too. Switching policy redoes the same acknowledged writes and deletes.
-- A cleaning starts only when a write finds no erased page outside the spare. It takes the block
-  that the table says, going by each block's true current pages, age and erases, and erases no
-  other. Ages are counted in versions: each write or marker takes the next, and a scan goes on from
-  the highest on the chip.
-- In each block, the erased pages come last. A scan goes forward only, takes at most 33 steps, and
-  never skips a readable label. A step skips the rest of its block exactly when there's no such
-  label on the page that it reads or on a later one there.
+- A cleaning starts only when a write or a delete finds no erased page outside the spare. It takes
+  the block that the table of policies says, and erases no other.
+- A block's age is how far its newest version is behind the card's latest. Each write or marker
+  takes the next version, and a scan goes on from the highest left on the chip. So if the newest
+  marker is erased and a cut follows, ages can be less than the number of writes since.
+- In each block, the erased pages come last.
+- A scan goes forward only, takes at most 33 steps, and never skips a readable label. It skips the
+  rest of a block exactly when it reads an erased or torn page with no readable label after it
+  there.
 - Recovery always takes the spare that's described above, and erases nothing if any block is blank.
 
 The proofs are about the made-up chip, where a cut always leaves what it catches unreadable. They
 start from a list that has been read, and stop at the values that the screen is given.
 
 ## What's checked at run time
-A step stops with an error if a version or a count would pass 2^56. It's proved that no step
-forward can crash in any other way.
+A step stops with an error if a version or a count would pass 2^56. It's proved that the card can't
+crash in any other way as it steps forward. That leaves out explaining the step and drawing it.
 
 ## What's only tested
 - Reading lists, stepping back, the explanations, the keys and all that's drawn.
