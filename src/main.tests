@@ -34,6 +34,20 @@ test "Ctrl-C isn't a success" {
   expect main() == 130
 }
 
+test "once the window has shrunk, only q and Ctrl-C act" {
+  run_as_written()
+  (key, exit_code) = each(("q", 0), ("\x03", 130))
+  for (time, columns, rows) in [(1s, 80, 23), (3s, 80, 24), (4s, 79, 24)] {
+    Terminal.after(time, columns, rows)
+    Signals.after(time, :winch)
+  }
+
+  Stdin.after(2s, "x")
+  Stdin.after(5s, key)
+  expect main() == exit_code and Stdout.out.contains("window")
+  expect not Stdout.out.contains("POWER OFF")
+}
+
 test "the terminal is put back after SIGTERM" {
   run_as_written()  // If the signal were lost, the program would rightly keep running.
   Signals.after(1s, :term)

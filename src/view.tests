@@ -325,6 +325,28 @@ test "a small window says what it needs, and q still works" {
   expect session.has_quit()
 }
 
+test "keys do nothing in a small window, then or later" {
+  var app = App.new([]), session = ui.Session.new((80, 24))
+  before = play(edit session, edit app, "n   xx\r", 0s)
+  expect before.contains("28 of 40 writes, 1 power cut")
+  session.resize(each((80, 23), (79, 24)))
+  expect play(edit session, edit app, "rl2 {left}xepc?", 0s).contains("at least 80 by 24")
+  session.resize((80, 24))
+  expect play(edit session, edit app, "", 1s) == before
+}
+
+test "a small window pauses play, until p is pressed again" {
+  var app = App.new([]), session = ui.Session.new((80, 24))
+  _ = play(edit session, edit app, "p", 1300ms)
+  session.resize((80, 23))
+  _ = play(edit session, edit app, "", 5s)
+  session.resize((80, 24))
+  paused = play(edit session, edit app, "", 1s)
+  expect paused.contains("1 of 40 writes") and paused.contains("Write, step 3 of 3")
+  expect paused == screen_after("   ")
+  expect play(edit session, edit app, "p", 500ms).contains("0 ●A#1    10▶░ writing░")
+}
+
 fn words_on(screen: Str) -> Text { screen.words().list().join(" ") }
 
 test "the comparison has each policy's totals for the whole list, whatever was cut" {
