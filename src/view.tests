@@ -347,6 +347,48 @@ test "a small window pauses play, until p is pressed again" {
   expect play(edit session, edit app, "p", 500ms).contains("0 ●A#1    10▶░ writing░")
 }
 
+table Window | size: (Int, Int) | is_small: Bool {
+  least      | (80, 24)         | false
+  large      | (100, 30)        | false
+  narrow     | (79, 30)         | true
+  short      | (100, 23)        | true
+  tiny       | (1, 1)           | true
+}
+
+// Play has a case of its own, since almost any other key would stop it.
+type Input = play | key(u8) | beat
+
+test "a run goes by only the keys and the time that the user could see" (
+  moments: List<(Window, Input)>,
+) {
+  var app = App.new([]), session = ui.Session.new((80, 24))
+  var seen = App.new([]), seen_session = ui.Session.new((80, 24))
+  _ = play(edit session, edit app, "n   xxp", 0s)
+  _ = play(edit seen_session, edit seen, "n   xxp", 0s)
+  for (window, input) in moments.first_items(12) + [(Window.least, Input.beat)] {
+    // No frame comes between the resize and the input.
+    session.resize(window.size)
+    screen = after_input(edit session, edit app, input)
+    if not window.is_small {
+      seen_session.resize(window.size)
+      expect screen == after_input(edit seen_session, edit seen, input)
+      expect app.pace() == seen.pace()
+    } else if seen.is_playing {
+      _ = after_input(edit seen_session, edit seen, :play)
+    }
+  }
+}
+
+fn after_input(edit session: ui.Session, edit app: App, input: Input) -> Text {
+  match input {
+    :play => session.send_keys("p")
+    :key(choice) => session.send_event(:key(keys[choice % keys.size].0, :plain))
+    :beat => session.advance(2s)
+  }
+
+  render(edit session, edit app)
+}
+
 fn words_on(screen: Str) -> Text { screen.words().list().join(" ") }
 
 test "the comparison has each policy's totals for the whole list, whatever was cut" {
