@@ -25,6 +25,7 @@
    is readable on the chip. A value that's being erased counts until the erase ends, or until the
    end of the scan if that's cut. A stale marker is never moved.
 9. A scan goes forward only, never skips a readable label, and takes at most 33 steps.
+10. Nothing about a run changes while the window is too small to show it.
 
 ## Other rules that a user would notice
 - A write or a delete that a cut catches before its acknowledgment takes effect if it had reached
@@ -59,6 +60,8 @@
   cuts so far, and a write or a delete that's under way starts again.
 - A tie between blocks to clean goes to the first one after the spare.
 - Every key that does something pauses play, apart from the speed keys.
+- While the window is too small, `q` and Ctrl-C quit, and the program's other keys are dropped. Play
+  pauses, and stays paused when the window is back.
 - Alt with a key counts as Esc and then that key, since a terminal sends the two alike.
 - A version or an erase count that's too long for its place on the chip shows its last digits. A
   list's path that's too long shows its end. With deletes, a line of counters that's too long drops

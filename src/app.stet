@@ -88,6 +88,10 @@ pub fn App.apply(edit self, command: Command) {
   }
 }
 
+pub fn App.pause(edit self) { @is_playing = false }
+
+pub spec fn App.paused(self) -> App { App { ..self, is_playing: false } }
+
 // One beat of play, which ends with the list.
 pub fn App.tick(edit self) { @is_playing = @run.step() }
 

@@ -60,28 +60,34 @@ const glossary: [(Str, Str)] = [
   ("gap", "erases of the most worn block, less those of the least worn"),
 ]
 
-// This runs again after every key or timer, so the state changes only inside a handler.
-pub fn show(edit app: App) {
+// This runs again after every key or timer, so the state changes only inside a handler. Pausing is
+// the exception, since it does no harm to repeat.
+//
+// The window's size is passed in because `ui.with_size` still gives the old one to a beat of play
+// that comes together with a resize.
+pub fn show(edit app: App, columns: Int, rows: Int) {
+  // A window that's too small pauses play, and nothing else changes.
+  claim if columns < 80 or rows < 24 { identical(app, (old app).paused()) }
+
+  if ui.is_pressed(:char('q')) { ui.quit() }
+  if columns < min_columns or rows < min_rows {
+    app.pause()
+    return ui.text("Make the window at least {min_columns} by {min_rows}, or press q to quit.")
+  }
+
   for (key, command) in keys {
     if ui.is_pressed(key) { app.apply(command) }
   }
 
-  if ui.is_pressed(:char('q')) { ui.quit() }
   if app.is_playing and ui.every("play", app.pace()) { app.tick() }
 
-  ui.with_size((columns, rows) => {
-    if columns < min_columns or rows < min_rows {
-      return ui.text("Make the window at least {min_columns} by {min_rows}, or press q to quit.")
-    }
+  match app.screen {
+    :card => card_view.show(app)
+    :comparison(results) => score_view.show(app.list(), results, app.run.bench.card.policy)
+    :help => help()
+  }
 
-    match app.screen {
-      :card => card_view.show(app)
-      :comparison(results) => score_view.show(app.list(), results, app.run.bench.card.policy)
-      :help => help()
-    }
-
-    key_bar(app)
-  })
+  key_bar(app)
 }
 
 // One panel holds both lists, since a second border wouldn't fit in 24 rows.

@@ -6,8 +6,11 @@ import ./write_list { WriteList }
 const left = "\x1b[D"
 const right = "\x1b[C"
 
-fn render(edit session: ui.Session, edit app: App) -> Text {
-  session.render((edit provider) => with ui.View = edit provider { show(edit app) }).text()
+fn render(edit session: ui.Session, edit app: App, size: (Int, Int) = (80, 24)) -> Text {
+  session.resize(size)
+  session
+    .render((edit provider) => with ui.View = edit provider { show(edit app, size.0, size.1) })
+    .text()
 }
 
 // Returns the text on the screen after these keys are typed.
@@ -248,14 +251,20 @@ test "no step or cut of the tour says more than fits on the screen" {
 }
 
 // Types the keys, and then lets time pass in frames of 10 ms.
-fn play(edit session: ui.Session, edit app: App, typed: Str, time: Duration) -> Text {
+fn play(
+  edit session: ui.Session,
+  edit app: App,
+  typed: Str,
+  time: Duration,
+  size: (Int, Int) = (80, 24),
+) -> Text {
   session.send_keys(typed)
   for _ in 0..time.ms() / 10 {
-    _ = render(edit session, edit app)
+    _ = render(edit session, edit app, size)
     session.advance(10ms)
   }
 
-  render(edit session, edit app)
+  render(edit session, edit app, size)
 }
 
 test "play steps by itself, until a cut stops it" {
@@ -319,9 +328,10 @@ test "help fits, and the power can be cut from there" {
 }
 
 test "a small window says what it needs, and q still works" {
-  var app = App.new([]), session = ui.Session.new(each((79, 24), (80, 23)))
-  expect render(edit session, edit app).contains("at least 80 by 24")
-  _ = play(edit session, edit app, "q", 0s)
+  size = each((79, 24), (80, 23))
+  var app = App.new([]), session = ui.Session.new(size)
+  expect render(edit session, edit app, size).contains("at least 80 by 24")
+  _ = play(edit session, edit app, "q", 0s, size)
   expect session.has_quit()
 }
 
@@ -329,18 +339,15 @@ test "keys do nothing in a small window, then or later" {
   var app = App.new([]), session = ui.Session.new((80, 24))
   before = play(edit session, edit app, "n   xx\r", 0s)
   expect before.contains("28 of 40 writes, 1 power cut")
-  session.resize(each((80, 23), (79, 24)))
-  expect play(edit session, edit app, "rl2 {left}xepc?", 0s).contains("at least 80 by 24")
-  session.resize((80, 24))
+  size = each((80, 23), (79, 24))
+  expect play(edit session, edit app, "rl2 {left}xepc?", 0s, size).contains("at least 80 by 24")
   expect play(edit session, edit app, "", 1s) == before
 }
 
 test "a small window pauses play, until p is pressed again" {
   var app = App.new([]), session = ui.Session.new((80, 24))
   _ = play(edit session, edit app, "p", 1300ms)
-  session.resize((80, 23))
-  _ = play(edit session, edit app, "", 5s)
-  session.resize((80, 24))
+  _ = play(edit session, edit app, "", 5s, (80, 23))
   paused = play(edit session, edit app, "", 1s)
   expect paused.contains("1 of 40 writes") and paused.contains("Write, step 3 of 3")
   expect paused == screen_after("   ")
@@ -367,26 +374,24 @@ test "a run goes by only the keys and the time that the user could see" (
   _ = play(edit seen_session, edit seen, "n   xxp", 0s)
   for (window, input) in moments.first_items(12) + [(Window.least, Input.beat)] {
     // No frame comes between the resize and the input.
-    session.resize(window.size)
-    screen = after_input(edit session, edit app, input)
+    screen = after_input(edit session, edit app, input, window)
     if not window.is_small {
-      seen_session.resize(window.size)
-      expect screen == after_input(edit seen_session, edit seen, input)
+      expect screen == after_input(edit seen_session, edit seen, input, window)
       expect app.pace() == seen.pace()
     } else if seen.is_playing {
-      _ = after_input(edit seen_session, edit seen, :play)
+      _ = after_input(edit seen_session, edit seen, :play, :least)
     }
   }
 }
 
-fn after_input(edit session: ui.Session, edit app: App, input: Input) -> Text {
+fn after_input(edit session: ui.Session, edit app: App, input: Input, window: Window) -> Text {
   match input {
     :play => session.send_keys("p")
     :key(choice) => session.send_event(:key(keys[choice % keys.size].0, :plain))
     :beat => session.advance(2s)
   }
 
-  render(edit session, edit app)
+  render(edit session, edit app, window.size)
 }
 
 fn words_on(screen: Str) -> Text { screen.words().list().join(" ") }
