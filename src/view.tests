@@ -327,6 +327,19 @@ test "help fits, and the power can be cut from there" {
   expect screen_after(" ?x") == screen_after(" x")
 }
 
+test "by the help, a copy that a scan has mapped is the best so far, and isn't current" {
+  var app = App.new([WriteList("list", write_list.parse(five_writes))])
+  var session = ui.Session.new((80, 24))
+  screen = play(edit session, edit app, "exx ?", 0s)
+  expect screen.contains("○ best so far a scan's best copy so far, which a later one may replace")
+  expect screen.contains(
+    "current       outside a scan, the map points here. Any other copy is stale"
+  )
+  expect not screen.contains("…") and screen.lines()[23].contains("Esc back  q quit")
+  session.send_event(:key(:escape, :plain))
+  expect render(edit session, edit app).contains("Recovery: reading 0.0")
+}
+
 test "a small window says what it needs, and q still works" {
   size = each((79, 24), (80, 23))
   var app = App.new([]), session = ui.Session.new(size)
