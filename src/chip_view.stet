@@ -12,14 +12,14 @@ const muted = Style { dim: true }
 
 // Whether a copy is current is known only to the map, so after a cut, each is `unknown` again.
 // Until the scan ends, a newer copy may be yet to come, so the map's is only the best so far.
-table Look    | mark: Str | style: Style {
-  current     | "●"       | Style { color: :numbered(231), background: :numbered(28) }
-  best_so_far | "○"       | Style { color: :numbered(231), background: :numbered(91) }
-  stale       | "×"       | Style { color: :numbered(246), background: :numbered(237) }
-  unknown     | "?"       | Style { color: :numbered(231), background: :numbered(25) }
-  erased      | "·"       | muted
-  torn        | "▒"       | Style { color: :numbered(231), background: :numbered(124) }
-  busy        | "░"       | Style { color: :numbered(16), background: :numbered(220) }
+pub table Look | mark: Str | style: Style {
+  current      | "●"       | Style { color: :numbered(231), background: :numbered(28) }
+  best_so_far  | "○"       | Style { color: :numbered(231), background: :numbered(91) }
+  stale        | "×"       | Style { color: :numbered(246), background: :numbered(237) }
+  unknown      | "?"       | Style { color: :numbered(231), background: :numbered(25) }
+  erased       | "·"       | muted
+  torn         | "▒"       | Style { color: :numbered(231), background: :numbered(124) }
+  busy         | "░"       | Style { color: :numbered(16), background: :numbered(220) }
 }
 
 pub fn show(run: Timeline) {

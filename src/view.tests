@@ -1,5 +1,6 @@
 // A Session runs the view with no terminal.
 import ./card { Write }
+import ./chip_view { Look }
 import ./policy { Policy }
 import ./write_list { WriteList }
 
@@ -338,6 +339,21 @@ test "by the help, a copy that a scan has mapped is the best so far, and isn't c
   expect not screen.contains("…") and screen.lines()[23].contains("Esc back  q quit")
   session.send_event(:key(:escape, :plain))
   expect render(edit session, edit app).contains("Recovery: reading 0.0")
+}
+
+test "the help explains each way that a page is drawn" {
+  look = each(Look.all)
+
+  // A blank page needs no line, and a busy one says what it's doing.
+  if look is :erased | :busy { return }
+  expect screen_after("?").contains(look.name.replace("_", " "))
+}
+
+test "every line of the help is shown whole" {
+  screen = words_on(screen_after("?"))
+  for (term, meaning) in key_guide + glossary {
+    expect screen.contains(words_on("│ {term} {meaning} │"))
+  }
 }
 
 test "a small window says what it needs, and q still works" {
