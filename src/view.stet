@@ -50,12 +50,12 @@ const glossary: [(Str, Str)] = [
   ("A#7′ 42", "a page's label (letter A, version 7, has been moved) and value"),
   ("del", "a delete's marker, kept while an older value could come back"),
   ("3.2", "a place on the chip: block 3, page 2"),
-  ("current", "the map points to this copy. Any other copy is stale"),
+  ("current", "the mapped copy, but only outside a scan. Any other is stale"),
+  ("○ best so far", "a scan's best copy so far, which a later one may replace"),
   ("unknown", "the map doesn't cover this copy yet, as before a scan"),
   ("torn", "caught half written or half erased, and useless until erased"),
   ("spare", "the block that's kept blank for the next cleaning's survivors"),
-  ("✓", "the card reads back what it acknowledged"),
-  ("+", "it reads a write or delete that a cut caught before its ack"),
+  ("✓  +", "it reads what was acked, or what a cut caught before its ack"),
   ("1.25× in all", "writes on the chip for each write that was acknowledged"),
   ("gap", "erases of the most worn block, less those of the least worn"),
 ]

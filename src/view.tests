@@ -334,7 +334,7 @@ test "by the help, a copy that a scan has mapped is the best so far, and isn't c
   screen = play(edit session, edit app, "exx ?", 0s)
   expect screen.contains("○ best so far a scan's best copy so far, which a later one may replace")
   expect screen.contains(
-    "current       outside a scan, the map points here. Any other copy is stale"
+    "current       the mapped copy, but only outside a scan. Any other is stale"
   )
   expect not screen.contains("…") and screen.lines()[23].contains("Esc back  q quit")
   session.send_event(:key(:escape, :plain))
