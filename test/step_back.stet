@@ -1,4 +1,5 @@
 // Times stepping back in lists of a million, in the built program.
+import random
 import ./driver { fill }
 
 const backspace = "\x7f"
@@ -27,4 +28,26 @@ fn back_from_the_end() {
   expect_quick(start, "100 steps back and a quit")
 }
 
-fn main() { back_from_the_end() }
+// Under each policy, draws cuts near both ends of a list that takes up to ten million steps.
+fn back_among_cuts() {
+  var rng = random.new(1)
+  list = fill + "A=1 A=- ".repeat(499_990)
+  for policy in ["1", "2", "3", "4"] {
+    var program = driver.start(list, "")
+    program.press("{policy}{some_cuts(edit rng)}e{some_cuts(edit rng)}?", until: "On the screen")
+    start = Clock.monotonic()
+    program.quit(backspace.repeat(100))
+    expect_quick(start, "under policy {policy}, 100 steps back and a quit")
+  }
+}
+
+fn some_cuts(edit rng: random.Rng) -> Text {
+  var keys = ""
+  for _ in 0..rng.below(8) { keys.add("n{" ".repeat(rng.below(10))}xx") }
+  keys
+}
+
+fn main() {
+  back_among_cuts()
+  back_from_the_end()
+}
