@@ -26,6 +26,7 @@
    end of the scan if that's cut. A stale marker is never moved.
 9. A scan goes forward only, never skips a readable label, and takes at most 33 steps.
 10. Nothing about a run changes while the window is too small to show it.
+11. A step back shows exactly what was shown before that step, even past a cut.
 
 ## Other rules that a user would notice
 - A write or a delete that a cut catches before its acknowledgment takes effect if it had reached
@@ -60,6 +61,7 @@
   cuts so far, and a write or a delete that's under way starts again.
 - A tie between blocks to clean goes to the first one after the spare.
 - Every key that does something pauses play, apart from the speed keys.
+- Anywhere in a list of a million, 100 steps back and a quit take under a second in all.
 - While the window is too small, `q` and Ctrl-C quit, and the program's other keys are dropped. Play
   pauses, and stays paused when the window is back.
 - Alt with a key counts as Esc and then that key, since a terminal sends the two alike.

@@ -1,5 +1,5 @@
 // One run of a list, which can be stepped backward too. A run is decided by when its power was
-// switched, so going back replays it, and needs no copies of earlier states.
+// switched, so going back replays it from the nearest snapshot.
 import ./bench { Bench }
 import ./card { Event, Phase, Write }
 import ./chip { one_more }
@@ -7,19 +7,40 @@ import ./policy { Policy }
 
 pub type Happening = start | stepped(Event) | power_cut(during: Phase) | power_restored
 
+// A step back replays fewer steps than this, in under a millisecond. Closer snapshots would take
+// more memory.
+const usual_spacing = 16_384
+
+type Spacing = Size where it > 0
+
+type Snapshot { bench: Bench, latest: Happening, switch_count: Size }
+
 pub type Timeline {
   pub readonly bench: Bench,
   pub readonly latest: Happening = :start,
   // How many steps and switches there have been, and the positions of the switches among them.
   position: Size = 0,
   switches: List<Size> = [],
+  // The run as it was at each multiple of `spacing`. They're frozen because the screen's state is
+  // copied at every key.
+  snapshots: List<Frozen<Snapshot>>,
+  spacing: Spacing,
 }
 
 // Where a jump stops. Each also stops when there's nothing left to do.
 pub type Goal = next_write | next_cleaning | end
 
-pub fn Timeline.new(writes: Frozen<List<Write>>, policy: Policy) -> Timeline {
-  Timeline { bench: Bench.new(writes, policy) }
+pub fn Timeline.new(
+  writes: Frozen<List<Write>>,
+  policy: Policy,
+  spacing: Spacing = usual_spacing,
+) -> Timeline {
+  bench = Bench.new(writes, policy)
+  Timeline {
+    bench,
+    snapshots: [Frozen.of(Snapshot { bench, latest: :start, switch_count: 0 })],
+    spacing,
+  }
 }
 
 // Returns false if there was nothing to do.
@@ -27,31 +48,44 @@ pub fn Timeline.step(edit self) -> Bool {
   claim never panics except [one_more]
 
   event = @bench.step() else return false
-  @latest = :stepped(event)
-  @position = one_more(@position)
+  @record(:stepped(event))
   true
 }
 
 pub fn Timeline.switch_power(edit self) {
   phase = @bench.card.phase
   @bench.switch_power()
-  @latest = if phase is :off { :power_restored } else { :power_cut(phase) }
   @switches.push(@position)
-  @position += 1
+  @record(if phase is :off { :power_restored } else { :power_cut(phase) })
+}
+
+fn Timeline.record(edit self, latest: Happening) {
+  @latest = latest
+  @position = one_more(@position)
+  if @position % @spacing == 0 {
+    @snapshots.push(Frozen.of(Snapshot { bench: @bench, latest, switch_count: @switches.size }))
+  }
 }
 
 pub fn Timeline.step_back(edit self) {
   if @position == 0 { return }
-  var replay = Timeline.new(@bench.writes, @bench.card.policy)
-  for position in 0..@position - 1 {
-    if @switches.get(replay.switches.size) == position {
-      replay.switch_power()
-    } else if not replay.step() {
+  target = @position - 1
+  nearest = target / @spacing
+  @snapshots.truncate(nearest + 1)
+  snapshot = @snapshots[nearest]
+  @bench = snapshot.bench
+  @latest = snapshot.latest
+  @position = nearest * @spacing
+  switches = copy @switches
+  @switches.truncate(snapshot.switch_count)
+
+  while @position < target {
+    if switches.get(@switches.size) == @position {
+      @switch_power()
+    } else if not @step() {
       panic("a replay takes the same steps")
     }
   }
-
-  self = replay
 }
 
 pub fn Timeline.jump(edit self, goal: Goal) {
@@ -85,7 +119,7 @@ pub fn Timeline.with_policy(self, policy: Policy) -> Timeline {
   claim result.bench.writes.value == @bench.writes.value and result.bench.done == @bench.done
   claim result.bench.card.policy == policy and result.bench.counters.cuts == 0
 
-  var replay = Timeline.new(@bench.writes, policy)
+  var replay = Timeline.new(@bench.writes, policy, @spacing)
   while replay.bench.done < @bench.done {
     invariant replay.bench.card.phase is not :off and replay.bench.done <= @bench.done
     invariant replay.bench.counters.cuts == 0 and replay.bench.card.policy == policy

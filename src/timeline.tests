@@ -67,6 +67,53 @@ test "a cleaning, a cut and its recovery can be stepped back through every state
   }
 }
 
+type SmallSpacing = Int where 1 <= it <= 9
+type Move = forward | back | switch
+
+test "among close snapshots, going back and forth agrees with a list of every state" (
+  policy: Policy,
+  spacing: SmallSpacing,
+  moves: List<Move>,
+) {
+  var timeline = Timeline.new(tour_with_deletes(policy).bench.writes, policy, spacing)
+  var states = List<Timeline>()
+
+  // The moves start at the first cleaning.
+  while timeline.latest is not :stepped(:chose_victim(_, _)) {
+    states.push(timeline)
+    expect timeline.step()
+  }
+
+  for move in moves + List.filled(states.size + moves.size, Move.back) {
+    before = copy timeline
+    match move {
+      :forward => if timeline.step() { states.push(before) }
+      :switch => {
+        timeline.switch_power()
+        states.push(before)
+      }
+      :back => {
+        timeline.step_back()
+        expect_same(timeline, states.pop() else before)
+      }
+    }
+  }
+
+  expect timeline.latest is :start
+}
+
+test "a snapshot from after a cut is dropped when that cut is undone" {
+  var timeline = Timeline.new(tour().bench.writes, :greedy, each(1..=4)), uncut = tour()
+  timeline.switch_power()
+  timeline.switch_power()
+  for _ in 0..6 { expect timeline.step() }
+  for _ in 0..8 { timeline.step_back() }
+  for _ in 0..8 { expect timeline.step() and uncut.step() }
+  expect timeline.step()
+  timeline.step_back()
+  expect_same(timeline, uncut)
+}
+
 test "there's nothing before the start" {
   var timeline = tour()
   timeline.step_back()
