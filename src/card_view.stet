@@ -61,28 +61,29 @@ fn story(state: App) {
 
 fn counters(run: Bench, list: WriteList) {
   totals = Score.of(run)
-  erases = totals.erases().with_noun("erase", "erases")
+  writes = Progress { done: run.done - run.deletes_done, total: list.value_count() }
+  deletes = Progress { done: run.deletes_done, total: list.deletes }
   counter("Next", upcoming(run))
-  counter("Done", [Run { text: progress(run, list) }])
+  counter("Done", [Run { text: progress(writes, deletes, run.counters.cuts) }])
   counter("Extra", [Run { text: extras(run.counters, totals.amplification(), list.has_deletes()) }])
-  counter("Wear", [
-    Run {
-      text: "{erases}, max {totals.worst_wear().with_commas()} per block, gap {totals.wear_gap().with_commas()}",
-    },
-  ])
+  counter("Wear", [Run { text: wear(totals.erases(), totals.worst_wear(), totals.wear_gap()) }])
 }
 
-fn progress(run: Bench, list: WriteList) -> Text {
-  done = run.done - run.deletes_done
-  writes = "{done.with_commas()} of {list.value_count().with_commas()} writes"
-  cuts = run.counters.cuts.with_noun("power cut", "power cuts")
-  if not list.has_deletes() { return "{writes}, {cuts}" }
+data Progress { done: Size, total: Size }
 
-  deletes = "{run.deletes_done.with_commas()} of {list.deletes.with_commas()} deletes"
+fn Progress.out_of_total(self) -> Text { "{@done.with_commas()} of {@total.with_commas()}" }
+
+fn progress(writes: Progress, deletes: Progress, cuts: Size) -> Text {
+  power_cuts = cuts.with_noun("power cut", "power cuts")
+  if deletes.total == 0 { return "{writes.out_of_total()} writes, {power_cuts}" }
+
+  with_totals = "{writes.out_of_total()} writes, {deletes.out_of_total()} deletes"
+  done = "{writes.done.with_noun("write", "writes")}, {deletes.done.with_noun("delete", "deletes")}"
+  just_cuts = cuts.with_noun("cut", "cuts")
   first_that_fits([
-    "{writes}, {deletes}, {cuts}",
-    "{writes}, {deletes}, {run.counters.cuts.with_noun("cut", "cuts")}",
-    "{done.with_noun("write", "writes")}, {run.deletes_done.with_noun("delete", "deletes")}, {cuts}",
+    "{with_totals}, {power_cuts}",
+    "{with_totals}, {just_cuts}",
+    "{done}, {power_cuts}",
   ])
 }
 
@@ -103,6 +104,10 @@ fn extras(counts: Counters, amplification: Ratio?, has_deletes: Bool) -> Text {
     "{moved} + {markers} + {cut_off}{ratio}",
     "{counts.moves} moved, {markers.replace(",", "")}, {cut_off}{ratio}",
   ])
+}
+
+fn wear(erases: Int, worst: Int, gap: Int) -> Text {
+  "{erases.with_noun("erase", "erases")}, max {worst.with_commas()} per block, gap {gap.with_commas()}"
 }
 
 // The screen has no row to spare, so a long list's counters have shorter wordings.
