@@ -13,13 +13,14 @@ import ./write_list { WriteList, letter, spelling, value_text }
 
 const muted = Style { dim: true }
 const writes_shown = 9
+const left_width = 58
 
 // The columns that a line of counters has, after its name.
 const counter_width = 51
 
 pub fn show(state: App) {
   ui.row(() => {
-    ui.column(width: :fixed(58), () => {
+    ui.column(width: :fixed(left_width), () => {
       heading(state)
       chip_view.show(state.run)
       story(state)
