@@ -85,6 +85,7 @@ fn progress(writes: Progress, deletes: Progress, cuts: Size) -> Text {
     "{with_totals}, {power_cuts}",
     "{with_totals}, {just_cuts}",
     "{done}, {power_cuts}",
+    "{done}, {just_cuts}",
   ])
 }
 
@@ -100,15 +101,22 @@ fn extras(counts: Counters, amplification: Ratio?, has_deletes: Bool) -> Text {
   if not has_deletes { return "{moved} + {cut_off}{in_all}" }
 
   markers = counts.markers.with_noun("marker", "markers")
+  short = "{counts.moves} moved, {markers.replace(",", "")}, {cut_off}{ratio}"
   first_that_fits([
     "{moved} + {markers} + {cut_off}{in_all}",
     "{moved} + {markers} + {cut_off}{ratio}",
-    "{counts.moves} moved, {markers.replace(",", "")}, {cut_off}{ratio}",
+    short,
+    short.replace(",", ""),
   ])
 }
 
 fn wear(erases: Int, worst: Int, gap: Int) -> Text {
-  "{erases.with_noun("erase", "erases")}, max {worst.with_commas()} per block, gap {gap.with_commas()}"
+  total = erases.with_noun("erase", "erases")
+  first_that_fits([
+    "{total}, max {worst.with_commas()} per block, gap {gap.with_commas()}",
+    "{total}, max {worst.with_commas()}, gap {gap.with_commas()}",
+    "{erases} erases, max {worst}, gap {gap}",
+  ])
 }
 
 // The screen has no row to spare, so a long list's counters have shorter wordings.
