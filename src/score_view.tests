@@ -58,3 +58,71 @@ test "the gaps of 6,500,000 pairs are shown, and the best has its star" {
   expect figures_of(:round_robin, lines) == "33944436 13722218 6.22× 10111107 1263889 1*"
   expect figures_of(:greedy, lines) == "6500000* 0* 2.00× 3249998* 1083333* 1083333"
 }
+
+// How many digits a row's figures have. Within README.md's limit, no count reaches a billion, and
+// a list with no cuts has a ratio below 100.
+data Lengths { extra: Digits, without: Digits, blocks: [BlockDigits; 3], has_long_ratio: Bool }
+
+type Digits = Int where 1 <= it <= 9
+type BlockDigits = Int where 0 <= it <= 8
+
+fn nines(digits: Size) -> Size { 10.pow(digits) - 1 }
+
+fn Lengths.score(self, policy: Policy) -> Score {
+  var erase_counts = [nines(@blocks[0]); 8]
+  erase_counts[1] = nines(@blocks[1])
+  erase_counts[2] = nines(@blocks[2])
+  extra_writes = nines(@extra)
+  host_writes = if @has_long_ratio { extra_writes / 9 } else { extra_writes }
+  Score { policy, host_writes, extra_writes, erase_counts }
+}
+
+fn starred(column: [Int], row: Size) -> Text {
+  "{column[row]}{if column.min() == column[row] { "*" } else { "" }}"
+}
+
+test "figures of any length are whole, apart, and each under its heading" (
+  rows: [Lengths; 4],
+  has_deletes: Bool,
+) {
+  scores = Policy.all.map(policy => rows[Int(policy)].score(policy))
+  others = Policy.all.map(policy => score(policy, 1, nines(rows[Int(policy)].without)))
+  lines = table_of(scores, if has_deletes { others } else { none })
+  heading_row = if has_deletes { 3 } else { 2 }
+  for row, entry in scores {
+    ratio = entry.amplification() else panic("it has writes")
+    var expected: List<(Text, Text)> = [
+      (
+        if has_deletes { "deletes" } else { "writes" },
+        starred(scores.map(other => other.extra_writes), row),
+      ),
+      ("without", starred(others.map(other => other.extra_writes), row)),
+      ("in all", "{ratio}×"),
+      ("erases", starred(scores.map(other => other.erases()), row)),
+      ("block", starred(scores.map(other => other.worst_wear()), row)),
+      ("gap", starred(scores.map(other => other.wear_gap()), row)),
+    ]
+    if not has_deletes { expected.remove(1) }
+    for (title, figure) in expected {
+      expect words_under(lines[heading_row], title, lines[heading_row + 1 + row]).replace(",", "")
+        == figure
+    }
+  }
+}
+
+// The words of a line that reach under a title.
+fn words_under(heading: Str, title: Str, line: Str) -> Text {
+  chars = line.char_list()
+  var start = heading.find_bytes(title) else panic("no such title")
+  var end = start + title.size - 1
+  while chars[start] != ' ' { start -= 1 }
+  while chars[end] != ' ' { end += 1 }
+  chars[start..end].map(char => "{char}").join("").trim()
+}
+
+test "a row that's too long for any layout keeps its figures apart, and ends in an ellipsis" {
+  scores: List<Score> = [score(:greedy, nines(12), nines(12), nines(12), nines(12), nines(12))]
+  figures = figures_of(:greedy, table_of(scores, scores))
+  expect figures.starts_with("{nines(12)}* {nines(12)}* 2.00× {nines(12)}* ")
+    and figures.ends_with("…")
+}
