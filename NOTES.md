@@ -27,6 +27,8 @@
 9. A scan goes forward only, never skips a readable label, and takes at most 33 steps.
 10. Nothing about a run changes while the window is too small to show it.
 11. A step back shows exactly what was shown before that step, even past a cut.
+12. Within README.md's limit on lists and cuts, no counter and no figure in the comparison loses a
+    digit or is rounded to fit.
 
 ## Other rules that a user would notice
 - A write or a delete that a cut catches before its acknowledgment takes effect if it had reached
@@ -66,7 +68,8 @@
   pauses, and stays paused when the window is back.
 - Alt with a key counts as Esc and then that key, since a terminal sends the two alike.
 - A version or an erase count that's too long for its place on the chip shows its last digits. A
-  list's path that's too long shows its end. With deletes, a line of counters that's too long drops
-  words or the list's totals, and never a count.
+  list's path that's too long shows its end.
+- A line of counters that's too long drops words, commas or the list's totals. If a figure of the
+  comparison outgrows its column, the columns shift, and with deletes the table drops its commas.
 - A file that can't be read, or has a bad write or delete, stops the program before it draws, with
   exit code 1. Letters may be small, a list may be empty, and a line may end in LF, CR LF or CR.

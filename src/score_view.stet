@@ -10,32 +10,48 @@ const muted = Style { dim: true }
 const best = Style { color: :green, bold: true }
 const screen_width = 80
 const eighths = [" ", "▁", "▂", "▃", "▄", "▅", "▆", "▇", "█"]
+const name_width = 15
 
-// The table's heading, the widths of the columns that vary, and the rows that are left for a chart.
-data Layout { heading: [Str], ratio: Size, worst: Size, gap: Size, chart_rows: Size }
+// The table's heading, and the width of each figure with its star and the space before it.
+data Layout { heading: [Str], widths: [Size], has_commas: Bool = true }
 
-const writes_only = Layout {
-  heading: ["                  extra writes    in all    erases   max per block    wear gap"],
-  ratio: 10,
-  worst: 16,
-  gap: 12,
-  chart_rows: 7,
-}
+// Each kind of list has its usual layout, and then one with room for counts of nine digits.
+const writes_only: [Layout; 2] = [
+  Layout {
+    heading: ["                  extra writes    in all    erases   max per block    wear gap"],
+    widths: [15, 10, 10, 16, 12],
+  },
+  Layout {
+    heading: ["                 extra writes  in all       erases  max per block     wear gap"],
+    widths: [14, 8, 13, 15, 13],
+  },
+]
 
-const with_deletes = Layout {
-  heading: [
-    "                         extra writes                        max per     wear",
-    "                 with deletes    without   in all   erases     block      gap",
-  ],
-  ratio: 8,
-  worst: 10,
-  gap: 9,
-  chart_rows: 6,
-}
+const with_deletes: [Layout; 2] = [
+  Layout {
+    heading: [
+      "                         extra writes                        max per     wear",
+      "                 with deletes    without   in all   erases     block      gap",
+    ],
+    widths: [15, 11, 8, 10, 10, 9],
+  },
+  Layout {
+    heading: [
+      "                     extra writes                          max per       wear",
+      "             with deletes    without   in all    erases      block        gap",
+    ],
+    widths: [11, 11, 8, 11, 11, 11],
+    has_commas: false,
+  },
+]
 
 pub fn show(list: WriteList, results: Comparison, chosen: Policy) {
   scores = results.scores
-  layout = if list.has_deletes() { with_deletes } else { writes_only }
+  [usual, for_long_list] = if list.has_deletes() { with_deletes } else { writes_only }
+  layout = if usual.fits(results) { usual } else { for_long_list }
+
+  // The heading and the charts share eight rows.
+  chart_rows = 8 - layout.heading.size
   ui.column(width: :fixed(screen_width), () => {
     var size = list.value_count().with_noun("write", "writes")
     if list.has_deletes() { size += " and {list.deletes.with_noun("delete", "deletes")}" }
@@ -53,7 +69,7 @@ pub fn show(list: WriteList, results: Comparison, chosen: Policy) {
     scale = scores.map(other => other.worst_wear()).max() else panic("there are policies")
     ui.label(" Erases of each block, up to {scale.with_commas()}", style: muted)
     ui.row(() => {
-      for entry in scores { wear_chart(entry, scale, layout.chart_rows, chosen) }
+      for entry in scores { wear_chart(entry, scale, chart_rows, chosen) }
     })
 
     for each_policy in Policy.all {
@@ -68,32 +84,48 @@ pub fn show(list: WriteList, results: Comparison, chosen: Policy) {
   })
 }
 
+fn Layout.fits(self, results: Comparison) -> Bool {
+  for row in results.scores {
+    for index, figure in figures(row, results) {
+      if unicode.display_width(figure.text) >= @widths[index] { return false }
+    }
+  }
+
+  true
+}
+
 fn table_row(row: Score, results: Comparison, layout: Layout, chosen: Policy) -> List<Run> {
-  scores = results.scores
   is_chosen = row.policy == chosen
   name = "{if is_chosen { "▶" } else { " " }}{Int(row.policy) + 1} {row.policy.title}"
-  ratio = if row.amplification() is some(times) { "{times}×" } else { "-" }
-  var runs: List<Run> = [
-    Run { text: name.pad_end(16), style: Style { bold: is_chosen } },
-    ranked(row, scores, 14, other => other.extra_writes),
-  ]
+  var runs: List<Run> = [Run { text: name.pad_end(name_width), style: Style { bold: is_chosen } }]
+  for index, figure in figures(row, results) {
+    text = if layout.has_commas { figure.text } else { figure.text.replace(",", "") }
+    runs.push(Run { text: " {text}".pad_start(layout.widths[index]), style: figure.style })
+  }
+
+  runs
+}
+
+fn figures(row: Score, results: Comparison) -> List<Run> {
+  scores = results.scores
+  var runs: List<Run> = [ranked(row, scores, other => other.extra_writes)]
   if results.without_deletes is some(others) {
-    runs.push(ranked(others[Int(row.policy)], others, 11, other => other.extra_writes))
+    runs.push(ranked(others[Int(row.policy)], others, other => other.extra_writes))
   }
 
   runs + [
-    Run { text: ratio.pad_start(layout.ratio) },
-    ranked(row, scores, 10, other => other.erases()),
-    ranked(row, scores, layout.worst, other => other.worst_wear()),
-    ranked(row, scores, layout.gap, other => other.wear_gap()),
+    Run { text: if row.amplification() is some(times) { "{times}×" } else { "-" } },
+    ranked(row, scores, other => other.erases()),
+    ranked(row, scores, other => other.worst_wear()),
+    ranked(row, scores, other => other.wear_gap()),
   ]
 }
 
-fn ranked(row: Score, scores: [Score], width: Size, measure: fn(Score) -> Int) -> Run {
+fn ranked(row: Score, scores: [Score], measure: fn(Score) -> Int) -> Run {
   number = measure(row)
   is_best = scores.all(other => number <= measure(other))
   Run {
-    text: "{number.with_commas()}{if is_best { "*" } else { " " }}".pad_start(width),
+    text: "{number.with_commas()}{if is_best { "*" } else { " " }}",
     style: if is_best { best } else { Style {} },
   }
 }
