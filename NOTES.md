@@ -65,7 +65,8 @@
 - Every key that does something pauses play, apart from the speed keys.
 - Anywhere in a list of a million, 100 steps back and a quit take under a second in all.
 - While the window is too small, `q` and Ctrl-C quit, and the program's other keys are dropped. Play
-  pauses, and stays paused when the window is back.
+  pauses, and stays paused when the window is back. A key that waits behind a long `e` or `c` goes
+  by the window's size when its turn comes.
 - Alt with a key counts as Esc and then that key, since a terminal sends the two alike.
 - A version or an erase count that's too long for its place on the chip shows its last digits. A
   list's path that's too long shows its end.

@@ -8,9 +8,9 @@ the card rebuild its map from the labels on its pages.
     tmp/main                     # starts on a short tour
     tmp/main lists/camera.txt    # starts on a list of your own
 
-It needs a terminal of at least 80 by 24. To see the main idea on the tour, press `n` to reach the
-first cleaning, Space three times, and `x` to cut the power in the middle of a move. Then keep
-pressing Space.
+It needs a terminal of at least 80 by 24. In a smaller one it pauses, and you can only quit. To see
+the main idea on the tour, press `n` to reach the first cleaning, Space three times, and `x` to cut
+the power in the middle of a move. Then keep pressing Space.
 
 | Key | What it does |
 |-|-|
@@ -28,6 +28,9 @@ A list is a text file of writes such as `A=42` and deletes such as `A=-`, with s
 between them. The pages are A to T, a value is from 0 to 99, and `#` starts a comment. You can name
 several files. Five lists are built in: the tour, 1,000 writes each of hot and cold, random and
 in-order data, and Half deleted, which deletes K to T and then rewrites only A to J.
+
+For a list of up to 15 million writes and deletes, with up to 999 cuts, every figure in the counters
+and in the comparison is shown whole. Beyond that, one that's cut short shows `…`.
 
 ## The card
 The chip has 8 blocks of 4 pages, and offers the host 20 pages. Each label has the page's letter, a
@@ -103,6 +106,7 @@ These hold for every list, every policy and any number of cuts at any steps:
   rest of a block exactly when it reads an erased or torn page with no readable label after it
   there.
 - Recovery always takes the spare that's described above, and erases nothing if any block is blank.
+- When the screen is told that the window is under 80 by 24, play pauses and nothing else changes.
 
 The proofs are about the made-up chip, where a cut always leaves what it catches unreadable. They
 start from a list that has been read, and stop at the values that the screen is given.
@@ -112,14 +116,18 @@ A step stops with an error if a version or a count would pass 2^56. It's proved 
 crash in any other way as it steps forward. That leaves out explaining the step and drawing it.
 
 ## What's only tested
-- Reading lists, stepping back, the explanations, the keys and all that's drawn.
+- Reading lists, stepping back, the explanations, the keys, finding the window's size, and all
+  that's drawn, including that long figures fit.
 - The figures that are worked out from the erase counts: the total, the most per block and the gap.
 - Which block a write goes to, and which of two equal copies recovery keeps.
 
 The tests also watch the reads, the map, the erases, the scan's path, the counters and the limit on
 steps from outside the card, with and without deletes, with a cut at every step of a short list and
 with storms of random cuts. A script runs two lists of a million through the built program, one with
-deletes.
+deletes, and another times steps back in lists of that size. slow/long_lists.stet reads the figures
+of lists of up to 15 million. `stet test` leaves it out, so run it by hand after `stet build`:
+
+    cd tmp && PROGRAM=./main stet run ../slow/long_lists.stet
 
 ## The code
 In src/, chip.stet is the flash and card.stet its controller. card_rules.stet is what the proofs
