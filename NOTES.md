@@ -1,14 +1,5 @@
 # Notes
 
-## Open questions about the spec
-- **Should a torn page end its block's data?** The ticket on skipping says so, but the card goes on
-  writing after a torn page. On `A=1 B=2`, press Space four times, restart and press `e`: B is
-  acknowledged at 0.2, behind the torn 0.1. A scan that skipped it would break rule 1, and if it
-  were a marker, rule 7. So for now a torn page skips the rest of its block only if no page there
-  has a readable label, which the card checks in the same step. To skip without looking, the card
-  would have to stop writing to a block once it has a torn page. That wastes up to three pages for
-  each cut, and changes where writes go and when cleanings start.
-
 ## Rules that must always hold
 1. Every acknowledged write reads back correctly after a power cut, whenever it comes.
 2. A block is never chosen for erasing while it holds the only current copy of a page, even if
@@ -31,46 +22,52 @@
     digit or is rounded to fit.
 
 ## Other rules that a user would notice
-- A write or a delete that a cut catches before its acknowledgment takes effect if it had reached
-  the chip, and otherwise leaves the old value. Either way, the host sends it again.
-- A policy chooses a block for *cleaning* while it may still hold current pages. It's chosen for
-  *erasing* only when the last of those has been copied.
-- A cut can come in the middle of a write or an erase. The page, or the whole block, is then
-  unreadable until it's erased. It never looks fine, as it can on a real chip.
-- Even wear cleans a lagging block even if that frees nothing, however long that holds a write up.
-- `r`, `l` and a change of policy drop the user's cuts at once, and stepping back doesn't bring them
-  back.
+Cuts and recovery:
+- The host sends a write or a delete again if a cut catches it before its acknowledgment.
+- A cut in the middle of a write or an erase leaves the page, or the whole block, unreadable until
+  it's erased. It never looks fine, as it can on a real chip.
 - After a cut the card stays off, so that the damage can be seen. `x` or any forward key powers it
   up and starts the scan. A cut in the scan starts it again from the first page.
 - A skip is one step, for Space, for play and for stepping back. It has ▶ on the page that was read
   and on each that was skipped, and its title names the page that was read.
 - A torn page with a readable label anywhere after it in its block skips nothing, even if that copy
-  is stale or the next page is torn too. Its explanation says why.
-- Until the map is rebuilt, a copy that it points to is `○ best so far`, and no page is `● current`.
+  is stale or the next page is torn too. The card checks that in the same step, and says why.
 - Recovery's spare needn't be the one from before the cut. A half-erased block, or an unfinished
   cleaning's copies, then stay until a policy picks that block, and a later scan may map those
   copies. Round robin goes on from the new spare, so it can skip blocks.
+- A stale marker's version counts when a scan finds the highest. If that marker is erased and
+  another cut comes before the next write, its version is used again.
+
+Cleaning:
+- A policy chooses a block for *cleaning* while it may still hold current pages. It's chosen for
+  *erasing* only when the last of those has been copied.
+- A tie between blocks to clean goes to the first one after the spare.
+- Only a value keeps a marker current, and an older marker doesn't. A marker is moved even if its
+  last older value is in the same block, and then goes stale when that block's erase ends.
+
+Counters:
 - Erase counts belong to the chip and survive a cut. An erase that's cut short counts as wear.
 - Extra writes are the moves and the markers, finished or not, and the host's writes that a cut
   caught before their acknowledgment. A marker is never also "cut off", and moving one is a move.
   "In all" divides by the acknowledged writes, without the deletes.
-- Only a value keeps a marker current, and an older marker doesn't. A marker is moved even if its
-  last older value is in the same block, and then goes stale when that block's erase ends.
-- Versions go on from the highest that a scan finds, even a stale marker's. If that marker is erased
-  and another cut comes before the next write, its version is used again, and ages go back with it.
-- A page whose delete was acknowledged gets a ✓, as a written one does.
-- The comparison always runs the whole list on a new card with no cuts. Switching policy drops the
-  cuts so far, and a write or a delete that's under way starts again.
-- A tie between blocks to clean goes to the first one after the spare.
+
+Keys:
+- `r`, `l` and a change of policy drop the user's cuts at once, and stepping back doesn't bring them
+  back. After a change of policy, a write or a delete that was under way starts again.
 - Every key that does something pauses play, apart from the speed keys.
 - Anywhere in a list of a million, 100 steps back and a quit take under a second in all.
-- While the window is too small, `q` and Ctrl-C quit, and the program's other keys are dropped. Play
-  pauses, and stays paused when the window is back. A key that waits behind a long `e` or `c` goes
-  by the window's size when its turn comes.
+- In a window that's too small, `q` and Ctrl-C quit, and the program's other keys are dropped. Play
+  stays paused when the window is back. A key that waits behind a long `e` or `c` goes by the
+  window's size when its turn comes.
 - Alt with a key counts as Esc and then that key, since a terminal sends the two alike.
+
+The screen:
+- A page whose delete was acknowledged gets a ✓, as a written one does.
 - A version or an erase count that's too long for its place on the chip shows its last digits. A
   list's path that's too long shows its end.
 - A line of counters that's too long drops words, commas or the list's totals. If a figure of the
   comparison outgrows its column, the columns shift, and with deletes the table drops its commas.
+
+Files:
 - A file that can't be read, or has a bad write or delete, stops the program before it draws, with
   exit code 1. Letters may be small, a list may be empty, and a line may end in LF, CR LF or CR.

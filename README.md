@@ -47,7 +47,8 @@ become the new spare.
 
 A block's age is the number of the host's writes and markers that have reached the chip since its
 newest data, whether that's current or stale. A move doesn't make data any younger. Cost-benefit
-puts a block with nothing to move before all others.
+puts a block with nothing to move before all others. Even wear cleans a lagging block even if that
+frees nothing, however long that holds a write up.
 
 A block is written in order, so when the scan reads an erased page, the same step skips the rest of
 that block. It does so at a torn page too, unless a later page of the block has a readable label,
