@@ -2,6 +2,7 @@
 // what's current from the labels, and never take that from the card's map.
 import random
 import ./chip { Cell, block_count, block_size, cell_count }
+import ./test_lists { built_in_list, list_of }
 import ./write_list
 
 type Watcher {
@@ -180,16 +181,16 @@ fn Watcher.finish(edit self) {
   expect @acknowledged_count == @bench.writes.value.size
 }
 
-fn built_in(index: Int) -> Frozen<List<Write>> { write_list.built_in()[index].writes }
+fn tour() -> Frozen<List<Write>> { built_in_list("Tour").writes }
 
 test "every built-in list gets written under every policy" {
-  var watcher = watch(built_in(each(0..5)), each(Policy.all))
+  var watcher = watch(each(write_list.built_in()).writes, each(Policy.all))
   watcher.finish()
   expect watcher.bench.counters.lost_writes == 0
 }
 
 test "a cut at any step of the tour loses nothing" {
-  var watcher = watch(built_in(0), each(Policy.all))
+  var watcher = watch(tour(), each(Policy.all))
   while watcher.step() {
     var branch = copy watcher
     branch.cut()
@@ -199,7 +200,7 @@ test "a cut at any step of the tour loses nothing" {
 
 test "a storm of cuts, in scans and erases too, loses nothing and jams nothing" {
   var rng = random.new(each(1..=3))
-  var watcher = watch(built_in(each(1..=2)), each(Policy.all))
+  var watcher = watch(built_in_list(each("Hot and cold", "Random")).writes, each(Policy.all))
   for _ in 0..500 {
     watcher.take_steps(watcher.scan_steps() - 3 + rng.below(20))
     watcher.cut()
@@ -211,7 +212,7 @@ test "a storm of cuts, in scans and erases too, loses nothing and jams nothing" 
 
 // The start of the tour, which fills the card, and then writes of which about a third are deletes.
 fn with_deletes(edit rng: random.Rng, count: Int) -> Frozen<List<Write>> {
-  var writes = copy built_in(0).value[..28]
+  var writes = copy tour().value[..28]
   for _ in 0..count {
     page = rng.below(if rng.below(2) == 0 { 4 } else { page_count })
     writes.push(Write { page, value: if rng.below(3) == 0 { none } else { rng.below(100) } })
@@ -251,7 +252,7 @@ test "a card with whole blocks of cold pages still takes every write" {
 }
 
 test "cuts that wear one block far beyond the others only delay the next write" {
-  var watcher = watch(built_in(0), each(Policy.all))
+  var watcher = watch(tour(), each(Policy.all))
   for _ in 0..100 {
     while watcher.bench.card.phase is not :erasing { expect watcher.step() }
     watcher.cut()
@@ -265,7 +266,7 @@ type Gap = Int where 0 <= it <= 60
 
 test "any writes survive any cuts" (policy: Policy, more: List<Write>, gaps: List<Gap>) {
   // The start of the tour leaves no room, so that even a few more writes need cleaning.
-  var watcher = watch(Frozen.of(built_in(0).value[..28] + more), policy)
+  var watcher = watch(Frozen.of(tour().value[..28] + more), policy)
   watcher.take_steps(28 * 3)
   for gap in gaps {
     watcher.take_steps(gap)
@@ -286,7 +287,7 @@ test "a write that's cut off is counted as extra, and is sent again" {
 }
 
 test "a marker that a cut catches is counted once, and is written again only if it was torn" {
-  var bench = Bench.new(Frozen.of(write_list.parse("A=1 A=-")), :greedy)
+  var bench = Bench.new(list_of("A=1 A=-").writes, :greedy)
   (steps, markers) = each((4, 2), (5, 1))
   for _ in 0..steps { _ = bench.step() }
   bench.switch_power()

@@ -1,14 +1,27 @@
 import random
 import extra/tui
 import ./card { Write }
-import ./timeline { Timeline }
-import ./write_list
 import ./policy { Policy }
+import ./test_lists { built_in_list, list_of }
+import ./timeline { Timeline }
 
 fn tour_after(steps: Int) -> Timeline {
-  var run = Timeline.new(write_list.built_in()[0].writes, :greedy)
+  var run = Timeline.new(built_in_list("Tour").writes, :greedy)
   for _ in 0..steps { _ = run.step() }
   run
+}
+
+fn run_of(list: Str, policy: Policy = :greedy) -> Timeline {
+  Timeline.new(list_of(list).writes, policy)
+}
+
+fn Timeline.take_steps(edit self, count: Int) {
+  for _ in 0..count { expect @step() }
+}
+
+fn Timeline.cut_and_restore(edit self) {
+  @switch_power()
+  @switch_power()
 }
 
 fn said(run: Timeline) -> Text { describe(run.latest, run.bench).body }
@@ -65,15 +78,6 @@ test "the scan tells an old version from a leftover copy" {
   expect said(run).starts_with("A#3 is at 0.2 too. This one was moved more, so it's stale.")
 }
 
-fn Timeline.take_steps(edit self, count: Int) {
-  for _ in 0..count { expect @step() }
-}
-
-fn Timeline.cut_and_restore(edit self) {
-  @switch_power()
-  @switch_power()
-}
-
 test "a scan says what each page holds, and whether its spare needs an erase" {
   (cut_at, steps, words) = each(
     (3, 1, "A#1 is the first A that the scan has seen"),
@@ -99,7 +103,7 @@ test "an erased page says which pages are skipped, and why" {
 }
 
 test "the scan doesn't take a finished cleaning's copy for a leftover" {
-  var run = Timeline.new(write_list.built_in()[1].writes, :even_wear)
+  var run = Timeline.new(built_in_list("Hot and cold").writes, :even_wear)
   run.take_steps(382)
   expect run.latest is :stepped(:finished_move(19, 15, _))
 
@@ -128,7 +132,7 @@ fn true_words(found: Record, best: Record) -> Str {
 test "whatever was cut before, the scan gives the reason that the two labels show" {
   var rng = random.new(1), reasons = Set<Text>()
   for each_policy in Policy.all {
-    var run = Timeline.new(write_list.built_in()[1].writes, each_policy)
+    var run = Timeline.new(built_in_list("Hot and cold").writes, each_policy)
     loop {
       before = run.bench.card
       if before.phase is :cleaning(_) | :moving(_, _) | :erasing and rng.below(12) == 0 {
@@ -147,11 +151,6 @@ test "whatever was cut before, the scan gives the reason that the two labels sho
   }
 
   expect reasons.size == 5
-}
-
-fn run_of(list: Str, policy: Policy = :greedy) -> Timeline {
-  writes = write_list.parse(list) catch _ { panic("the test's list is valid") }
-  Timeline.new(Frozen.of(writes), policy)
 }
 
 test "a torn page says what's skipped, or why nothing is" {

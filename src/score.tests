@@ -1,9 +1,10 @@
-import ./write_list
+import ./test_lists { built_in_list, list_of }
 
-fn scores_for(name: Str) -> List<Score> {
-  list = write_list.built_in().first_where(list => list.name == name) else panic("no such list")
-  compare(list.writes)
-}
+const camera: Str = embed "../lists/camera.txt"
+
+fn extra_writes(scores: [Score]) -> List<Int> { scores.map(score => score.extra_writes) }
+
+fn scores_for(name: Str) -> List<Score> { compare(built_in_list(name).writes) }
 
 test "a score's arithmetic" {
   score = Score {
@@ -36,12 +37,8 @@ test "on hot and cold data, even wear is paid for in extra writes" {
   expect round_robin.wear_gap() <= 1 and even_wear.wear_gap() <= 5 and greedy.wear_gap() > 50
 }
 
-fn extra_writes(scores: [Score]) -> List<Int> { scores.map(score => score.extra_writes) }
-
-const camera: Str = embed "../lists/camera.txt"
-
 test "the camera's deletes don't always pay, since its pages are soon written again" {
-  list = WriteList("camera", write_list.parse(camera))
+  list = list_of(camera)
   expect list.value_count() == 70 and list.deletes == 4
   results = Comparison.of(list)
   expect extra_writes(results.scores) == [29, 38, 34, 29]
@@ -49,7 +46,7 @@ test "the camera's deletes don't always pay, since its pages are soon written ag
 }
 
 test "on Half deleted, the deletes pay under every policy" {
-  results = Comparison.of(write_list.built_in()[4])
+  results = Comparison.of(built_in_list("Half deleted"))
   others = results.without_deletes else panic("it has deletes")
   for index, score in results.scores {
     expect score.host_writes == 1000 and score.extra_writes < others[index].extra_writes

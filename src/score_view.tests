@@ -1,9 +1,8 @@
-import ./write_list
+import ./test_lists { list_of }
 
 // Made-up scores stand in for a list of millions, which would take too long to run here.
 fn table_of(scores: List<Score>, without_deletes: List<Score>?) -> List<Text> {
-  text = if without_deletes is none { "A=1" } else { "A=1 A=-" }
-  list = WriteList("list", write_list.parse(text) catch _ { panic("the list is valid") })
+  list = list_of(if without_deletes is none { "A=1" } else { "A=1 A=-" })
   var session = ui.Session.new((80, 24))
   frame = session.render((edit provider) => with ui.View = edit provider {
     show(list, Comparison { scores, without_deletes }, :greedy)

@@ -1,8 +1,6 @@
-import ./write_list
+import ./test_lists { built_in_list, list_of }
 
-fn tour(policy: Policy = :greedy) -> Timeline {
-  Timeline.new(write_list.built_in()[0].writes, policy)
-}
+fn tour(policy: Policy = :greedy) -> Timeline { Timeline.new(built_in_list("Tour").writes, policy) }
 
 // A chip has a history that only proofs can read, so `==` can't compare whatever holds one.
 fn expect_same(a: Timeline, b: Timeline) {
@@ -22,8 +20,8 @@ type Action = step | switch | jump(Goal)
 
 // It starts with deletes of all three kinds of page: empty, written and already deleted.
 fn tour_with_deletes(policy: Policy) -> Timeline {
-  deletes = write_list.parse("A=- A=1 A=- A=- B=1 B=-") catch _ { panic("the list is valid") }
-  Timeline.new(Frozen.of(deletes + write_list.built_in()[0].writes.value[2..]), policy)
+  deletes = list_of("A=- A=1 A=- A=- B=1 B=-").writes.value
+  Timeline.new(Frozen.of(deletes + built_in_list("Tour").writes.value[2..]), policy)
 }
 
 test "stepping back undoes each step and each switch" (

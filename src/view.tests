@@ -2,6 +2,7 @@
 import ./card { Write }
 import ./chip_view { Look }
 import ./policy { Policy }
+import ./test_lists { list_of }
 import ./write_list { WriteList }
 
 const left = "\x1b[D"
@@ -23,8 +24,7 @@ fn screen_after(typed: Str) -> Text {
 
 // The same, on a list of the test's own.
 fn screen_on(list: Str, typed: Str) -> Text {
-  writes = write_list.parse(list) catch _ { panic("the test's list is valid") }
-  var app = App.new([WriteList("list", writes)])
+  var app = App.new([list_of(list)])
   var session = ui.Session.new((80, 24))
   session.send_keys(typed)
   render(edit session, edit app)
@@ -329,7 +329,7 @@ test "help fits, and the power can be cut from there" {
 }
 
 test "by the help, a copy that a scan has mapped is the best so far, and isn't current" {
-  var app = App.new([WriteList("list", write_list.parse(five_writes))])
+  var app = App.new([list_of(five_writes)])
   var session = ui.Session.new((80, 24))
   screen = play(edit session, edit app, "exx ?", 0s)
   expect screen.contains("○ best so far a scan's best copy so far, which a later one may replace")
@@ -618,11 +618,7 @@ test "no keys cause a panic, a wrong read or text that doesn't fit" (
   has_deletes: Bool,
   choices: List<u8>,
 ) {
-  loaded: List<WriteList> = if has_deletes {
-    [WriteList("list", write_list.parse(moved_marker))]
-  } else {
-    []
-  }
+  loaded: List<WriteList> = if has_deletes { [list_of(moved_marker)] } else { [] }
 
   var app = App.new(loaded), session = ui.Session.new((80, 24))
   for choice in choices.first_items(40) {

@@ -1,3 +1,5 @@
+import ./test_lists { built_in_list }
+
 test "a list may have comments, blank lines, small letters and Windows line ends" {
   expect parse("\u{feff}# first\r\nA=0\tt=99 # B=1\r\n\r\n  c=07")
     == [Write { page: 0, value: 0 }, Write { page: 19, value: 99 }, Write { page: 2, value: 7 }]
@@ -73,8 +75,8 @@ test "every built-in list fills the card" {
 }
 
 test "Half deleted writes A to T, deletes K to T, and then writes only A to J" {
-  writes = built_in()[4].writes.value
-  expect writes.size == 1010 and writes == built_in()[4].writes.value
+  writes = built_in_list("Half deleted").writes.value
+  expect writes.size == 1010 and writes == built_in_list("Half deleted").writes.value
   for index, write in writes[..20] { expect write.page == index and not write.is_delete() }
   expect writes[20..30] == parse("K=- L=- M=- N=- O=- P=- Q=- R=- S=- T=-")
   expect writes[30..].all(write => write.page < 10 and not write.is_delete())
