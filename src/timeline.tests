@@ -2,6 +2,12 @@ import ./test_lists { built_in_list, list_of }
 
 fn tour(policy: Policy = :greedy) -> Timeline { Timeline.new(built_in_list("Tour").writes, policy) }
 
+// It starts with deletes of all three kinds of page: empty, written and already deleted.
+fn tour_with_deletes(policy: Policy) -> Timeline {
+  deletes = list_of("A=- A=1 A=- A=- B=1 B=-").writes.value
+  Timeline.new(Frozen.of(deletes + built_in_list("Tour").writes.value[2..]), policy)
+}
+
 // A chip has a history that only proofs can read, so `==` can't compare whatever holds one.
 fn expect_same(a: Timeline, b: Timeline) {
   expect a.latest == b.latest and a.position == b.position and a.switches == b.switches
@@ -16,13 +22,16 @@ fn expect_same(a: Timeline, b: Timeline) {
   expect first.chip.erase_counts == second.chip.erase_counts
 }
 
-type Action = step | switch | jump(Goal)
-
-// It starts with deletes of all three kinds of page: empty, written and already deleted.
-fn tour_with_deletes(policy: Policy) -> Timeline {
-  deletes = list_of("A=- A=1 A=- A=- B=1 B=-").writes.value
-  Timeline.new(Frozen.of(deletes + built_in_list("Tour").writes.value[2..]), policy)
+fn expect_back_through(edit timeline: Timeline, states: [Timeline]) {
+  for state in reverse states {
+    timeline.step_back()
+    expect_same(timeline, state)
+  }
 }
+
+type Action = step | back | switch | jump(Goal)
+
+type SmallSpacing = Int where 1 <= it <= 9
 
 test "stepping back undoes each step and each switch" (
   policy: Policy,
@@ -30,11 +39,15 @@ test "stepping back undoes each step and each switch" (
   actions: List<Action>,
 ) {
   var timeline = if has_deletes { tour_with_deletes(policy) } else { tour(policy) }
-  for action in actions.first_items(30) {
+  for action in actions.first_items(40) {
     before = copy timeline
     match action {
       :step => if not timeline.step() { continue }
       :switch => timeline.switch_power()
+      :back => {
+        timeline.step_back()
+        continue
+      }
       :jump(goal) => {
         timeline.jump(goal)
         continue
@@ -59,33 +72,27 @@ test "a cleaning, a cut and its recovery can be stepped back through every state
     if action is :switch { timeline.switch_power() } else { expect timeline.step() }
   }
 
-  for state in reverse states {
-    timeline.step_back()
-    expect_same(timeline, state)
-  }
+  expect_back_through(edit timeline, states)
 }
-
-type SmallSpacing = Int where 1 <= it <= 9
-type Move = forward | back | switch
 
 test "among close snapshots, going back and forth agrees with a list of every state" (
   policy: Policy,
   spacing: SmallSpacing,
-  moves: List<Move>,
+  actions: List<Action>,
 ) {
   var timeline = Timeline.new(tour_with_deletes(policy).bench.writes, policy, spacing)
   var states = List<Timeline>()
 
-  // The moves start at the first cleaning.
+  // The actions start at the first cleaning.
   while timeline.latest is not :stepped(:chose_victim(_, _)) {
     states.push(timeline)
     expect timeline.step()
   }
 
-  for move in moves + List.filled(states.size + moves.size, Move.back) {
+  for action in actions {
     before = copy timeline
-    match move {
-      :forward => if timeline.step() { states.push(before) }
+    match action {
+      :step => if timeline.step() { states.push(before) }
       :switch => {
         timeline.switch_power()
         states.push(before)
@@ -94,10 +101,22 @@ test "among close snapshots, going back and forth agrees with a list of every st
         timeline.step_back()
         expect_same(timeline, states.pop() else before)
       }
+      :jump(goal) => {
+        timeline.jump(goal)
+        var passed = before
+        while passed.position < timeline.position {
+          states.push(passed)
+          expect passed.step()
+        }
+      }
     }
   }
 
+  expect_back_through(edit timeline, states)
   expect timeline.latest is :start
+
+  // There's no further back to go.
+  expect_back_through(edit timeline, [copy timeline])
 }
 
 test "a snapshot from after a cut is dropped when that cut is undone" {
