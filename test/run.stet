@@ -4,29 +4,20 @@
 import random
 import ./driver
 
-// Only the last write has the value 99.
-fn long_list() -> Text {
-  var rng = random.new(7), text = ""
-  for _ in 1..1_000_000 {
-    text.add("{Char("ABCDEFGHIJKLMNOPQRST"[rng.below(20)])}={rng.below(99)}\n")
-  }
-
-  text + "A=99\n"
-}
-
-// Every fifth is a delete, and so is the last.
-fn long_list_with_deletes() -> Text {
+// With deletes, every fifth is one, and so is the last. Without, only the last has the value 99.
+fn long_list(has_deletes: Bool) -> Text {
   var rng = random.new(7), text = ""
   for index in 1..1_000_000 {
-    value = if index % 5 == 0 { "-" } else { "{rng.below(99)}" }
-    text.add("{Char("ABCDEFGHIJKLMNOPQRST"[rng.below(20)])}={value}\n")
+    page = Char("ABCDEFGHIJKLMNOPQRST"[rng.below(20)])
+    value = if has_deletes and index % 5 == 0 { "-" } else { "{rng.below(99)}" }
+    text.add("{page}={value}\n")
   }
 
-  text + "A=-\n"
+  text + if has_deletes { "A=-\n" } else { "A=99\n" }
 }
 
 fn main() {
-  var program = driver.start(long_list(), long_list_with_deletes())
+  var program = driver.start(long_list(has_deletes: false), long_list(has_deletes: true))
   for (keys, text) in [
     (" ", "Write, step 1 of 3"),
     ("n x", "POWER OFF"),
