@@ -1,34 +1,8 @@
-// A Session runs the view with no terminal.
-import ./card { Write }
 import ./chip_view { Look }
 import ./policy { Policy }
 import ./test_lists { list_of }
+import ./test_window { Window, backspace, left, right, screen_after, screen_on, story_on, words_on }
 import ./write_list { WriteList }
-
-const left = "\x1b[D"
-const right = "\x1b[C"
-
-fn render(edit session: ui.Session, edit app: App, size: (Int, Int) = (80, 24)) -> Text {
-  session.resize(size)
-  session
-    .render((edit provider) => with ui.View = edit provider { show(edit app, size.0, size.1) })
-    .text()
-}
-
-// Returns the text on the screen after these keys are typed.
-fn screen_after(typed: Str) -> Text {
-  var app = App.new([]), session = ui.Session.new((80, 24))
-  session.send_keys(typed)
-  render(edit session, edit app)
-}
-
-// The same, on a list of the test's own.
-fn screen_on(list: Str, typed: Str) -> Text {
-  var app = App.new([list_of(list)])
-  var session = ui.Session.new((80, 24))
-  session.send_keys(typed)
-  render(edit session, edit app)
-}
 
 test "a write fills a fresh page in three steps" {
   expect screen_after("").contains("0 ·········· ··········")
@@ -63,11 +37,6 @@ fn pointed_at(screen: Str) -> Text {
   }
 
   places.join(" ")
-}
-
-// The explanation, as one line.
-fn story_on(screen: Str) -> Text {
-  words_on(screen.lines()[14..18].map(line => line.split_text("│").list()[1]).join(" "))
 }
 
 // Checks that Space reads these places after the keys, and returns the screen of the next step.
@@ -223,76 +192,72 @@ test "each block shows its own erases, and the wear line sums them up" {
 }
 
 test "an erase count that's too long for its place shows its last digits" {
-  var app = App.new([]), session = ui.Session.new((80, 24))
+  var window = Window()
   for _ in 0..10_012 {
-    while app.run.bench.card.phase is not :erasing { app.apply(:step) }
-    app.apply(:switch_power)
+    while window.app.run.bench.card.phase is not :erasing { window.app.apply(:step) }
+    window.app.apply(:switch_power)
   }
 
-  screen = render(edit session, edit app)
-  expect screen.contains("▒▒ torn ▒▒ …012") and screen.contains("max 10,012 per block")
+  window.draw()
+  expect window.screen.contains("▒▒ torn ▒▒ …012")
+  expect window.screen.contains("max 10,012 per block")
 }
 
 test "no step or cut of the tour says more than fits on the screen" {
   set_time_limit(120s)
-  var app = App.new([]), session = ui.Session.new((80, 24))
-  app.apply(:use_policy(each(Policy.all)))
-  while app.run.bench.pending() is not none {
-    app.apply(:step)
-    expect not render(edit session, edit app).contains("…")
-    var branch = copy app
-    branch.apply(:switch_power)
-    while not branch.run.bench.card.has_map() {
-      expect not render(edit session, edit branch).contains("…")
-      branch.apply(:step)
+  var window = Window()
+  window.app.apply(:use_policy(each(Policy.all)))
+  while window.app.run.bench.pending() is not none {
+    window.press(" ")
+    expect not window.screen.contains("…")
+    uncut = window.app
+    window.press("x")
+    while not window.app.run.bench.card.has_map() {
+      expect not window.screen.contains("…")
+      window.press(" ")
     }
 
-    expect not render(edit session, edit branch).contains("…")
+    expect not window.screen.contains("…")
+    window.app = uncut
   }
-}
-
-// Types the keys, and then lets time pass in frames of 10 ms.
-fn play(
-  edit session: ui.Session,
-  edit app: App,
-  typed: Str,
-  time: Duration,
-  size: (Int, Int) = (80, 24),
-) -> Text {
-  session.send_keys(typed)
-  for _ in 0..time.ms() / 10 {
-    _ = render(edit session, edit app, size)
-    session.advance(10ms)
-  }
-
-  render(edit session, edit app, size)
 }
 
 test "play steps by itself, until a cut stops it" {
-  var app = App.new([]), session = ui.Session.new((80, 24))
-  expect play(edit session, edit app, "p", 1700ms).contains("0 ●A#1    10▶░ writing░")
-  expect play(edit session, edit app, "x", 2s).contains("POWER OFF") and not app.is_playing
-  expect play(edit session, edit app, "p", 900ms).contains("Recovery: reading 0.1")
+  var window = Window()
+  window.press("p")
+  window.wait(1700ms)
+  expect window.screen.contains("0 ●A#1    10▶░ writing░")
+  window.press("x")
+  window.wait(2s)
+  expect window.screen.contains("POWER OFF") and not window.app.is_playing
+  window.press("p")
+  window.wait(900ms)
+  expect window.screen.contains("Recovery: reading 0.1")
 }
 
 test "a skip is one beat of play" {
-  var app = App.new([]), session = ui.Session.new((80, 24))
-  expect play(edit session, edit app, "xp", 900ms).contains("Recovery: reading 1.0")
+  var window = Window()
+  window.press("xp")
+  window.wait(900ms)
+  expect window.screen.contains("Recovery: reading 1.0")
 }
 
 test "the speed stops at each end of its range, and play stops with the list" {
-  var app = App.new([]), session = ui.Session.new((80, 24))
-  expect play(edit session, edit app, "-----p", 2100ms).contains("Write, step 1 of 3")
-  expect play(edit session, edit app, "+++++++++", 4s).contains("40 of 40") and not app.is_playing
+  var window = Window()
+  window.press("-----p")
+  window.wait(2100ms)
+  expect window.screen.contains("Write, step 1 of 3")
+  window.press("+++++++++")
+  window.wait(4s)
+  expect window.screen.contains("40 of 40") and not window.app.is_playing
 }
 
 test "every key but those for speed pauses play" {
-  var app = App.new([]), session = ui.Session.new((80, 24))
-  _ = play(edit session, edit app, "p", 0s)
+  var window = Window()
+  window.press("p")
   (key, _) = each(keys)
-  session.send_event(:key(key, :plain))
-  _ = render(edit session, edit app)
-  expect app.is_playing == (key is :char('+' | '=' | '-'))
+  window.press_key(key)
+  expect window.app.is_playing == (key is :char('+' | '=' | '-'))
 }
 
 test "every forward key powers the card up after a cut" {
@@ -301,7 +266,7 @@ test "every forward key powers the card up after a cut" {
 
 test "the arrows and Backspace step both ways" {
   expect screen_after("n{right}") == screen_after("n ")
-  expect screen_after("n {each(left, "\x7f")}") == screen_after("n")
+  expect screen_after("n {each(left, backspace)}") == screen_after("n")
 }
 
 test "a key that acts on the card goes back to it from any screen" {
@@ -314,10 +279,10 @@ test "a policy's number leaves the help, to show what it did to the card" {
 }
 
 test "Esc goes back to the card" {
-  var app = App.new([]), session = ui.Session.new((80, 24))
-  _ = play(edit session, edit app, each("c", "?"), 0s)
-  session.send_event(:key(:escape, :plain))
-  expect render(edit session, edit app) == screen_after("")
+  var window = Window()
+  window.press(each("c", "?"))
+  window.press_key(:escape)
+  expect window.screen == screen_after("")
 }
 
 test "help fits, and the power can be cut from there" {
@@ -329,16 +294,16 @@ test "help fits, and the power can be cut from there" {
 }
 
 test "by the help, a copy that a scan has mapped is the best so far, and isn't current" {
-  var app = App.new([list_of(five_writes)])
-  var session = ui.Session.new((80, 24))
-  screen = play(edit session, edit app, "exx ?", 0s)
+  var window = Window([list_of(five_writes)])
+  window.press("exx ?")
+  screen = window.screen
   expect screen.contains("○ best so far a scan's best copy so far, which a later one may replace")
   expect screen.contains(
     "current       the mapped copy, but only outside a scan. Any other is stale"
   )
   expect not screen.contains("…") and screen.lines()[23].contains("Esc back  q quit")
-  session.send_event(:key(:escape, :plain))
-  expect render(edit session, edit app).contains("Recovery: reading 0.0")
+  window.press_key(:escape)
+  expect window.screen.contains("Recovery: reading 0.0")
 }
 
 test "the help explains each way that a page is drawn" {
@@ -357,73 +322,82 @@ test "every line of the help is shown whole" {
 }
 
 test "a small window says what it needs, and q still works" {
-  size = each((79, 24), (80, 23))
-  var app = App.new([]), session = ui.Session.new(size)
-  expect render(edit session, edit app, size).contains("at least 80 by 24")
-  _ = play(edit session, edit app, "q", 0s, size)
-  expect session.has_quit()
+  var window = Window(size: each((79, 24), (80, 23)))
+  window.draw()
+  expect window.screen.contains("at least 80 by 24")
+  window.press("q")
+  expect window.session.has_quit()
 }
 
 test "keys do nothing in a small window, then or later" {
-  var app = App.new([]), session = ui.Session.new((80, 24))
-  before = play(edit session, edit app, "n   xx\r", 0s)
+  var window = Window()
+  window.press("n   xx\r")
+  before = window.screen
   expect before.contains("28 of 40 writes, 1 power cut")
-  size = each((80, 23), (79, 24))
-  expect play(edit session, edit app, "rl2 {left}xepc?", 0s, size).contains("at least 80 by 24")
-  expect play(edit session, edit app, "", 1s) == before
+  window.size = each((80, 23), (79, 24))
+  window.press("rl2 {left}xepc?")
+  expect window.screen.contains("at least 80 by 24")
+  window.size = (80, 24)
+  window.wait(1s)
+  expect window.screen == before
 }
 
 test "a small window pauses play, until p is pressed again" {
-  var app = App.new([]), session = ui.Session.new((80, 24))
-  _ = play(edit session, edit app, "p", 1300ms)
-  _ = play(edit session, edit app, "", 5s, (80, 23))
-  paused = play(edit session, edit app, "", 1s)
-  expect paused.contains("1 of 40 writes") and paused.contains("Write, step 3 of 3")
-  expect paused == screen_after("   ")
-  expect play(edit session, edit app, "p", 500ms).contains("0 ●A#1    10▶░ writing░")
+  var window = Window()
+  window.press("p")
+  window.wait(1300ms)
+  window.size = (80, 23)
+  window.wait(5s)
+  window.size = (80, 24)
+  window.wait(1s)
+  expect window.screen.contains("1 of 40 writes") and window.screen.contains("Write, step 3 of 3")
+  expect window.screen == screen_after("   ")
+  window.press("p")
+  window.wait(500ms)
+  expect window.screen.contains("0 ●A#1    10▶░ writing░")
 }
 
-table Window | size: (Int, Int) | is_small: Bool {
-  least      | (80, 24)         | false
-  large      | (100, 30)        | false
-  narrow     | (79, 30)         | true
-  short      | (100, 23)        | true
-  tiny       | (1, 1)           | true
+table Shape | size: (Int, Int) | is_small: Bool {
+  least     | (80, 24)         | false
+  large     | (100, 30)        | false
+  narrow    | (79, 30)         | true
+  short     | (100, 23)        | true
+  tiny      | (1, 1)           | true
 }
 
 // Play has a case of its own, since almost any other key would stop it.
 type Input = play | key(u8) | beat
 
 test "a run goes by only the keys and the time that the user could see" (
-  moments: List<(Window, Input)>,
+  moments: List<(Shape, Input)>,
 ) {
-  var app = App.new([]), session = ui.Session.new((80, 24))
-  var seen = App.new([]), seen_session = ui.Session.new((80, 24))
-  _ = play(edit session, edit app, "n   xxp", 0s)
-  _ = play(edit seen_session, edit seen, "n   xxp", 0s)
-  for (window, input) in moments.first_items(12) + [(Window.least, Input.beat)] {
-    // No frame comes between the resize and the input.
-    screen = after_input(edit session, edit app, input, window)
-    if not window.is_small {
-      expect screen == after_input(edit seen_session, edit seen, input, window)
-      expect app.pace() == seen.pace()
-    } else if seen.is_playing {
-      _ = after_input(edit seen_session, edit seen, :play, :least)
+  var window = Window(), seen = Window()
+  window.press("n   xxp")
+  seen.press("n   xxp")
+  for (shape, input) in moments.first_items(12) + [(Shape.least, Input.beat)] {
+    resize_with_input(edit window, shape, input)
+    if not shape.is_small {
+      resize_with_input(edit seen, shape, input)
+      expect window.screen == seen.screen
+      expect window.app.pace() == seen.app.pace()
+    } else if seen.app.is_playing {
+      resize_with_input(edit seen, :least, :play)
     }
   }
 }
 
-fn after_input(edit session: ui.Session, edit app: App, input: Input, window: Window) -> Text {
+// No frame comes between the resize and the input.
+fn resize_with_input(edit window: Window, shape: Shape, input: Input) {
+  window.size = shape.size
   match input {
-    :play => session.send_keys("p")
-    :key(choice) => session.send_event(:key(keys[choice % keys.size].0, :plain))
-    :beat => session.advance(2s)
+    :play => window.press("p")
+    :key(choice) => window.press_key(keys[choice % keys.size].0)
+    :beat => {
+      window.session.advance(2s)
+      window.draw()
+    }
   }
-
-  render(edit session, edit app, window.size)
 }
-
-fn words_on(screen: Str) -> Text { screen.words().list().join(" ") }
 
 test "the comparison has each policy's totals for the whole list, whatever was cut" {
   screen = screen_after("n xc")
@@ -471,25 +445,24 @@ test "l goes round the lists, and keeps the policy" {
 
 test "a list's long path shows its end, where the file's name is" {
   name = "firmware-course/week-03-flash-translation/exercises/first.txt"
-  var app = App.new([WriteList(name, [])])
-  var session = ui.Session.new((80, 24))
-  expect play(edit session, edit app, "", 0s).contains("/first.txt policy: Greedy")
-  expect play(edit session, edit app, "c", 0s)
-    .contains("/first.txt: 0 writes under each policy, with no cuts")
+  var window = Window([WriteList(name, [])])
+  window.draw()
+  expect window.screen.contains("/first.txt policy: Greedy")
+  window.press("c")
+  expect window.screen.contains("/first.txt: 0 writes under each policy, with no cuts")
 }
 
 test "every key works on an empty list" {
-  var app = App.new([WriteList("empty", [])])
-  var session = ui.Session.new((80, 24))
-  expect play(edit session, edit app, " \rnex \r2{left}p", 1s).contains("0 of 0 writes")
-  expect words_on(play(edit session, edit app, "c", 0s)).contains("1 Greedy 0* - 0* 0* 0*")
+  var window = Window([list_of("")])
+  window.press(" \rnex \r2{left}p")
+  window.wait(1s)
+  expect window.screen.contains("0 of 0 writes")
+  window.press("c")
+  expect words_on(window.screen).contains("1 Greedy 0* - 0* 0* 0*")
 }
 
 test "a version that's too long for its cell shows its last digits" {
-  writes = List.filled(12_345, Write { page: 0, value: 99 })
-  var app = App.new([WriteList("long", writes)])
-  var session = ui.Session.new((80, 24))
-  expect play(edit session, edit app, "e", 0s).contains("●A#…345 99")
+  expect screen_on("A=99 ".repeat(12_345), "e").contains("●A#…345 99")
 }
 
 test "a delete takes three steps, and leaves a marker until the page is written again" {
@@ -618,13 +591,11 @@ test "no keys cause a panic, a wrong read or text that doesn't fit" (
   has_deletes: Bool,
   choices: List<u8>,
 ) {
-  loaded: List<WriteList> = if has_deletes { [list_of(moved_marker)] } else { [] }
-
-  var app = App.new(loaded), session = ui.Session.new((80, 24))
+  var window = if has_deletes { Window([list_of(moved_marker)]) } else { Window() }
   for choice in choices.first_items(40) {
-    session.send_event(:key(keys[choice % keys.size].0, :plain))
-    session.advance(400ms)
-    screen = render(edit session, edit app)
-    expect not screen.contains("✗") and not screen.contains("…")
+    window.session.send_event(:key(keys[choice % keys.size].0, :plain))
+    window.session.advance(400ms)
+    window.draw()
+    expect not window.screen.contains("✗") and not window.screen.contains("…")
   }
 }
