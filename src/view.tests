@@ -1,6 +1,6 @@
 import ./chip_view { Look }
 import ./policy { Policy }
-import ./test_lists { list_of }
+import ./test_lists { five_writes, list_of, moved_marker }
 import ./test_window { Window, backspace, left, right, screen_after, screen_on, story_on, words_on }
 import ./write_list { WriteList }
 
@@ -21,141 +21,9 @@ test "survivors move to the spare, and then their block is erased" {
   expect screen_after("n     ").contains("0▶░ erasing░▶░ erasing░▶░ erasing░▶░ erasing░    1 spare")
 }
 
-test "a cut tears the page, and the scan judges the others one at a time" {
-  expect screen_after("\r\r\r x").contains("0 ?A#1    10 ?B#2    20 ?A#3    11 ▒▒ torn ▒▒")
-  expect screen_after("\r\r\r x  ").contains("0▶○A#1    10 ?B#2    20 ?A#3    11 ▒▒ torn ▒▒")
-  expect screen_after("\r\r\r x    ").contains("0 ×A#1    10 ○B#2    20▶○A#3    11 ▒▒ torn ▒▒")
-}
-
-// The places on the chip that have a ▶.
-fn pointed_at(screen: Str) -> Text {
-  var places = List<Text>()
-  for block, line in screen.lines()[3..11] {
-    for page in 0..4 {
-      if line.char_list()[2 + 11 * page] == '▶' { places.push("{block}.{page}") }
-    }
-  }
-
-  places.join(" ")
-}
-
-// Checks that Space reads these places after the keys, and returns the screen of the next step.
-fn after_reading(list: Str, typed: Str, places: Str) -> Text {
-  for index, place in places.words().list() {
-    expect screen_on(list, typed + " ".repeat(index + 1)).contains("Recovery: reading {place}")
-  }
-
-  screen = screen_on(list, typed + " ".repeat(places.words().count() + 1))
-  expect screen.contains("Recovery: the map is rebuilt") and screen == screen_on(list, "{typed}\r")
-  screen
-}
-
-test "a new card's scan takes one step for each block" {
-  for block in 0..8 {
-    expect pointed_at(screen_after("xx" + " ".repeat(block + 1)))
-      == "{block}.0 {block}.1 {block}.2 {block}.3"
-  }
-
-  rebuilt = after_reading("A=1", "xx", "0.0 1.0 2.0 3.0 4.0 5.0 6.0 7.0")
-  expect story_on(rebuilt).contains("Block 7 holds nothing current, so it's the spare.")
-}
-
-const five_writes = "A=1 B=2 A=3 C=4 D=5"
-
-test "the scan reads each block as far as its first erased page" {
-  sixth = screen_on(five_writes, "exx" + " ".repeat(6))
-  expect story_on(sixth).starts_with("This page is erased")
-    and story_on(sixth).ends_with("skips 1.2 and 1.3.")
-  rebuilt = after_reading(five_writes, "exx", "0.0 0.1 0.2 0.3 1.0 1.1 2.0 3.0 4.0 5.0 6.0 7.0")
-  for row in ["A → 0.2     3", "B → 0.1     2", "C → 0.3     4", "D → 1.0     5"] {
-    expect rebuilt.contains(row)
-  }
-}
-
-test "until the map is rebuilt, its copies are only the best so far" {
-  expect screen_on(five_writes, "exx ").contains("0▶○A#1     1 ?B#2")
-  expect screen_on(five_writes, "exx   ").contains("0 ×A#1     1 ○B#2     2▶○A#3     3 ?C#4")
-  for steps in 0..=12 {
-    screen = screen_on(five_writes, "exx" + " ".repeat(steps))
-    expect screen.contains("RECOVERING") and not screen.contains("●")
-    expect screen.contains("│ ○ best so far  × stale  ? unknown  · erased  ′ moved   │")
-  }
-
-  rebuilt = screen_on(five_writes, "exx" + " ".repeat(13))
-  expect rebuilt.contains("0 ×A#1     1 ●B#2     2 ●A#3     3 ●C#4     4")
-  expect rebuilt.contains("1 ●D#5     5")
-  for screen in [rebuilt, screen_on(five_writes, "exx x")] {
-    expect screen.contains("● current") and not screen.contains("○")
-  }
-}
-
-test "a marker is only the best so far too" {
-  expect screen_on("A=1 A=-", "exx  ").contains("0 ×A#1     1▶○A#2   del")
-  rebuilt = after_reading("A=1 A=-", "exx", "0.0 0.1 0.2 1.0 2.0 3.0 4.0 5.0 6.0 7.0")
-  expect rebuilt.contains("0 ×A#1     1 ●A#2   del") and rebuilt.contains("A → 0.1     -    - ✓")
-}
-
-test "a skip is one step back, and a cut there starts the scan again" {
-  back = "exx" + " ".repeat(7) + left
-  expect screen_on(five_writes, back).contains("Recovery: reading 1.1")
-  expect pointed_at(screen_on(five_writes, back)) == "1.1 1.2 1.3"
-  expect screen_on(five_writes, "{back}xx ").contains("Recovery: reading 0.0")
-}
-
-test "a block's last page leaves nothing to skip" {
-  fourth = screen_on("A=1 B=2 C=3", "exx    ")
-  expect pointed_at(fourth) == "0.3"
-  expect story_on(fourth) == "This page is erased, so it has no label."
-  _ = after_reading("A=1 B=2 C=3", "exx", "0.0 0.1 0.2 0.3 1.0 2.0 3.0 4.0 5.0 6.0 7.0")
-}
-
-test "a torn page with no label after it ends its block" {
-  second = screen_on("A=1 B=2", "    xx  ")
-  expect pointed_at(second) == "0.1 0.2 0.3"
-  expect story_on(second).starts_with("This page was torn")
-    and story_on(second).ends_with("skips 0.2 and 0.3.")
-  rebuilt = after_reading("A=1 B=2", "    xx", "0.0 0.1 1.0 2.0 3.0 4.0 5.0 6.0 7.0")
-  expect rebuilt.contains("A → 0.0     1") and rebuilt.contains("B   -       -")
-}
-
-test "a write that was acknowledged behind a torn page isn't skipped" {
-  typed = "    xxexx"
-  expect pointed_at(screen_on("A=1 B=2", "{typed}  ")) == "0.1"
-  rebuilt = after_reading("A=1 B=2", typed, "0.0 0.1 0.2 0.3 1.0 2.0 3.0 4.0 5.0 6.0 7.0")
-  expect rebuilt.contains("B → 0.2     2    2 ✓")
-}
-
-test "a half-erased block is skipped in one step" {
-  typed = "n     xx"
-  first = screen_after("{typed} ")
-  expect first.contains("Recovery: reading 0.0") and pointed_at(first) == "0.0 0.1 0.2 0.3"
-  expect story_on(first).starts_with("This page was torn")
-    and story_on(first).ends_with("skips 0.1 to 0.3.")
-  for at in 4..=30 {
-    expect screen_after(typed + " ".repeat(at - 2)).contains("reading {at / 4}.{at % 4}")
-  }
-
-  rebuilt = screen_after(typed + " ".repeat(29))
-  expect rebuilt.contains("Recovery: the map is rebuilt")
-  expect story_on(rebuilt)
-    .ends_with("Block 0 holds nothing current, so it's the spare. It has to be erased first.")
-}
-
 test "going back undoes a cut, and a restart undoes everything" {
   expect screen_after("n x{left}") == screen_after("n ")
   expect screen_after("n x r") == screen_after("")
-}
-
-test "the map is lost at a cut, and reads match the host's record after the scan" {
-  expect screen_after("\r\r\r").contains("A → 0.2    11   11 ✓")
-  expect screen_after("\r\r\rx").contains("A   -       ?   11  ")
-  expect screen_after("\r\r\rx  ").contains("A → 0.0     ?   11  ")
-  expect screen_after("\r\r\rx \r").contains("A → 0.2    11   11 ✓")
-}
-
-test "a write that landed without its acknowledgment is marked as ahead" {
-  expect screen_after("\r\r  x \r").contains("A → 0.2    11   10 +")
-  expect screen_after("\r\r  x \r\r").contains("A → 0.3    11   11 ✓")
 }
 
 test "the counters at the end of the tour" {
@@ -465,45 +333,6 @@ test "a version that's too long for its cell shows its last digits" {
   expect screen_on("A=99 ".repeat(12_345), "e").contains("●A#…345 99")
 }
 
-test "a delete takes three steps, and leaves a marker until the page is written again" {
-  expect screen_on("A=1 A=-", "     ").contains("Next  A=- ")
-  screen = screen_on("A=1 A=-", "      ")
-  expect screen.contains("0▶×A#1     1▶●A#2   del ··········") and screen.contains("is finished")
-  expect screen.contains("A → 0.1     -    - ✓") and screen.contains("B   -       -    -  │")
-  expect screen.contains("1 of 1 writes, 1 of 1 deletes, 0 power cuts")
-  expect screen.contains("0 moved + 1 marker + 0 cut off, so 2.00× in all")
-
-  rewritten = screen_on("A=1 A=- A=2", "e")
-  expect rewritten.contains("0 ×A#1     1▶×A#2   del▶●A#3     2 ··········")
-  expect rewritten.contains("A → 0.2     2    2 ✓") and rewritten.contains("1.50× in all")
-}
-
-test "a delete of an empty page takes one step, and Enter stops after it" {
-  list = "a=- B=1 B=- B=-"
-  expect screen_on(list, " ".repeat(7)).contains("Next  B=- ")
-  screen = screen_on(list, " ".repeat(8))
-  expect screen.contains("0 ×B#1     1 ●B#2   del ··········") and screen.contains("is finished")
-  expect screen.contains("1 of 1 writes, 3 of 3 deletes") and screen.contains("+ 1 marker +")
-  expect screen_on(list, " ").contains("0 moved + 0 markers + 0 cut off  ")
-  expect screen_on(list, "\r") == screen_on(list, " ") and screen_on(list, "\r\r\r\r") == screen
-}
-
-test "a torn marker leaves the old value, and counts as a marker and not as cut off" {
-  recovered = screen_on("A=1 A=-", "    xx\r")
-  expect recovered.contains("0 ●A#1     1 ▒▒ torn ▒▒")
-    and recovered.contains("A → 0.0     1    1 ✓")
-  screen = screen_on("A=1 A=-", "    xx\re")
-  expect screen.contains("▒▒ torn ▒▒▶●A#2   del")
-  expect screen.contains("0 moved + 2 markers + 0 cut off, so 3.00× in all")
-}
-
-test "a marker that landed without its acknowledgment is ahead, and isn't written again" {
-  expect screen_on("A=1 A=-", "     xx\r").contains("A → 0.1     -    1 +")
-  screen = screen_on("A=1 A=-", "     xx\r ")
-  expect screen.contains("A → 0.1     -    - ✓") and screen.contains("●A#2   del ··········")
-  expect screen.contains("1 of 1 deletes") and screen.contains("0 moved + 1 marker + 0 cut off")
-}
-
 test "a long list's counters drop words to fit" {
   (pairs, done, extra) = each(
     (
@@ -519,37 +348,6 @@ test "a long list's counters drop words to fit" {
   )
   screen = screen_on("A=1 A=- ".repeat(pairs), "e")
   expect screen.contains(done) and screen.contains(extra)
-}
-
-// A's marker is all that's current in block 1, while A#1 stays in block 0 with B, C and D.
-const moved_marker = """
-  A=1 B=1 C=1 D=1 A=- E=1 E=2 E=3
-  F=1 G=1 H=1 I=1 J=1 K=1 L=1 M=1 N=1 O=1 P=1 Q=1 R=1 S=1 T=1
-  F=2 J=2 N=2 R=2 E=4 T=2 B=2 C=2 D=2
-  """
-
-test "a marker is moved while its old value is readable, and goes stale when that's erased" {
-  expect screen_on(moved_marker, "n")
-    .contains("1▶●A#5   del▶×E#6     1▶×E#7     2▶×E#8     3    0 clean")
-  expect screen_on(moved_marker, "n\r").contains("7 ●A#5′  del")
-  expect screen_on(moved_marker, "n\rxx\r").contains("A → 7.0     -    - ✓")
-  screen = screen_on(moved_marker, "n\rxx\re")
-  expect screen.contains("0 ·········· ·········· ·········· ··········    1 spare")
-  expect screen.contains("7 ×A#5′  del") and screen.contains("A   -       -    - ✓")
-  expect screen.contains("31 of 31 writes, 1 of 1 deletes")
-  expect screen.contains("2 moved + 1 marker + 0 cut off, so 1.10× in all")
-}
-
-test "a marker stays current until the erase ends, or until the scan after a cut in it" {
-  erasing = screen_on(moved_marker, "nn   ")
-  expect erasing.contains("0▶░ erasing░") and erasing.contains("7 ●A#5′  del")
-  expect screen_on(moved_marker, "nn    ").contains("7▶×A#5′  del")
-  expect screen_on(moved_marker, "nn    {left}") == erasing
-
-  expect screen_on(moved_marker, "nn   xx\r{left}").contains("7 ○A#5′  del")
-  recovered = screen_on(moved_marker, "nn   xx\r")
-  expect recovered.contains("0▶▒▒ torn ▒▒") and recovered.contains("7▶×A#5′  del")
-  expect recovered.contains("A   -       -    - ✓")
 }
 
 test "a marker's long version leaves room for del" {
