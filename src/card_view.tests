@@ -1,14 +1,5 @@
-test "the extra writes of millions of deletes still fit, with every count in full" {
-  counts = Counters { moves: 25_000_000, markers: 5_000_000, lost_writes: 12 }
-  line = extras(counts, 7.00, true)
-  expect line == "25000000 moved, 5000000 markers, 12 cut off, 7.00×"
-  expect unicode.display_width(line) <= counter_width
-}
-
-test "the wear of millions of writes still fits, with its gap in full" {
-  expect wear(1_049_998, 350_000, 350_000) == "1,049,998 erases, max 350,000, gap 350,000"
-  expect wear(2_499_998, 833_333, 833_333) == "2,499,998 erases, max 833,333, gap 833,333"
-}
+import ./policy { Policy }
+import ./test_window { Window, screen_after, screen_on }
 
 // A list within README.md's limit has at most this many writes and deletes, and 999 cuts.
 const longest_list = 15_000_000
@@ -41,6 +32,96 @@ fn expect_figures(line: Str, figures: Str) {
   shown = drawn(line).replace(",", "")
   expect not shown.contains("…")
   expect shown.words().filter(word => word[0].is_digit()).join(" ") == figures
+}
+
+test "a list's long path shows its end, where the file's name is" {
+  name = "firmware-course/week-03-flash-translation/exercises/first.txt"
+  var window = Window([WriteList(name, [])])
+  window.draw()
+  expect window.screen.contains("/first.txt policy: Greedy")
+  window.press("c")
+  expect window.screen.contains("/first.txt: 0 writes under each policy, with no cuts")
+}
+
+test "no step or cut of the tour says more than fits on the screen" {
+  set_time_limit(120s)
+  var window = Window()
+  window.app.apply(:use_policy(each(Policy.all)))
+  while window.app.run.bench.pending() is not none {
+    window.press(" ")
+    expect not window.screen.contains("…")
+    uncut = window.app
+    window.press("x")
+    while not window.app.run.bench.card.has_map() {
+      expect not window.screen.contains("…")
+      window.press(" ")
+    }
+
+    expect not window.screen.contains("…")
+    window.app = uncut
+  }
+}
+
+test "the counters at the end of the tour" {
+  screen = screen_after("e")
+  expect screen.contains("the list is finished")
+    and screen.contains("40 of 40 writes, 0 power cuts")
+  expect screen.contains("11 moved + 0 cut off, so 1.28× in all")
+  expect screen.contains("6 erases, max 2 per block, gap 2")
+}
+
+test "a ratio that ends in a half is rounded up, whatever its digits" {
+  // These are 51, 59 and 47 writes for 40, or 1.275, 1.475 and 1.175.
+  (key, shown) = each(("1", "1.28×"), ("2", "1.48×"), ("3", "1.18×"))
+  expect screen_after("{key}e").contains(shown) and screen_after("c").contains(shown)
+}
+
+expect screen_after("\r").contains("so 1.00× in all")
+
+test "moves, cut-off writes and cuts are each shown as their own number" {
+  // The cuts come in the second move, in the scan, and in the write after the cleaning is redone.
+  screen = screen_after("n   x  x \rn       x")
+  expect screen.contains("28 of 40 writes, 3 power cuts")
+  expect screen.contains("4 moved + 1 cut off, so 1.18× in all")
+}
+
+test "each block shows its own erases, and the wear line sums them up" {
+  screen = screen_after("l4e")
+  for block, erases in [52, 52, 52, 55, 52, 52, 56, 53] {
+    expect screen.lines()[3 + block]
+      .contains("   {erases} {if block == 7 { "spare" } else { "     " }}│")
+  }
+
+  expect screen.contains("424 erases, max 56 per block, gap 4")
+}
+
+test "a long list's counters drop words to fit" {
+  (pairs, done, extra) = each(
+    (
+      100,
+      "100 of 100 writes, 100 of 100 deletes, 0 power cuts",
+      "0 moved + 100 markers + 0 cut off, so 2.00× in all",
+    ),
+    (
+      1000,
+      "1,000 writes, 1,000 deletes, 0 power cuts",
+      "0 moved + 1,000 markers + 0 cut off, 2.00×",
+    ),
+  )
+  screen = screen_on("A=1 A=- ".repeat(pairs), "e")
+  expect screen.contains(done) and screen.contains(extra)
+}
+
+test "the extra writes of millions of deletes still fit, with every count in full" {
+  counts = Counters { moves: 25_000_000, markers: 5_000_000, lost_writes: 12 }
+  line = extras(counts, 7.00, true)
+  expect line == "25000000 moved, 5000000 markers, 12 cut off, 7.00×"
+  expect unicode.display_width(line) <= counter_width
+}
+
+test "the wear of millions of writes still fits, with its gap in full" {
+  expect wear(1_049_998, 350_000, 350_000) == "1,049,998 erases, max 350,000, gap 350,000"
+  expect wear(2_499_998, 833_333, 833_333) == "2,499,998 erases, max 833,333, gap 833,333"
 }
 
 test "the Done line has every figure whole, whatever their lengths" {

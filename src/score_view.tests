@@ -1,4 +1,5 @@
 import ./test_lists { list_of }
+import ./test_window { screen_after, screen_on, words_on }
 
 // Made-up scores stand in for a list of millions, which would take too long to run here.
 fn table_of(scores: List<Score>, without_deletes: List<Score>?) -> List<Text> {
@@ -35,27 +36,14 @@ fn figures_of(policy: Policy, lines: [Text]) -> Text {
   row.split_text(policy.title).list()[1].words().list().join(" ")
 }
 
-test "the figures of a million pairs don't run together" {
-  lines = table_of(
-    [
-      score(:greedy, 1_000_020, 1_000_000, 499_998, 166_666, 166_666),
-      score(:round_robin, 1_000_020, 5_222_218, 1_555_553, 194_445, 1),
-    ],
-    [score(:greedy, 1_000_020, 0), score(:round_robin, 1_000_020, 2_111_109)],
-  )
-  expect figures_of(:round_robin, lines) == "5222218 2111109 6.22× 1555553 194445 1*"
-}
-
-test "the gaps of 6,500,000 pairs are shown, and the best has its star" {
-  lines = table_of(
-    [
-      score(:greedy, 6_500_020, 6_500_000, 3_249_998, 1_083_333, 1_083_333),
-      score(:round_robin, 6_500_020, 33_944_436, 10_111_107, 1_263_889, 1),
-    ],
-    [score(:greedy, 6_500_020, 0), score(:round_robin, 6_500_020, 13_722_218)],
-  )
-  expect figures_of(:round_robin, lines) == "33944436 13722218 6.22× 10111107 1263889 1*"
-  expect figures_of(:greedy, lines) == "6500000* 0* 2.00× 3249998* 1083333* 1083333"
+// The words of a line that reach under a title.
+fn words_under(heading: Str, title: Str, line: Str) -> Text {
+  chars = line.char_list()
+  var start = heading.find_bytes(title) else panic("no such title")
+  var end = start + title.size - 1
+  while chars[start] != ' ' { start -= 1 }
+  while chars[end] != ' ' { end += 1 }
+  chars[start..end].map(char => "{char}").join("").trim()
 }
 
 // How many digits a row's figures have. Within README.md's limit, no count reaches a billion, and
@@ -78,6 +66,79 @@ fn Lengths.score(self, policy: Policy) -> Score {
 
 fn starred(column: [Int], row: Size) -> Text {
   "{column[row]}{if column.min() == column[row] { "*" } else { "" }}"
+}
+
+test "the comparison has each policy's totals for the whole list, whatever was cut" {
+  screen = screen_after("n xc")
+  expect words_on(screen).contains("extra writes in all erases max per block wear gap")
+  expect words_on(screen).contains("▶1 Greedy 11 1.28× 6 2 2")
+  expect words_on(screen).contains("2 Round robin 19 1.48× 8 1* 0*")
+  expect words_on(screen).contains("3 Cost-benefit 7* 1.18× 5* 2 2")
+  expect not screen.contains("…")
+  expect screen.contains("█ █ █ █ █ █ █ █") and screen.contains("Esc back")
+  expect screen_after("n cc") == screen_after("n ")
+}
+
+test "the wear charts share a scale, and have a bar for each block in order" {
+  screen = screen_after("lc")
+  expect screen.contains("Erases of each block, up to 71")
+  expect screen.contains(
+    "│ █         ▁ █ ▄  ││ ▇ ▆ ▆ ▆ ▆ ▆ ▆ ▆  ││ ▂                ││                  │"
+  )
+  expect screen.contains(
+    "│ █ █ ▃ █ █ █ █ █  ││ █ █ █ █ █ █ █ █  ││ █ █ █ ▄ █ █ █ █  ││ █ █ █ █ █ █ █ █  │"
+  )
+}
+
+test "the comparison shows what the same list costs with its deletes left out" {
+  pages = "ABCDEFGHIJKLMNOPQRST".char_list()
+  list = pages.map(page => "{page}=1 ").join("")
+    + pages[10..].map(page => "{page}=- ").join("")
+    + "A=2 C=2 E=2 G=2 I=2 ".repeat(50)
+  screen = screen_on(list, "c")
+  expect screen.contains("list: 270 writes and 10 deletes under each policy, with no cuts")
+  expect words_on(screen).contains("with deletes without in all")
+  for row in [
+    "Greedy 10* 76 1.04×",
+    "Round robin 74 285 1.27×",
+    "Cost-benefit 10* 54* 1.04×",
+    "Even wear 22 133 1.08×",
+  ] {
+    expect words_on(screen).contains(row)
+  }
+
+  expect not screen.contains("…")
+    and screen.contains("lags in wear")
+    and screen.contains("Esc back")
+  expect not screen_after("c").contains("deletes")
+}
+
+test "a list of nothing but deletes can be run and compared" {
+  expect screen_on("A=- B=-", "e").contains("0 of 0 writes, 2 of 2 deletes")
+  expect words_on(screen_on("A=- B=-", "c")).contains("1 Greedy 0* 0* - 0* 0* 0*")
+}
+
+test "the figures of a million pairs don't run together" {
+  lines = table_of(
+    [
+      score(:greedy, 1_000_020, 1_000_000, 499_998, 166_666, 166_666),
+      score(:round_robin, 1_000_020, 5_222_218, 1_555_553, 194_445, 1),
+    ],
+    [score(:greedy, 1_000_020, 0), score(:round_robin, 1_000_020, 2_111_109)],
+  )
+  expect figures_of(:round_robin, lines) == "5222218 2111109 6.22× 1555553 194445 1*"
+}
+
+test "the gaps of 6,500,000 pairs are shown, and the best has its star" {
+  lines = table_of(
+    [
+      score(:greedy, 6_500_020, 6_500_000, 3_249_998, 1_083_333, 1_083_333),
+      score(:round_robin, 6_500_020, 33_944_436, 10_111_107, 1_263_889, 1),
+    ],
+    [score(:greedy, 6_500_020, 0), score(:round_robin, 6_500_020, 13_722_218)],
+  )
+  expect figures_of(:round_robin, lines) == "33944436 13722218 6.22× 10111107 1263889 1*"
+  expect figures_of(:greedy, lines) == "6500000* 0* 2.00× 3249998* 1083333* 1083333"
 }
 
 test "figures of any length are whole, apart, and each under its heading" (
@@ -107,16 +168,6 @@ test "figures of any length are whole, apart, and each under its heading" (
         == figure
     }
   }
-}
-
-// The words of a line that reach under a title.
-fn words_under(heading: Str, title: Str, line: Str) -> Text {
-  chars = line.char_list()
-  var start = heading.find_bytes(title) else panic("no such title")
-  var end = start + title.size - 1
-  while chars[start] != ' ' { start -= 1 }
-  while chars[end] != ' ' { end += 1 }
-  chars[start..end].map(char => "{char}").join("").trim()
 }
 
 test "a row that's too long for any layout keeps its figures apart, and ends in an ellipsis" {
