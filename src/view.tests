@@ -1,48 +1,17 @@
-import ./chip_view { Look }
+// What each key does.
 import ./test_lists { five_writes, list_of, moved_marker }
 import ./test_window { Window, backspace, left, right, screen_after, screen_on, story_on, words_on }
+
+// These three let other test files go through the view's private tables.
+pub fn command_keys() -> List<Key> { keys.map(((key, _)) => key) }
+
+pub fn chosen_key(choice: u8) -> Key { keys[choice % keys.size].0 }
+
+pub fn help_entries() -> List<(Str, Str)> { key_guide + glossary }
 
 test "going back undoes a cut, and a restart undoes everything" {
   expect screen_after("n x{left}") == screen_after("n ")
   expect screen_after("n x r") == screen_after("")
-}
-
-test "play steps by itself, until a cut stops it" {
-  var window = Window()
-  window.press("p")
-  window.wait(1700ms)
-  expect window.screen.contains("0 ●A#1    10▶░ writing░")
-  window.press("x")
-  window.wait(2s)
-  expect window.screen.contains("POWER OFF") and not window.app.is_playing
-  window.press("p")
-  window.wait(900ms)
-  expect window.screen.contains("Recovery: reading 0.1")
-}
-
-test "a skip is one beat of play" {
-  var window = Window()
-  window.press("xp")
-  window.wait(900ms)
-  expect window.screen.contains("Recovery: reading 1.0")
-}
-
-test "the speed stops at each end of its range, and play stops with the list" {
-  var window = Window()
-  window.press("-----p")
-  window.wait(2100ms)
-  expect window.screen.contains("Write, step 1 of 3")
-  window.press("+++++++++")
-  window.wait(4s)
-  expect window.screen.contains("40 of 40") and not window.app.is_playing
-}
-
-test "every key but those for speed pauses play" {
-  var window = Window()
-  window.press("p")
-  (key, _) = each(keys)
-  window.press_key(key)
-  expect window.app.is_playing == (key is :char('+' | '=' | '-'))
 }
 
 test "every forward key powers the card up after a cut" {
@@ -68,120 +37,6 @@ test "Esc goes back to the card" {
   window.press(each("c", "?"))
   window.press_key(:escape)
   expect window.screen == screen_after("")
-}
-
-test "help fits, and the power can be cut from there" {
-  expect screen_after("?").contains("cut the power") and not screen_after("?").contains("…")
-  expect screen_after("?").contains("del           a delete's marker")
-  expect screen_after("?").contains("the least worn") and screen_after("?").contains("Esc back")
-  expect screen_after("??") == screen_after("")
-  expect screen_after(" ?x") == screen_after(" x")
-}
-
-test "by the help, a copy that a scan has mapped is the best so far, and isn't current" {
-  var window = Window([list_of(five_writes)])
-  window.press("exx ?")
-  screen = window.screen
-  expect screen.contains("○ best so far a scan's best copy so far, which a later one may replace")
-  expect screen.contains(
-    "current       the mapped copy, but only outside a scan. Any other is stale"
-  )
-  expect not screen.contains("…") and screen.lines()[23].contains("Esc back  q quit")
-  window.press_key(:escape)
-  expect window.screen.contains("Recovery: reading 0.0")
-}
-
-test "the help explains each way that a page is drawn" {
-  look = each(Look.all)
-
-  // A blank page needs no line, and a busy one says what it's doing.
-  if look is :erased | :busy { return }
-  expect screen_after("?").contains(look.name.replace("_", " "))
-}
-
-test "every line of the help is shown whole" {
-  screen = words_on(screen_after("?"))
-  for (term, meaning) in key_guide + glossary {
-    expect screen.contains(words_on("│ {term} {meaning} │"))
-  }
-}
-
-test "a small window says what it needs, and q still works" {
-  var window = Window(size: each((79, 24), (80, 23)))
-  window.draw()
-  expect window.screen.contains("at least 80 by 24")
-  window.press("q")
-  expect window.session.has_quit()
-}
-
-test "keys do nothing in a small window, then or later" {
-  var window = Window()
-  window.press("n   xx\r")
-  before = window.screen
-  expect before.contains("28 of 40 writes, 1 power cut")
-  window.size = each((80, 23), (79, 24))
-  window.press("rl2 {left}xepc?")
-  expect window.screen.contains("at least 80 by 24")
-  window.size = (80, 24)
-  window.wait(1s)
-  expect window.screen == before
-}
-
-test "a small window pauses play, until p is pressed again" {
-  var window = Window()
-  window.press("p")
-  window.wait(1300ms)
-  window.size = (80, 23)
-  window.wait(5s)
-  window.size = (80, 24)
-  window.wait(1s)
-  expect window.screen.contains("1 of 40 writes") and window.screen.contains("Write, step 3 of 3")
-  expect window.screen == screen_after("   ")
-  window.press("p")
-  window.wait(500ms)
-  expect window.screen.contains("0 ●A#1    10▶░ writing░")
-}
-
-table Shape | size: (Int, Int) | is_small: Bool {
-  least     | (80, 24)         | false
-  large     | (100, 30)        | false
-  narrow    | (79, 30)         | true
-  short     | (100, 23)        | true
-  tiny      | (1, 1)           | true
-}
-
-// Play has a case of its own, since almost any other key would stop it.
-type Input = play | key(u8) | beat
-
-test "a run goes by only the keys and the time that the user could see" (
-  moments: List<(Shape, Input)>,
-) {
-  var window = Window(), seen = Window()
-  window.press("n   xxp")
-  seen.press("n   xxp")
-  for (shape, input) in moments.first_items(12) + [(Shape.least, Input.beat)] {
-    resize_with_input(edit window, shape, input)
-    if not shape.is_small {
-      resize_with_input(edit seen, shape, input)
-      expect window.screen == seen.screen
-      expect window.app.pace() == seen.app.pace()
-    } else if seen.app.is_playing {
-      resize_with_input(edit seen, :least, :play)
-    }
-  }
-}
-
-// No frame comes between the resize and the input.
-fn resize_with_input(edit window: Window, shape: Shape, input: Input) {
-  window.size = shape.size
-  match input {
-    :play => window.press("p")
-    :key(choice) => window.press_key(keys[choice % keys.size].0)
-    :beat => {
-      window.session.advance(2s)
-      window.draw()
-    }
-  }
 }
 
 test "a number redoes the writes so far under that policy" {
@@ -222,7 +77,7 @@ test "no keys cause a panic, a wrong read or text that doesn't fit" (
 ) {
   var window = if has_deletes { Window([list_of(moved_marker)]) } else { Window() }
   for choice in choices.first_items(40) {
-    window.session.send_event(:key(keys[choice % keys.size].0, :plain))
+    window.session.send_event(:key(chosen_key(choice), :plain))
     window.session.advance(400ms)
     window.draw()
     expect not window.screen.contains("✗") and not window.screen.contains("…")
