@@ -183,6 +183,19 @@ fn Watcher.finish(edit self) {
 
 fn tour() -> Frozen<List<Write>> { built_in_list("Tour").writes }
 
+// The start of the tour, which fills the card, and then writes of which about a third are deletes.
+fn with_deletes(edit rng: random.Rng, count: Int) -> Frozen<List<Write>> {
+  var writes = copy tour().value[..28]
+  for _ in 0..count {
+    page = rng.below(if rng.below(2) == 0 { 4 } else { page_count })
+    writes.push(Write { page, value: if rng.below(3) == 0 { none } else { rng.below(100) } })
+  }
+
+  Frozen.of(writes)
+}
+
+type Gap = Int where 0 <= it <= 60
+
 test "every built-in list gets written under every policy" {
   var watcher = watch(each(write_list.built_in()).writes, each(Policy.all))
   watcher.finish()
@@ -208,17 +221,6 @@ test "a storm of cuts, in scans and erases too, loses nothing and jams nothing" 
 
   expect watcher.bench.done > 100 and watcher.bench.counters.cuts == 500
   watcher.finish()
-}
-
-// The start of the tour, which fills the card, and then writes of which about a third are deletes.
-fn with_deletes(edit rng: random.Rng, count: Int) -> Frozen<List<Write>> {
-  var writes = copy tour().value[..28]
-  for _ in 0..count {
-    page = rng.below(if rng.below(2) == 0 { 4 } else { page_count })
-    writes.push(Write { page, value: if rng.below(3) == 0 { none } else { rng.below(100) } })
-  }
-
-  Frozen.of(writes)
 }
 
 test "a cut at any step among deletes loses nothing and brings nothing back" {
@@ -261,8 +263,6 @@ test "cuts that wear one block far beyond the others only delay the next write" 
   expect watcher.erases.max() == 100 and watcher.bench.done == 28
   watcher.finish()
 }
-
-type Gap = Int where 0 <= it <= 60
 
 test "any writes survive any cuts" (policy: Policy, more: List<Write>, gaps: List<Gap>) {
   // The start of the tour leaves no room, so that even a few more writes need cleaning.

@@ -21,6 +21,24 @@ fn full_card(policy: Policy) -> Card {
   card
 }
 
+fn take_steps(edit card: Card, count: Int, write: Write) {
+  for _ in 0..count { _ = card.step(write) }
+}
+
+// Cuts the power, and returns what happens from its return until the card has nothing to do.
+fn cut_and_recover(edit card: Card) -> List<Event> {
+  card.cut_power()
+  card.restore_power()
+  var events = List<Event>()
+  while card.step(none) is some(event) { events.push(event) }
+  events
+}
+
+// The same, from the end of the scan.
+fn recover_after_scan(edit card: Card) -> List<Event> {
+  cut_and_recover(edit card).filter(event => event is not :scanned(_, _, _))
+}
+
 test "a new card has nothing to read and nothing to do" {
   var card = Card.new(:greedy)
   expect card.read(each(0..page_count)) is none and card.step(none) is none
@@ -97,24 +115,6 @@ test "the card agrees with a plain array" (policy: Policy, writes: List<Write>) 
     model[write.page] = write.value
     for page in 0..page_count { expect card.read(page) == model[page] }
   }
-}
-
-fn take_steps(edit card: Card, count: Int, write: Write) {
-  for _ in 0..count { _ = card.step(write) }
-}
-
-// Cuts the power, and returns what happens from its return until the card has nothing to do.
-fn cut_and_recover(edit card: Card) -> List<Event> {
-  card.cut_power()
-  card.restore_power()
-  var events = List<Event>()
-  while card.step(none) is some(event) { events.push(event) }
-  events
-}
-
-// The same, from the end of the scan.
-fn recover_after_scan(edit card: Card) -> List<Event> {
-  cut_and_recover(edit card).filter(event => event is not :scanned(_, _, _))
 }
 
 test "a cut empties the RAM, and nothing happens until the power is back" {

@@ -29,6 +29,23 @@ fn said(run: Timeline) -> Text { describe(run.latest, run.bench).body }
 // The tour's first 28 writes take three steps each.
 const first_cleaning = 28 * 3 + 1
 
+// How the label that the scan has just read compares with the one that the map had for its page.
+fn true_words(found: Record, best: Record) -> Str {
+  if found.version > best.version { return "is newer" }
+  if found.version < best.version { return "is older" }
+  if found.moves < best.moves { return "moved less, so it wins" }
+  if found.moves > best.moves { return "moved more, so it's stale" }
+  "moved just as often"
+}
+
+const digits = ascii_set("0123456789")
+
+// Makes each version as long as those of a list of a million.
+fn with_long_versions(text: Str) -> Text {
+  parts = text.split('#').list()
+  parts[0] + parts[1..].map(part => "#9999999" + part[part.bytes.skip(0, digits)..]).join("")
+}
+
 test "an acknowledgment names the copy that went stale" {
   expect said(tour_after(3)).ends_with("It's the first copy of A, so nothing goes stale.")
   expect said(tour_after(9)).starts_with(
@@ -118,15 +135,6 @@ test "the scan doesn't take a finished cleaning's copy for a leftover" {
   run.take_steps(18)
   expect said(run)
     == "Q#17 is at 3.0 too, and has been moved just as often. Either would do, so the map keeps the first."
-}
-
-// How the label that the scan has just read compares with the one that the map had for its page.
-fn true_words(found: Record, best: Record) -> Str {
-  if found.version > best.version { return "is newer" }
-  if found.version < best.version { return "is older" }
-  if found.moves < best.moves { return "moved less, so it wins" }
-  if found.moves > best.moves { return "moved more, so it's stale" }
-  "moved just as often"
 }
 
 test "whatever was cut before, the scan gives the reason that the two labels show" {
@@ -259,14 +267,6 @@ test "the end of an erase or a scan says which markers go stale, and why" {
 
   expect said(run).contains(words)
 }
-
-// Makes each version as long as those of a list of a million.
-fn with_long_versions(text: Str) -> Text {
-  parts = text.split('#').list()
-  parts[0] + parts[1..].map(part => "#9999999" + part[part.bytes.skip(0, digits)..]).join("")
-}
-
-const digits = ascii_set("0123456789")
 
 test "among deletes and cuts, every caption fits the four lines of its panel" {
   var rng = random.new(1), writes = List<Write>(), captions = Set<Text>()

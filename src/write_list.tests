@@ -1,5 +1,20 @@
 import ./test_lists { built_in_list }
 
+table LineEnd | text: Str {
+  lf          | "\n"
+  cr_lf       | "\r\n"
+  cr          | "\r"
+}
+
+data Line { writes: List<Write>, comment: Text?, end: LineEnd }
+
+// Each line starts with a space, so that an empty one can't join a CR to an LF.
+fn Line.text(self) -> Text {
+  words = @writes.map(write => spelling(write)).join(" ")
+  remark = @comment.map(text => "#" + text.replace("\r", "").replace("\n", "")) else ""
+  " {words}{remark}{@end.text}"
+}
+
 test "a list may have comments, blank lines, small letters and Windows line ends" {
   expect parse("\u{feff}# first\r\nA=0\tt=99 # B=1\r\n\r\n  c=07")
     == [Write { page: 0, value: 0 }, Write { page: 19, value: 99 }, Write { page: 2, value: 7 }]
@@ -38,21 +53,6 @@ expect parse("A=99999999999999999999999") fails BadWrite { line_number: 1, .. }
 
 test "what's written out reads back the same" (writes: List<Write>) {
   expect parse(writes.map(write => spelling(write)).join(" ")) == writes
-}
-
-table LineEnd | text: Str {
-  lf          | "\n"
-  cr_lf       | "\r\n"
-  cr          | "\r"
-}
-
-data Line { writes: List<Write>, comment: Text?, end: LineEnd }
-
-// Each line starts with a space, so that an empty one can't join a CR to an LF.
-fn Line.text(self) -> Text {
-  words = @writes.map(write => spelling(write)).join(" ")
-  remark = @comment.map(text => "#" + text.replace("\r", "").replace("\n", "")) else ""
-  " {words}{remark}{@end.text}"
 }
 
 test "no mix of comments and line ends loses a write, or miscounts the lines" (lines: List<Line>) {
