@@ -1,4 +1,5 @@
 import ./policy { Policy }
+import ./test_lists { camera }
 import ./test_window { Window, screen_after, screen_on }
 
 // A list within README.md's limit has at most this many writes and deletes, and 999 cuts.
@@ -68,6 +69,13 @@ test "the counters at the end of the tour" {
     and screen.contains("40 of 40 writes, 0 power cuts")
   expect screen.contains("11 moved + 0 cut off, so 1.28× in all")
   expect screen.contains("6 erases, max 2 per block, gap 2")
+}
+
+test "the counters at the end of the camera's list" {
+  screen = screen_on(camera, "e")
+  expect screen.contains("70 of 70 writes, 4 of 4 deletes, 0 power cuts")
+  expect screen.contains("25 moved + 4 markers + 0 cut off, so 1.41× in all")
+  expect screen.contains("18 erases, max 4 per block, gap 3")
 }
 
 test "a ratio that ends in a half is rounded up, whatever its digits" {

@@ -32,6 +32,15 @@ test "the speed stops at each end of its range, and play stops with the list" {
   expect window.screen.contains("40 of 40") and not window.app.is_playing
 }
 
+test "= acts as +, and the speed outlasts r and l" {
+  var window = Window()
+  window.press("-----=rlp")
+  window.wait(990ms)
+  expect window.screen.contains("A new card")
+  window.wait(10ms)
+  expect window.screen.contains("Write, step 1 of 3")
+}
+
 test "every key but those for speed pauses play" {
   var window = Window()
   window.press("p")

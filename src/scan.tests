@@ -131,3 +131,16 @@ test "a half-erased block is skipped in one step" {
   expect story_on(rebuilt)
     .ends_with("Block 0 holds nothing current, so it's the spare. It has to be erased first.")
 }
+
+test "a cut in the scan, or before the spare is erased, does no harm" {
+  in_scan = "n   xx x"
+  expect story_on(screen_after(in_scan))
+    .contains("The scan only reads, so it can simply start again.")
+  before_erase = "{in_scan} \rx"
+  expect story_on(screen_after(before_erase))
+    .contains("Nothing was being written, so the chip is unharmed.")
+  screen = screen_after("{before_erase} \re")
+  expect screen.contains("40 of 40 writes, 3 power cuts")
+  expect screen.contains("13 moved + 0 cut off, so 1.33× in all")
+  expect screen.contains("7 erases, max 2 per block, gap 2")
+}

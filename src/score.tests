@@ -1,6 +1,4 @@
-import ./test_lists { built_in_list, list_of }
-
-const camera: Str = embed "../lists/camera.txt"
+import ./test_lists { built_in_list, camera, list_of }
 
 fn extra_writes(scores: [Score]) -> List<Int> { scores.map(score => score.extra_writes) }
 

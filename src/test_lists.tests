@@ -1,6 +1,11 @@
 // The lists that tests share.
 import ./write_list { WriteList }
 
+pub const camera: Str = embed "../lists/camera.txt"
+
+// One write to each page.
+pub const fill = "A=1 B=1 C=1 D=1 E=1 F=1 G=1 H=1 I=1 J=1 K=1 L=1 M=1 N=1 O=1 P=1 Q=1 R=1 S=1 T=1 "
+
 pub const five_writes = "A=1 B=2 A=3 C=4 D=5"
 
 // A's marker is all that's current in block 1, while A#1 stays in block 0 with B, C and D.

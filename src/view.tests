@@ -1,6 +1,7 @@
 // What each key does.
-import ./test_lists { five_writes, list_of, moved_marker }
+import ./test_lists { fill, list_of, moved_marker }
 import ./test_window { Window, backspace, left, right, screen_after, screen_on, story_on, words_on }
+import ./write_list { WriteList }
 
 // These three let other test files go through the view's private tables.
 pub fn command_keys() -> List<Key> { keys.map(((key, _)) => key) }
@@ -12,6 +13,19 @@ pub fn help_entries() -> List<(Str, Str)> { key_guide + glossary }
 test "going back undoes a cut, and a restart undoes everything" {
   expect screen_after("n x{left}") == screen_after("n ")
   expect screen_after("n x r") == screen_after("")
+}
+
+test "going back far into a long list, or past a cut there, shows what was shown before" {
+  var window = Window([list_of(fill.repeat(220))])
+  window.press("e" + backspace.repeat(100))
+  before = window.screen
+  expect before.contains("4,372 of 4,400 writes")
+  expect story_on(before).contains("M#4373 is safe on the chip at 5.0")
+  window.press("xx\r")
+  expect story_on(window.screen)
+    .ends_with("Block 6 holds nothing current, so it's the spare. It's already blank.")
+  window.press(backspace.repeat(30))
+  expect window.screen == before
 }
 
 test "every forward key powers the card up after a cut" {
@@ -45,6 +59,17 @@ test "a number redoes the writes so far under that policy" {
   expect screen_after("n x1") == screen_after("n x")
 }
 
+test "a number drops the cuts, and the write that's under way starts again" {
+  typed = "\rxx\r  "
+  expect story_on(screen_after(typed)).starts_with("B#2 is safe on the chip at 0.1")
+  screen = screen_after("{typed}2")
+  expect screen.contains("policy: Round robin") and screen.contains("0▶●A#1    10 ··········")
+  expect screen.contains("Next  B=20") and screen.contains("1 of 40 writes, 0 power cuts")
+  back = screen_after("{typed}2{backspace}")
+  expect back.contains("Write, step 2 of 3") and story_on(back).starts_with("A#1 is safe")
+  expect back.contains("0 of 40 writes, 0 power cuts")
+}
+
 test "each number is the policy that the comparison lists under it" {
   (key, title) =
     each(("1", "Greedy"), ("2", "Round robin"), ("3", "Cost-benefit"), ("4", "Even wear"))
@@ -59,6 +84,16 @@ test "l goes round the lists, and keeps the policy" {
   expect screen_after("2n lllll") == screen_after("2")
   expect screen_after("2ln xr") == screen_after("2l")
   expect screen_after("cl") == screen_after("lc")
+}
+
+test "l goes through the named lists, then the built-in ones, and round again" {
+  var window = Window([WriteList("first.txt", []), WriteList("second.txt", [])])
+  for name in [
+    "second.txt", "Tour", "Hot and cold", "Random", "In order", "Half deleted", "first.txt",
+  ] {
+    window.press("l")
+    expect window.screen.starts_with(" {name} ")
+  }
 }
 
 test "every key works on an empty list" {

@@ -26,6 +26,18 @@ fn resize_with_input(edit window: Window, shape: Shape, input: Input) {
   }
 }
 
+// The text in its places, without the blanks to the right of it and below it.
+fn without_margins(screen: Str) -> Text {
+  screen.lines().map(line => line.trim_end()).join("\n").trim_end()
+}
+
+test "a large window shows the same text in the same places" {
+  typed = each("n", "nc", "n?")
+  var window = Window(size: (100, 30))
+  window.press(typed)
+  expect without_margins(window.screen) == without_margins(screen_after(typed))
+}
+
 test "a small window says what it needs, and q still works" {
   var window = Window(size: each((79, 24), (80, 23)))
   window.draw()
@@ -45,6 +57,18 @@ test "keys do nothing in a small window, then or later" {
   window.size = (80, 24)
   window.wait(1s)
   expect window.screen == before
+}
+
+test "Esc in a small window leaves each screen as it was" {
+  typed = each("n", "nc", "n?")
+  var window = Window(size: (100, 30))
+  window.press(typed)
+  window.size = (79, 24)
+  window.press_key(:escape)
+  window.wait(1s)
+  window.size = (80, 24)
+  window.draw()
+  expect window.screen == screen_after(typed)
 }
 
 test "a small window pauses play, until p is pressed again" {

@@ -32,6 +32,14 @@ pub fn start(first_list: Str, second_list: Str) -> Program {
 
 pub fn Program.text(self) -> Text { @screen.frame(0).text() }
 
+// Panics unless the screen has each line, however its words are spaced.
+pub fn Program.expect_shown(self, lines: [Str]) {
+  screen = @text().replace("│", " ").words().list().join(" ")
+  for line in lines {
+    if not screen.contains("{line} ") { panic("it didn't show {line}, but {@text()}") }
+  }
+}
+
 // Types the keys, and waits until a finished screen shows a text.
 pub fn Program.press(edit self, keys: Str, until: Str) {
   terminal = Exec.stream(@child, :input) else panic("it has no terminal")
