@@ -2,7 +2,7 @@
 import ./policy { Policy }
 import ./score { Comparison }
 import ./timeline { Goal, Timeline }
-import ./write_list { WriteList }
+import ./request_list { RequestList }
 
 // The time between steps as it plays, from slowest to fastest.
 const paces: [Duration] = [2s, 1s, 400ms, 150ms, 50ms, 15ms]
@@ -25,7 +25,7 @@ pub type Command =
 pub type Screen = card | comparison(Comparison) | help
 
 pub type App {
-  lists: List<WriteList>,
+  lists: List<RequestList>,
   selected: Size = 0,
   pub readonly run: Timeline,
   pub readonly screen: Screen = :card,
@@ -34,12 +34,12 @@ pub type App {
 }
 
 // Starts on the first list that was loaded, or else on the tour.
-pub fn App.new(loaded: [WriteList]) -> App {
-  lists = loaded + write_list.built_in()
-  App { run: Timeline.new(lists[0].writes, :greedy), lists }
+pub fn App.new(loaded: [RequestList]) -> App {
+  lists = loaded + request_list.built_in()
+  App { run: Timeline.new(lists[0].requests, :greedy), lists }
 }
 
-pub fn App.list(self) -> read WriteList { @lists[@selected] }
+pub fn App.list(self) -> read RequestList { @lists[@selected] }
 
 pub fn App.is_off(self) -> Bool { @run.bench.card.phase is :off }
 
@@ -97,6 +97,6 @@ pub fn App.tick(edit self) { @is_playing = @run.step() }
 
 fn App.start_list(edit self, index: Size) {
   @selected = index
-  @run = Timeline.new(@list().writes, @run.bench.card.policy)
+  @run = Timeline.new(@list().requests, @run.bench.card.policy)
   @screen = if @screen is :comparison(_) { :comparison(Comparison.of(@list())) } else { :card }
 }

@@ -1,6 +1,6 @@
-// A test bench: a card, a host that sends it a list of writes, a power switch and some counters.
+// A test bench: a card, a host that sends it a list of requests, a power switch and some counters.
 // Only the card loses its power.
-import ./card { Card, Event, Ram, Write }
+import ./card { Card, Event, Ram, Request }
 import ./chip { Page, Value, one_more, page_count }
 import ./policy { Policy }
 
@@ -19,38 +19,38 @@ pub fn Counters.extra_writes(self) -> Int { @moves + @markers + @lost_writes }
 
 pub type Bench {
   pub readonly card: Card,
-  pub readonly writes: Frozen<List<Write>>,
-  // How many of the writes have been acknowledged, and how many of those were deletes.
+  pub readonly requests: Frozen<List<Request>>,
+  // How many of the requests have been acknowledged, and how many of those were deletes.
   pub readonly done: Size = 0,
   pub readonly deletes_done: Size = 0,
   // The host's own record of what it was promised.
   pub readonly acknowledged: [Value?; page_count] = [none; page_count],
   // The record is none both for a deleted page and for an untouched one. This tells them apart.
   pub readonly has_promise: [Bool; page_count] = [false; page_count],
-  // Whether a cut has caught the pending write on the chip, where recovery will find it.
+  // Whether a cut has caught the pending request on the chip, where recovery will find it.
   pub readonly is_ahead: Bool = false,
   pub readonly counters: Counters = Counters {},
 }
-  claim @done <= @writes.value.size
-  claim @deletes_done == @writes.value[..@done].count(write => write.value is none)
-  claim @card.in_flight() is none or @card.in_flight() == @writes.value.get(@done)
+  claim @done <= @requests.value.size
+  claim @deletes_done == @requests.value[..@done].count(request => request.value is none)
+  claim @card.in_flight() is none or @card.in_flight() == @requests.value.get(@done)
   claim every page: Page {
-    @acknowledged[page] == last_value(@writes.value[..@done], page)
+    @acknowledged[page] == last_value(@requests.value[..@done], page)
   }
   claim if @is_ahead {
-    @done < @writes.value.size
+    @done < @requests.value.size
       and @counters.cuts > 0
-      and (@writes.value[@done].value is none or @counters.lost_writes > 0)
+      and (@requests.value[@done].value is none or @counters.lost_writes > 0)
   }
   // Every acknowledged write or delete is on the chip, even with the power off.
   claim every page: Page {
     @card.stored(page)
-      == right_value(@writes.value, @done, @is_ahead or @card.phase is :written(_, _), page)
+      == right_value(@requests.value, @done, @is_ahead or @card.phase is :written(_, _), page)
   }
   // And it reads back whenever the card answers reads.
   claim if @card.has_map() {
     every page: Page {
-      @card.read(page) == right_value(@writes.value, @done, @is_ahead, page)
+      @card.read(page) == right_value(@requests.value, @done, @is_ahead, page)
     }
   }
   // The counters agree with the chip's own history. Each of the host's values that it began has
@@ -61,33 +61,33 @@ pub type Bench {
     == @done - @deletes_done + @counters.lost_writes + Int(@card.is_writing_value())
   claim @counters.lost_writes <= @counters.cuts
   claim every method {
-    @writes.value == old @writes.value and @card.policy == old @card.policy
+    @requests.value == old @requests.value and @card.policy == old @card.policy
   }
-  // Only a cut between a write's last two steps lets it be read before its acknowledgment.
+  // Only a cut between a request's last two steps lets it be read before its acknowledgment.
   claim every method {
     if @is_ahead and not old @is_ahead { old @card.phase is :written(_, _) and @card.phase is :off }
   }
 
-// A page's last acknowledged value, or that of the pending write if it counts already.
-spec fn right_value(writes: [Write], done: Int, counts_pending: Bool, page: Page) -> Value? {
-  if counts_pending and writes.get(done) is some(write) and write.page == page {
-    return write.value
+// A page's last acknowledged value, or that of the pending request if it counts already.
+spec fn right_value(requests: [Request], done: Int, counts_pending: Bool, page: Page) -> Value? {
+  if counts_pending and requests.get(done) is some(request) and request.page == page {
+    return request.value
   }
 
-  last_value(writes[..done], page)
+  last_value(requests[..done], page)
 }
 
-spec fn last_value(writes: [Write], page: Page) -> Value? {
-  last = writes.last() else return none
-  if last.page == page { last.value } else { last_value(writes[..writes.size - 1], page) }
+spec fn last_value(requests: [Request], page: Page) -> Value? {
+  last = requests.last() else return none
+  if last.page == page { last.value } else { last_value(requests[..requests.size - 1], page) }
 }
 
-pub fn Bench.new(writes: Frozen<List<Write>>, policy: Policy) -> Bench {
-  Bench { card: Card.new(policy), writes }
+pub fn Bench.new(requests: Frozen<List<Request>>, policy: Policy) -> Bench {
+  Bench { card: Card.new(policy), requests }
 }
 
-// The write that the host is waiting on. After a cut, it sends the same one again.
-pub fn Bench.pending(self) -> Write? { @writes.value.get(@done) }
+// The request that the host is waiting on. After a cut, it sends the same one again.
+pub fn Bench.pending(self) -> Request? { @requests.value.get(@done) }
 
 // Returns none if the power is off, or if there's nothing left to do.
 pub fn Bench.step(edit self) -> Event? {
@@ -95,7 +95,7 @@ pub fn Bench.step(edit self) -> Event? {
     == (old @card.phase is :off or (old @card.phase is :ready and (old self).pending() is none))
   claim if result is none { identical(self, old self) } else { @card.phase is not :off }
 
-  // Each step acknowledges the pending write, or else brings that nearer.
+  // Each step acknowledges the pending request, or else brings that nearer.
   claim @done == old @done + Int(result is some(event) and event.is_acknowledgment())
   claim if result is not none and @done == old @done {
     0 < @card.steps_left() < (old @card).steps_left()
@@ -108,27 +108,27 @@ pub fn Bench.step(edit self) -> Event? {
   }
 
   if event.is_acknowledgment() {
-    write = @writes.value[@done]
-    @acknowledged[write.page] = write.value
-    @has_promise[write.page] = true
+    request = @requests.value[@done]
+    @acknowledged[request.page] = request.value
+    @has_promise[request.page] = true
     @done += 1
-    if write.is_delete() { @deletes_done += 1 }
+    if request.is_delete() { @deletes_done += 1 }
     @is_ahead = false
   }
 
   event
 }
 
-// Once the power stays on, the rest of the list gets written, whatever cuts came before.
+// Once the power stays on, the rest of the list gets done, whatever cuts came before.
 pub fn Bench.finish(edit self) {
   require @card.phase is not :off
   claim terminates
-  claim @done == @writes.value.size and @card.phase is :ready
-  claim every page: Page { @card.read(page) == last_value(@writes.value, page) }
+  claim @done == @requests.value.size and @card.phase is :ready
+  claim every page: Page { @card.read(page) == last_value(@requests.value, page) }
 
   loop {
     invariant @card.phase is not :off
-    decreases (@writes.value.size - @done, @card.steps_left())
+    decreases (@requests.value.size - @done, @card.steps_left())
 
     if @step() is none { return }
   }
@@ -160,7 +160,7 @@ pub fn Bench.check(self, page: Page) -> Verdict {
 
   found = @card.read(page)
   if found == @acknowledged[page] { return :as_acknowledged }
-  if @is_ahead and @pending() is some(write) and write.page == page and found == write.value {
+  if @is_ahead and @pending() is some(request) and request.page == page and found == request.value {
     return :ahead
   }
 

@@ -3,13 +3,13 @@
 import random
 import ./chip { Cell, block_count, block_size, cell_count }
 import ./test_lists { built_in_list, list_of }
-import ./write_list
+import ./request_list
 
 type Watcher {
   bench: Bench,
   last_acknowledged: [Value?; page_count] = [none; page_count],
   acknowledged_count: Int = 0,
-  // Whether the write that's waiting has been finished on the chip, and whether a cut came after.
+  // Whether the request that's waiting has been finished on the chip, and whether a cut came after.
   has_landed: Bool = false,
   was_cut_after_landing: Bool = false,
   was_written: [Bool; cell_count] = [false; cell_count],
@@ -23,8 +23,8 @@ type Watcher {
   erases: [Size; block_count] = [0; block_count],
 }
 
-fn watch(writes: Frozen<List<Write>>, policy: Policy) -> Watcher {
-  Watcher { bench: Bench.new(writes, policy) }
+fn watch(requests: Frozen<List<Request>>, policy: Policy) -> Watcher {
+  Watcher { bench: Bench.new(requests, policy) }
 }
 
 fn newest_version(cells: [Cell], page: Page) -> Int? {
@@ -91,10 +91,10 @@ fn Watcher.step(edit self) -> Bool {
   }
 
   if event is :acknowledged(_, _, _) | :already_empty(_) {
-    write = @bench.writes.value[@acknowledged_count]
-    @last_acknowledged[write.page] = write.value
+    request = @bench.requests.value[@acknowledged_count]
+    @last_acknowledged[request.page] = request.value
     @acknowledged_count += 1
-    if write.value is none { @deletes += 1 }
+    if request.value is none { @deletes += 1 }
     @has_landed = false
     @was_cut_after_landing = false
   }
@@ -128,7 +128,7 @@ fn Watcher.step(edit self) -> Bool {
 }
 
 fn Watcher.expect_reads(self) {
-  sent = @bench.writes.value.get(@acknowledged_count)
+  sent = @bench.requests.value.get(@acknowledged_count)
   for page in 0..page_count {
     promised = @last_acknowledged[page]
     right = if @was_cut_after_landing and sent?.page == page { sent?.value } else { promised }
@@ -157,7 +157,7 @@ fn Watcher.cut(edit self) {
   @bench.switch_power()
 }
 
-// The most steps that README.md allows for the next write.
+// The most steps that README.md allows for the next request.
 fn Watcher.step_limit(self) -> Int {
   most = @erases.max() else panic("the chip has blocks")
   match @bench.card.policy {
@@ -169,35 +169,36 @@ fn Watcher.step_limit(self) -> Int {
 
 // With the power left on, the whole list has to get written.
 fn Watcher.finish(edit self) {
-  var steps_since_write = 0, limit = @step_limit()
+  var steps_waited = 0, limit = @step_limit()
   loop {
     done = @bench.done
     if not @step() { break }
-    steps_since_write = if @bench.done > done { 0 } else { steps_since_write + 1 }
-    expect steps_since_write < limit
-    if steps_since_write == 0 { limit = @step_limit() }
+    steps_waited = if @bench.done > done { 0 } else { steps_waited + 1 }
+    expect steps_waited < limit
+    if steps_waited == 0 { limit = @step_limit() }
   }
 
-  expect @acknowledged_count == @bench.writes.value.size
+  expect @acknowledged_count == @bench.requests.value.size
 }
 
-fn tour() -> Frozen<List<Write>> { built_in_list("Tour").writes }
+fn tour() -> Frozen<List<Request>> { built_in_list("Tour").requests }
 
-// The start of the tour, which fills the card, and then writes of which about a third are deletes.
-fn with_deletes(edit rng: random.Rng, count: Int) -> Frozen<List<Write>> {
-  var writes = copy tour().value[..28]
+// The start of the tour, which fills the card, and then requests of which about a third are
+// deletes.
+fn with_deletes(edit rng: random.Rng, count: Int) -> Frozen<List<Request>> {
+  var requests = copy tour().value[..28]
   for _ in 0..count {
     page = rng.below(if rng.below(2) == 0 { 4 } else { page_count })
-    writes.push(Write { page, value: if rng.below(3) == 0 { none } else { rng.below(100) } })
+    requests.push(Request { page, value: if rng.below(3) == 0 { none } else { rng.below(100) } })
   }
 
-  Frozen.of(writes)
+  Frozen.of(requests)
 }
 
 type Gap = Int where 0 <= it <= 60
 
 test "every built-in list gets written under every policy" {
-  var watcher = watch(each(write_list.built_in()).writes, each(Policy.all))
+  var watcher = watch(each(request_list.built_in()).requests, each(Policy.all))
   watcher.finish()
   expect watcher.bench.counters.lost_writes == 0
 }
@@ -213,7 +214,7 @@ test "a cut at any step of the tour loses nothing" {
 
 test "a storm of cuts, in scans and erases too, loses nothing and jams nothing" {
   var rng = random.new(each(1..=3))
-  var watcher = watch(built_in_list(each("Hot and cold", "Random")).writes, each(Policy.all))
+  var watcher = watch(built_in_list(each("Hot and cold", "Random")).requests, each(Policy.all))
   for _ in 0..500 {
     watcher.take_steps(watcher.scan_steps() - 3 + rng.below(20))
     watcher.cut()
@@ -247,9 +248,9 @@ test "a storm of cuts among deletes brings nothing back and jams nothing" {
 }
 
 test "a card with whole blocks of cold pages still takes every write" {
-  cold = List<Write>.filled_by(page_count, page => Write { page, value: 1 })
+  cold = List<Request>.filled_by(page_count, page => Request { page, value: 1 })
   var watcher =
-    watch(Frozen.of(cold + List.filled(300, Write { page: 19, value: 2 })), each(Policy.all))
+    watch(Frozen.of(cold + List.filled(300, Request { page: 19, value: 2 })), each(Policy.all))
   watcher.finish()
 }
 
@@ -264,8 +265,8 @@ test "cuts that wear one block far beyond the others only delay the next write" 
   watcher.finish()
 }
 
-test "any writes survive any cuts" (policy: Policy, more: List<Write>, gaps: List<Gap>) {
-  // The start of the tour leaves no room, so that even a few more writes need cleaning.
+test "any writes survive any cuts" (policy: Policy, more: List<Request>, gaps: List<Gap>) {
+  // The start of the tour leaves no room, so that even a few more requests need cleaning.
   var watcher = watch(Frozen.of(tour().value[..28] + more), policy)
   watcher.take_steps(28 * 3)
   for gap in gaps {
@@ -277,7 +278,7 @@ test "any writes survive any cuts" (policy: Policy, more: List<Write>, gaps: Lis
 }
 
 test "a write that's cut off is counted as extra, and is sent again" {
-  var bench = Bench.new(Frozen.of([Write { page: 0, value: 5 }]), :greedy)
+  var bench = Bench.new(Frozen.of([Request { page: 0, value: 5 }]), :greedy)
   for _ in 0..each(1, 2) { _ = bench.step() }
   bench.switch_power()
   expect bench.step() is none and bench.acknowledged[0] is none
@@ -287,7 +288,7 @@ test "a write that's cut off is counted as extra, and is sent again" {
 }
 
 test "a marker that a cut catches is counted once, and is written again only if it was torn" {
-  var bench = Bench.new(list_of("A=1 A=-").writes, :greedy)
+  var bench = Bench.new(list_of("A=1 A=-").requests, :greedy)
   (steps, markers) = each((4, 2), (5, 1))
   for _ in 0..steps { _ = bench.step() }
   bench.switch_power()

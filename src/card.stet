@@ -12,10 +12,10 @@ import ./policy { Policy, Summary }
 
 must only panic explicitly
 
-// A write with no value is a delete.
-pub data Write { page: Page, value: Value? }
+// What the host sends: a write if it has a value, and a delete if it has none.
+pub data Request { page: Page, value: Value? }
 
-pub fn Write.is_delete(self) -> Bool { @value is none }
+pub fn Request.is_delete(self) -> Bool { @value is none }
 
 pub data Ram {
   map: [Address?; page_count] = [none; page_count],
@@ -26,7 +26,7 @@ pub data Ram {
 pub type Phase =
   | ready
   | writing(Address, Record)
-  // The host's write is on the chip, and the map doesn't know yet.
+  // The host's value or marker is on the chip, and the map doesn't know yet.
   | written(Address, Record)
   | cleaning(Cleaning)
   | moving(Cleaning, Record)
@@ -99,17 +99,17 @@ pub proof fn marker_is_kept_while_needed(device: Card, at: Address, marker: Reco
       and mapped.version == marker.version)
 }
 
-// The host's write that the card has begun, and hasn't acknowledged.
-pub spec fn Card.in_flight(self) -> Write? {
+// The request that the card has begun, and hasn't acknowledged.
+pub spec fn Card.in_flight(self) -> Request? {
   if @phase is :writing(_, record) | :written(_, record) {
-    Write { page: record.page, value: record.value }
+    Request { page: record.page, value: record.value }
   } else {
     none
   }
 }
 
 pub spec fn Card.is_writing_value(self) -> Bool {
-  @in_flight() is some(write) and write.value is not none
+  @in_flight() is some(request) and request.value is not none
 }
 
 spec fn newest(cells: [Cell], page: Page) -> Record? {
@@ -141,13 +141,13 @@ pub fn Card.read(self, page: Page) -> Value? {
   @chip.record_at(at)?.value
 }
 
-// Takes one step, or returns none if there's nothing to do. The host keeps offering the same write
-// until it's acknowledged.
-pub fn Card.step(edit self, offered: Write?) -> Event? {
+// Takes one step, or returns none if there's nothing to do. The host keeps offering the same
+// request until it's acknowledged.
+pub fn Card.step(edit self, offered: Request?) -> Event? {
   proved require @in_flight() is none or @in_flight() == offered
   claim @in_flight() is none or @in_flight() == offered
 
-  // With power and a write to do, the card always has a next step.
+  // With power and a request to do, the card always has a next step.
   claim (result is none) == (old @phase is :off or (old @phase is :ready and offered is none))
   claim (@phase is :off) == (old @phase is :off)
 
@@ -168,12 +168,12 @@ pub fn Card.step(edit self, offered: Write?) -> Event? {
     at < next and every passed in at + 1..next { @chip.cells[passed] is not :written(_) }
   }
 
-  // And each step brings the write's acknowledgment nearer, so it can't clean for ever.
+  // And each step brings the request's acknowledgment nearer, so it can't clean for ever.
   claim if result is some(event) and not event.is_acknowledgment() {
     0 < @steps_left() < (old self).steps_left()
   }
 
-  // Only the step that finishes the host's own write changes what a page holds.
+  // Only the step that finishes a request's own value or marker changes what a page holds.
   claim (@phase is :written(_, _)) == (old @phase is :writing(_, _))
   claim every page: Page {
     if @phase is :written(_, record) and record.page == page {
@@ -183,23 +183,23 @@ pub fn Card.step(edit self, offered: Write?) -> Event? {
     }
   }
 
-  // Reads show the host's write only from the step that acknowledges it.
+  // Reads show a request only from the step that acknowledges it.
   claim if @phase is :written(_, _) {
     (old self).has_map() and every page: Page { @read(page) == (old self).read(page) }
   }
 
-  // A write is acknowledged only once it's on the chip.
+  // A request is acknowledged only once it's on the chip.
   claim (result is some(:acknowledged(_, _, _))) == (old @phase is :written(_, _))
   claim if result is some(event) and event.is_acknowledgment() {
-    offered is some(write) and @stored(write.page) == write.value and @in_flight() is none
+    offered is some(request) and @stored(request.page) == request.value and @in_flight() is none
   }
 
   // Deleting a page that has no value takes one step, and changes nothing.
   claim (result is some(:already_empty(_)))
     == (old @phase is :ready
-      and offered is some(write)
-      and write.value is none
-      and (old self).stored(write.page) is none)
+      and offered is some(request)
+      and request.value is none
+      and (old self).stored(request.page) is none)
   claim if result is some(:already_empty(_)) { identical(self, old self) }
 
   // The events tell of every write that the chip begins.
@@ -221,7 +221,7 @@ pub fn Card.step(edit self, offered: Write?) -> Event? {
   // The start of an erase leaves the map alone, so no marker goes stale before its end.
   claim if @phase is :erasing { @ram.map == old @ram.map }
 
-  // A cleaning starts only when a write has nowhere to go, and takes the policy's block.
+  // A cleaning starts only when a request has nowhere to go, and takes the policy's block.
   claim if @phase is :cleaning(job) and old @phase is not (:cleaning(_) | :moving(_, _)) {
     offered is not none
       and not has_fresh_cell(old @chip.cells, old @ram.spare)
@@ -241,10 +241,10 @@ pub fn Card.step(edit self, offered: Write?) -> Event? {
 
   match @phase {
     :ready => {
-      write = try offered
-      if write.is_delete() and @read(write.page) is none { return :already_empty(write.page) }
+      request = try offered
+      if request.is_delete() and @read(request.page) is none { return :already_empty(request.page) }
       at = @fresh_cell() else return @start_cleaning()
-      @start_write(at, write)
+      @start_write(at, request)
     }
     :writing(at, record) => @finish_write(at, record)
     :written(at, record) => @acknowledge(at, record)
@@ -293,19 +293,19 @@ pub fn Card.current_at(self, at: Address) -> Record? {
   if @ram.map[record.page] == at { record } else { none }
 }
 
-fn Card.start_write(edit self, at: Address, write: Write) -> Event {
+fn Card.start_write(edit self, at: Address, request: Request) -> Event {
   proved require @phase is :ready and @chip.cells[at] is :erased and at / block_size != @ram.spare
   proved require at % block_size == 0 or @chip.cells[at - 1] is not :erased
-  proved require write.value is not none or @read(write.page) is not none
+  proved require request.value is not none or @read(request.page) is not none
 
-  // Versions count the host's writes that have reached the chip, which is what ages are measured
-  // in.
+  // Versions count the host's writes and markers that have reached the chip, which is what ages are
+  // measured in.
   claim result is :began_write(_, record)
     and record.version == old @ram.last_version + 1
     and record.version > highest_version(old @chip.cells)
 
   @ram.last_version = one_more(@ram.last_version)
-  record = Record { page: write.page, version: @ram.last_version, value: write.value }
+  record = Record { page: request.page, version: @ram.last_version, value: request.value }
   @chip.start_write(at, record)
   @phase = :writing(at, record)
   :began_write(at, record)
@@ -402,7 +402,7 @@ fn Card.finish_move(edit self, job: Cleaning, record: Record) -> Event {
   :finished_move(address_of(job.victim, job.done), to, record)
 }
 
-// The block becomes the spare, and what's left of the old spare is open to the host's writes.
+// The block becomes the spare, and what's left of the old spare is open to the host's requests.
 fn Card.start_erase(edit self, block: Block) -> Event {
   proved require (@phase is :cleaning(job) and block == job.victim)
     or (@phase is :spare_is_dirty and block == @ram.spare)

@@ -1,10 +1,10 @@
 const no_markers: Released = [false; cell_count]
 
-// Steps until the write is acknowledged, and returns what happened.
+// Steps until the request is acknowledged, and returns what happened.
 fn complete(edit card: Card, page: Page, value: Value?) -> List<Event> {
   var events = List<Event>()
   while not (events.last() is some(last) and last.is_acknowledgment()) {
-    events.push(card.step(Write { page, value }) else panic("the card ignored a write"))
+    events.push(card.step(Request { page, value }) else panic("the card ignored a request"))
     expect events.size < 500
   }
 
@@ -21,8 +21,8 @@ fn full_card(policy: Policy) -> Card {
   card
 }
 
-fn take_steps(edit card: Card, count: Int, write: Write) {
-  for _ in 0..count { _ = card.step(write) }
+fn take_steps(edit card: Card, count: Int, request: Request) {
+  for _ in 0..count { _ = card.step(request) }
 }
 
 // Cuts the power, and returns what happens from its return until the card has nothing to do.
@@ -104,15 +104,15 @@ test "a cleaning reports its own block's survivors" {
   var card = Card.new(:greedy)
   _ = complete(edit card, 1, 1)
   for _ in 1..28 { _ = complete(edit card, 0, 1) }
-  expect card.step(Write { page: 0, value: 2 }) == :chose_victim(1, 0)
+  expect card.step(Request { page: 0, value: 2 }) == :chose_victim(1, 0)
 }
 
-test "the card agrees with a plain array" (policy: Policy, writes: List<Write>) {
+test "the card agrees with a plain array" (policy: Policy, requests: List<Request>) {
   var card = full_card(policy)
   var model = List<Value?>.filled_by(page_count, page => card.read(page))
-  for write in writes {
-    _ = complete(edit card, write.page, write.value)
-    model[write.page] = write.value
+  for request in requests {
+    _ = complete(edit card, request.page, request.value)
+    model[request.page] = request.value
     for page in 0..page_count { expect card.read(page) == model[page] }
   }
 }
@@ -121,7 +121,7 @@ test "a cut empties the RAM, and nothing happens until the power is back" {
   var card = full_card(:greedy)
   card.cut_power()
   expect card.ram == Ram {} and not card.has_map()
-  expect card.step(Write { page: 0, value: 1 }) is none
+  expect card.step(Request { page: 0, value: 1 }) is none
 }
 
 test "the scan rebuilds what the RAM held" {
@@ -154,7 +154,7 @@ test "an erased cell ends its block's scan" {
 test "a torn write leaves the old value, and its cell isn't used again" {
   var card = Card.new(:greedy)
   _ = complete(edit card, 7, 10)
-  take_steps(edit card, 1, Write { page: 7, value: 11 })
+  take_steps(edit card, 1, Request { page: 7, value: 11 })
   expect cut_and_recover(edit card)[1] == :scanned(1, :unreadable, 2)
   expect card.read(7) == 10 and card.fresh_cell() == 2
 }
@@ -165,7 +165,7 @@ test "a write or a delete that went in behind torn cells is found" {
   torn = each(1, 2)
   value: Value? = each(11, none)
   for _ in 0..torn {
-    take_steps(edit card, 1, Write { page: 7, value })
+    take_steps(edit card, 1, Request { page: 7, value })
     _ = cut_and_recover(edit card)
   }
 
@@ -178,7 +178,7 @@ test "a write or a delete that went in behind torn cells is found" {
 test "a write that reached the chip is found, though it wasn't acknowledged" {
   var card = Card.new(:greedy)
   _ = complete(edit card, 7, 10)
-  take_steps(edit card, 2, Write { page: 7, value: 11 })
+  take_steps(edit card, 2, Request { page: 7, value: 11 })
   expect cut_and_recover(edit card)[1]
     is :scanned(1, :replaces(0, Record { version: 2, .. }, Record { version: 1, .. }), 0)
   expect card.read(7) == 11
@@ -187,7 +187,7 @@ test "a write that reached the chip is found, though it wasn't acknowledged" {
 test "a cut among the moves undoes the cleaning, and the spare is erased again" {
   var card = full_card(:greedy)
   before = card.chip.cells
-  take_steps(edit card, each(2..=5), Write { page: 19, value: 99 })
+  take_steps(edit card, each(2..=5), Request { page: 19, value: 99 })
   expect recover_after_scan(edit card)
     == [:chose_spare(7, false, no_markers), :began_erase(7), :finished_erase(7, no_markers)]
   expect card.chip.cells == before
@@ -195,7 +195,7 @@ test "a cut among the moves undoes the cleaning, and the spare is erased again" 
 
 test "after a cut in the erase, the moved copies count and the erase is done again" {
   var card = full_card(:greedy)
-  take_steps(edit card, 6, Write { page: 19, value: 99 })
+  take_steps(edit card, 6, Request { page: 19, value: 99 })
   expect recover_after_scan(edit card)
     == [:chose_spare(0, false, no_markers), :began_erase(0), :finished_erase(0, no_markers)]
   expect card.ram.map[2] == 28 and card.read(2) == 2 and card.chip.erase_counts[0] == 2
@@ -204,7 +204,7 @@ test "after a cut in the erase, the moved copies count and the erase is done aga
 test "fifty cuts that each tear a move don't use up the card's room" {
   var card = full_card(:greedy)
   for _ in 0..50 {
-    take_steps(edit card, 4, Write { page: 19, value: 99 })
+    take_steps(edit card, 4, Request { page: 19, value: 99 })
     expect card.phase is :moving(_, _)
     _ = cut_and_recover(edit card)
   }
@@ -227,7 +227,7 @@ test "with no blank block, recovery takes the last of those with the most erased
 
   // A cut in the move leaves block 7 three erased pages. After one in the erase, it holds the copy.
   (steps, spare) = each((2, 7), (4, 5))
-  take_steps(edit card, steps, Write { page: 0, value: 2 })
+  take_steps(edit card, steps, Request { page: 0, value: 2 })
   expect recover_after_scan(edit card)[0] == :chose_spare(spare, false, no_markers)
 }
 
@@ -237,12 +237,12 @@ test "a block's age is the writes since its newest data, which neither a move no
   expect card.summaries().map(block => block.current_pages) == [2, 2, 2, 2, 4, 4, 4, 0]
 
   // Versions 3 and 4 move to block 7, and block 0 is erased.
-  take_steps(edit card, 7, Write { page: 19, value: 99 })
+  take_steps(edit card, 7, Request { page: 19, value: 99 })
   expect card.summaries()[7] == Summary { current_pages: 2, age: 24, erases: 0 }
   expect card.summaries()[0] == Summary { current_pages: 0, age: 28, erases: 1 }
 
   before = card.summaries()
-  take_steps(edit card, 1, Write { page: 19, value: 99 })
+  take_steps(edit card, 1, Request { page: 19, value: 99 })
   _ = cut_and_recover(edit card)
   expect card.summaries() == before
 }
@@ -273,12 +273,12 @@ test "a scan lets markers go before it chooses the spare, and versions go on fro
   for _ in 2..24 { _ = complete(edit card, 0, 1) }
   _ = complete(edit card, 1, none)
   for _ in 0..3 {
-    take_steps(edit card, 1, Write { page: 0, value: 2 })
+    take_steps(edit card, 1, Request { page: 0, value: 2 })
     _ = cut_and_recover(edit card)
   }
 
   // Page 2 moves to block 7, and the cut comes in block 0's erase.
-  take_steps(edit card, 4, Write { page: 0, value: 2 })
+  take_steps(edit card, 4, Request { page: 0, value: 2 })
   expect card.phase is :erasing and card.ram.map[1] == 24
   expect recover_after_scan(edit card)[0] is :chose_spare(6, false, released)
     and released.find(true) == 24

@@ -1,5 +1,5 @@
-// Why the card never jams. `steps_left` is a limit on the steps until it acknowledges a write, and
-// every other step makes that smaller. Only proofs use this.
+// Why the card never jams. `steps_left` is a limit on the steps until it acknowledges a request,
+// and every other step makes that smaller. Only proofs use this.
 part of card
 
 // One step to choose the victim, two for each move and two for the erase.

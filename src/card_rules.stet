@@ -141,7 +141,7 @@ spec fn is_unmapped(ram: Ram, start: Int, end: Int) -> Bool {
   }
 }
 
-// The host's write goes outside the spare, with a version that nothing else has reached.
+// A new value or marker goes outside the spare, with a version that nothing else has reached.
 spec fn is_new_write(cells: [Cell; cell_count], ram: Ram, at: Int, record: Record) -> Bool {
   at / block_size != ram.spare
     and is_blank_from(cells, ram.spare, 0)

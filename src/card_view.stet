@@ -9,10 +9,10 @@ import ./chip_view
 import ./narration { place }
 import ./score { Ratio, Score }
 import ./timeline { Timeline }
-import ./write_list { WriteList, letter, spelling, value_text }
+import ./request_list { RequestList, letter, spelling, value_text }
 
 const muted = Style { dim: true }
-const writes_shown = 9
+const requests_shown = 9
 const left_width = 58
 
 // The columns that a line of counters has, after its name.
@@ -60,10 +60,10 @@ fn story(state: App) {
   )
 }
 
-fn counters(run: Bench, list: WriteList) {
+fn counters(run: Bench, list: RequestList) {
   totals = Score.of(run)
-  writes = Progress { done: run.done - run.deletes_done, total: list.value_count() }
-  deletes = Progress { done: run.deletes_done, total: list.deletes }
+  writes = Progress { done: run.done - run.deletes_done, total: list.write_count() }
+  deletes = Progress { done: run.deletes_done, total: list.delete_count }
   counter("Next", upcoming(run))
   counter("Done", [Run { text: progress(writes, deletes, run.counters.cuts) }])
   counter("Extra", [Run { text: extras(run.counters, totals.amplification(), list.has_deletes()) }])
@@ -131,8 +131,8 @@ fn counter(name: Str, runs: [Run]) {
 
 fn upcoming(run: Bench) -> List<Run> {
   var runs = List<Run>()
-  for index, write in run.writes.value[run.done..].first_items(writes_shown) {
-    runs.push(Run { text: spelling(write), style: Style { reverse: index == 0 } })
+  for index, request in run.requests.value[run.done..].first_items(requests_shown) {
+    runs.push(Run { text: spelling(request), style: Style { reverse: index == 0 } })
 
     runs.push(Run { text: " " })
   }

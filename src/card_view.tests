@@ -37,7 +37,7 @@ fn expect_figures(line: Str, figures: Str) {
 
 test "a list's long path shows its end, where the file's name is" {
   name = "firmware-course/week-03-flash-translation/exercises/first.txt"
-  var window = Window([WriteList(name, [])])
+  var window = Window([RequestList(name, [])])
   window.draw()
   expect window.screen.contains("/first.txt policy: Greedy")
   window.press("c")

@@ -19,9 +19,9 @@ pub type Address = Int where 0 <= it < cell_count
 pub type Page = Int where 0 <= it < page_count
 pub type Value = Int where 0 <= it <= 99
 
-// A value and its label. Each of the host's writes gets a higher version. A copy that cleaning
-// makes keeps the version, and counts one more move. A record with no value is a marker, which
-// says that its page was deleted.
+// A value and its label. A record with no value is a marker, which says that its page was deleted.
+// Each new value or marker gets a higher version. A copy that cleaning makes keeps the version, and
+// counts one more move.
 pub data Record { page: Page, version: Size, moves: Size = 0, value: Value? }
 
 pub fn Record.is_marker(self) -> Bool { @value is none }

@@ -5,7 +5,7 @@ import extra/tui { Run, Style }
 import ./card { Card }
 import ./chip { Address, Block, Record, address_of, block_count, block_of, block_size }
 import ./timeline { Happening, Timeline }
-import ./write_list { letter }
+import ./request_list { letter }
 
 const cell_width = 10
 const muted = Style { dim: true }

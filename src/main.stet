@@ -8,7 +8,7 @@ import terminal
 import extra/term_ui as ui
 import ./app { App }
 import ./view
-import ./write_list { WriteList }
+import ./request_list { RequestList }
 
 // Steps writes through a made-up flash card. Press ? for the keys.
 data Options {
@@ -36,19 +36,19 @@ fn run_on_screen(edit app: App) -> ui.Ending {
   ending
 }
 
-fn load(path: Path) -> WriteList {
-  writes = write_list.parse(io.read_text(path))
-  WriteList("{path.display()}", writes)
+fn load(path: Path) -> RequestList {
+  requests = request_list.parse(io.read_text(path))
+  RequestList("{path.display()}", requests)
 }
 
 fn main() -> u8 {
   options = cli.read<Options>("memcard") catch e { return cli.report(e) }
-  var loaded = List<WriteList>()
+  var loaded = List<RequestList>()
   for file in options.files {
     list = load(file.path()) catch e {
       return match e {
         io.Error(reason) => io.report(1, "memcard: {reason}")
-        write_list.BadWrite(bad) => io.report(
+        request_list.BadRequest(bad) => io.report(
           1,
           "memcard: {file.path().display()}, line {bad.line_number}: {bad.word} isn't a write such as A=42, with a page from A to T and a value from 0 to 99",
         )

@@ -3,7 +3,7 @@ import ./bench { Bench }
 import ./card { Event, Finding, Phase, Released }
 import ./chip { Address, Block, Chip, Record, block_of, block_size, cell_count }
 import ./timeline { Happening }
-import ./write_list { letter, value_text }
+import ./request_list { letter, value_text }
 
 pub data Caption { title: Text, body: Text }
 

@@ -1,18 +1,18 @@
 import random
 import extra/tui
-import ./card { Write }
+import ./card { Request }
 import ./policy { Policy }
 import ./test_lists { built_in_list, list_of }
 import ./timeline { Timeline }
 
 fn tour_after(steps: Int) -> Timeline {
-  var run = Timeline.new(built_in_list("Tour").writes, :greedy)
+  var run = Timeline.new(built_in_list("Tour").requests, :greedy)
   for _ in 0..steps { _ = run.step() }
   run
 }
 
 fn run_of(list: Str, policy: Policy = :greedy) -> Timeline {
-  Timeline.new(list_of(list).writes, policy)
+  Timeline.new(list_of(list).requests, policy)
 }
 
 fn Timeline.take_steps(edit self, count: Int) {
@@ -120,7 +120,7 @@ test "an erased page says which pages are skipped, and why" {
 }
 
 test "the scan doesn't take a finished cleaning's copy for a leftover" {
-  var run = Timeline.new(built_in_list("Hot and cold").writes, :even_wear)
+  var run = Timeline.new(built_in_list("Hot and cold").requests, :even_wear)
   run.take_steps(382)
   expect run.latest is :stepped(:finished_move(19, 15, _))
 
@@ -140,7 +140,7 @@ test "the scan doesn't take a finished cleaning's copy for a leftover" {
 test "whatever was cut before, the scan gives the reason that the two labels show" {
   var rng = random.new(1), reasons = Set<Text>()
   for each_policy in Policy.all {
-    var run = Timeline.new(built_in_list("Hot and cold").writes, each_policy)
+    var run = Timeline.new(built_in_list("Hot and cold").requests, each_policy)
     loop {
       before = run.bench.card
       if before.phase is :cleaning(_) | :moving(_, _) | :erasing and rng.below(12) == 0 {
@@ -173,7 +173,7 @@ test "a torn page says what's skipped, or why nothing is" {
   )
   var run = tour_after(3 * before + 1)
   run.cut_and_restore()
-  run.jump(:next_write)
+  run.jump(:next_request)
   run.take_steps(3 * after)
   run.cut_and_restore()
   run.take_steps(before + 1)
@@ -262,21 +262,21 @@ test "the end of an erase or a scan says which markers go stale, and why" {
     run.take_steps(1)
   } else {
     run.cut_and_restore()
-    run.jump(:next_write)
+    run.jump(:next_request)
   }
 
   expect said(run).contains(words)
 }
 
 test "among deletes and cuts, every caption fits the four lines of its panel" {
-  var rng = random.new(1), writes = List<Write>(), captions = Set<Text>()
+  var rng = random.new(1), requests = List<Request>(), captions = Set<Text>()
   for index in 0..600 {
     // Runs of deletes let many markers go stale at once.
     is_delete = rng.below(8) < if index / 30 % 2 == 0 { 1 } else { 7 }
-    writes.push(Write { page: rng.below(20), value: if is_delete { none } else { 99 } })
+    requests.push(Request { page: rng.below(20), value: if is_delete { none } else { 99 } })
   }
 
-  var run = Timeline.new(Frozen.of(writes), each(Policy.all))
+  var run = Timeline.new(Frozen.of(requests), each(Policy.all))
   while run.bench.pending() is not none {
     if run.bench.card.phase is :off or rng.below(40) == 0 {
       run.switch_power()

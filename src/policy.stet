@@ -14,7 +14,8 @@ pub table Policy | title: Str     | rule: Str {
   even_wear      | "Even wear"    | "greedy's choice, unless a block lags in wear"
 }
 
-// What a policy knows about a block. Its age is the number of host writes since its newest data.
+// What a policy knows about a block. Its age is the number of the host's writes and markers since
+// its newest data.
 pub data Summary { current_pages: PageCount, age: Size, erases: Size }
 
 pub type PageCount = Int where 0 <= it <= block_size

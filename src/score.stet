@@ -1,9 +1,9 @@
 // The numbers by which policies are compared: extra writes, and how evenly the blocks wear.
 import ./bench { Bench }
-import ./card { Write }
+import ./card { Request }
 import ./chip { block_count }
 import ./policy { Policy }
-import ./write_list { WriteList }
+import ./request_list { RequestList }
 
 pub data Score {
   policy: Policy,
@@ -34,43 +34,48 @@ pub fn Score.of(run: Bench) -> Score {
 // Each policy's score on a list, and if that has deletes, on the same list with those left out.
 pub data Comparison { scores: List<Score>, without_deletes: List<Score>? }
 
-pub fn Comparison.of(list: WriteList) -> Comparison {
+pub fn Comparison.of(list: RequestList) -> Comparison {
   claim terminates
-  claim result.scores == compare(list.writes)
-  claim (result.without_deletes is none) == list.writes.value.all(write => write.value is not none)
+  claim result.scores == compare(list.requests)
+  claim (result.without_deletes is none)
+    == list.requests.value.all(request => request.value is not none)
   claim if result.without_deletes is some(scores) {
-    scores == compare(values_of(list.writes.value))
+    scores == compare(writes_of(list.requests.value))
   }
 
   Comparison {
-    scores: compare(list.writes),
-    without_deletes: if list.has_deletes() { compare(values_of(list.writes.value)) } else { none },
+    scores: compare(list.requests),
+    without_deletes: if list.has_deletes() {
+      compare(writes_of(list.requests.value))
+    } else {
+      none
+    },
   }
 }
 
-fn values_of(writes: [Write]) -> Frozen<List<Write>> {
-  claim result.value == writes.filter(write => write.value is not none)
+fn writes_of(requests: [Request]) -> Frozen<List<Request>> {
+  claim result.value == requests.filter(request => request.value is not none)
 
-  Frozen.of(writes.filter(write => not write.is_delete()))
+  Frozen.of(requests.filter(request => not request.is_delete()))
 }
 
-pub fn compare(writes: Frozen<List<Write>>) -> List<Score> {
+pub fn compare(requests: Frozen<List<Request>>) -> List<Score> {
   claim terminates
   claim result.size == Policy.all.size
   claim every index, each_policy in Policy.all {
-    result[index] == Score.of(whole_run(writes, each_policy))
+    result[index] == Score.of(whole_run(requests, each_policy))
   }
 
-  Policy.all.map(policy => Score.of(whole_run(writes, policy)))
+  Policy.all.map(policy => Score.of(whole_run(requests, policy)))
 }
 
 // Runs the whole list on a new card, with no cuts.
-fn whole_run(writes: Frozen<List<Write>>, policy: Policy) -> Bench {
-  claim result.writes.value == writes.value and result.done == writes.value.size
+fn whole_run(requests: Frozen<List<Request>>, policy: Policy) -> Bench {
+  claim result.requests.value == requests.value and result.done == requests.value.size
   claim result.card.policy == policy and result.card.in_flight() is none
   claim result.card.chip.cuts() == 0 and result.counters.lost_writes == 0
 
-  var run = Bench.new(writes, policy)
+  var run = Bench.new(requests, policy)
   run.finish()
   run
 }

@@ -2,7 +2,7 @@ import ./test_lists { built_in_list, camera, list_of }
 
 fn extra_writes(scores: [Score]) -> List<Int> { scores.map(score => score.extra_writes) }
 
-fn scores_for(name: Str) -> List<Score> { compare(built_in_list(name).writes) }
+fn scores_for(name: Str) -> List<Score> { compare(built_in_list(name).requests) }
 
 test "a score's arithmetic" {
   score = Score {
@@ -37,7 +37,7 @@ test "on hot and cold data, even wear is paid for in extra writes" {
 
 test "the camera's deletes don't always pay, since its pages are soon written again" {
   list = list_of(camera)
-  expect list.value_count() == 70 and list.deletes == 4
+  expect list.write_count() == 70 and list.delete_count == 4
   results = Comparison.of(list)
   expect extra_writes(results.scores) == [29, 38, 34, 29]
   expect results.without_deletes is some(scores) and extra_writes(scores) == [30, 33, 33, 30]

@@ -4,7 +4,7 @@ import extra/term_ui as ui
 import extra/tui { Run, Style }
 import ./policy { Policy }
 import ./score { Comparison, Score }
-import ./write_list { WriteList }
+import ./request_list { RequestList }
 
 const muted = Style { dim: true }
 const best = Style { color: :green, bold: true }
@@ -45,7 +45,7 @@ const with_deletes: [Layout; 2] = [
   },
 ]
 
-pub fn show(list: WriteList, results: Comparison, chosen: Policy) {
+pub fn show(list: RequestList, results: Comparison, chosen: Policy) {
   scores = results.scores
   [usual, for_long_list] = if list.has_deletes() { with_deletes } else { writes_only }
   layout = if usual.fits(results) { usual } else { for_long_list }
@@ -53,8 +53,11 @@ pub fn show(list: WriteList, results: Comparison, chosen: Policy) {
   // The heading and the charts share eight rows.
   chart_rows = 8 - layout.heading.size
   ui.column(width: :fixed(screen_width), () => {
-    var size = list.value_count().with_noun("write", "writes")
-    if list.has_deletes() { size += " and {list.deletes.with_noun("delete", "deletes")}" }
+    var size = list.write_count().with_noun("write", "writes")
+    if list.has_deletes() {
+      size += " and {list.delete_count.with_noun("delete", "deletes")}"
+    }
+
     terms = ": {size} under each policy, with no cuts"
     name = unicode.truncate_start(list.name, screen_width - 1 - terms.size)
     ui.label(" {name}{terms}", style: Style { bold: true })

@@ -4,7 +4,7 @@ import extra/tui { Key }
 import ./app { App }
 import ./test_lists { list_of }
 import ./view
-import ./write_list { WriteList }
+import ./request_list { RequestList }
 
 pub const left = "\x1b[D"
 pub const right = "\x1b[C"
@@ -20,7 +20,7 @@ pub type Window {
 }
 
 // Starts on the first of the lists, or else on the tour.
-pub fn Window.new(lists: [WriteList] = [], size: (Int, Int) = (80, 24)) -> Window {
+pub fn Window.new(lists: [RequestList] = [], size: (Int, Int) = (80, 24)) -> Window {
   Window { app: App.new(lists), session: ui.Session.new(size), size }
 }
 
@@ -58,7 +58,7 @@ pub fn screen_after(keys: Str) -> Text { screen_from([], keys) }
 // The same, on a list of the test's own.
 pub fn screen_on(list: Str, keys: Str) -> Text { screen_from([list_of(list)], keys) }
 
-fn screen_from(lists: [WriteList], keys: Str) -> Text {
+fn screen_from(lists: [RequestList], keys: Str) -> Text {
   var window = Window(lists)
   window.press(keys)
   window.screen

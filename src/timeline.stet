@@ -1,7 +1,7 @@
 // One run of a list, which can be stepped backward too. A run is decided by when its power was
 // switched, so going back replays it from the nearest snapshot.
 import ./bench { Bench }
-import ./card { Event, Phase, Write }
+import ./card { Event, Phase, Request }
 import ./chip { one_more }
 import ./policy { Policy }
 
@@ -28,14 +28,14 @@ pub type Timeline {
 }
 
 // Where a jump stops. Each also stops when there's nothing left to do.
-pub type Goal = next_write | next_cleaning | end
+pub type Goal = next_request | next_cleaning | end
 
 pub fn Timeline.new(
-  writes: Frozen<List<Write>>,
+  requests: Frozen<List<Request>>,
   policy: Policy,
   spacing: Spacing = usual_spacing,
 ) -> Timeline {
-  bench = Bench.new(writes, policy)
+  bench = Bench.new(requests, policy)
   Timeline {
     bench,
     snapshots: [Frozen.of(Snapshot { bench, latest: :start, switch_count: 0 })],
@@ -91,12 +91,12 @@ pub fn Timeline.step_back(edit self) {
 pub fn Timeline.jump(edit self, goal: Goal) {
   claim terminates
   claim if goal is :end and old @bench.card.phase is not :off {
-    @bench.done == @bench.writes.value.size
+    @bench.done == @bench.requests.value.size
   }
 
   loop {
     invariant (@bench.card.phase is :off) == (old @bench.card.phase is :off)
-    decreases (@bench.writes.value.size - @bench.done, @bench.card.steps_left())
+    decreases (@bench.requests.value.size - @bench.done, @bench.card.steps_left())
 
     if not @step() { return }
     if @latest is :stepped(event) and reaches(event, goal) { return }
@@ -106,20 +106,20 @@ pub fn Timeline.jump(edit self, goal: Goal) {
 fn reaches(event: Event, goal: Goal) -> Bool {
   match goal {
     // The end of a scan is worth a stop too, to see what was recovered.
-    :next_write => event.is_acknowledgment() or event is :chose_spare(_, _, _)
+    :next_request => event.is_acknowledgment() or event is :chose_spare(_, _, _)
     :next_cleaning => event is :chose_victim(_, _)
     :end => false
   }
 }
 
-// The same writes so far, under another policy. Its steps are different ones, so the cuts have no
+// The same requests so far, under another policy. Its steps are different ones, so the cuts have no
 // place among them, and are dropped.
 pub fn Timeline.with_policy(self, policy: Policy) -> Timeline {
   claim terminates
-  claim result.bench.writes.value == @bench.writes.value and result.bench.done == @bench.done
+  claim result.bench.requests.value == @bench.requests.value and result.bench.done == @bench.done
   claim result.bench.card.policy == policy and result.bench.counters.cuts == 0
 
-  var replay = Timeline.new(@bench.writes, policy, @spacing)
+  var replay = Timeline.new(@bench.requests, policy, @spacing)
   while replay.bench.done < @bench.done {
     invariant replay.bench.card.phase is not :off and replay.bench.done <= @bench.done
     invariant replay.bench.counters.cuts == 0 and replay.bench.card.policy == policy

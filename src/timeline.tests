@@ -1,17 +1,19 @@
 import ./test_lists { built_in_list, list_of }
 
-fn tour(policy: Policy = :greedy) -> Timeline { Timeline.new(built_in_list("Tour").writes, policy) }
+fn tour(policy: Policy = :greedy) -> Timeline {
+  Timeline.new(built_in_list("Tour").requests, policy)
+}
 
 // It starts with deletes of all three kinds of page: empty, written and already deleted.
 fn tour_with_deletes(policy: Policy) -> Timeline {
-  deletes = list_of("A=- A=1 A=- A=- B=1 B=-").writes.value
-  Timeline.new(Frozen.of(deletes + built_in_list("Tour").writes.value[2..]), policy)
+  deletes = list_of("A=- A=1 A=- A=- B=1 B=-").requests.value
+  Timeline.new(Frozen.of(deletes + built_in_list("Tour").requests.value[2..]), policy)
 }
 
 // A chip has a history that only proofs can read, so `==` can't compare whatever holds one.
 fn expect_same(a: Timeline, b: Timeline) {
   expect a.latest == b.latest and a.position == b.position and a.switches == b.switches
-  expect a.bench.writes.value == b.bench.writes.value and a.bench.done == b.bench.done
+  expect a.bench.requests.value == b.bench.requests.value and a.bench.done == b.bench.done
   expect a.bench.acknowledged == b.bench.acknowledged and a.bench.counters == b.bench.counters
   expect a.bench.is_ahead == b.bench.is_ahead and a.bench.deletes_done == b.bench.deletes_done
   expect a.bench.has_promise == b.bench.has_promise
@@ -80,7 +82,7 @@ test "among close snapshots, going back and forth agrees with a list of every st
   spacing: SmallSpacing,
   actions: List<Action>,
 ) {
-  var timeline = Timeline.new(tour_with_deletes(policy).bench.writes, policy, spacing)
+  var timeline = Timeline.new(tour_with_deletes(policy).bench.requests, policy, spacing)
   var states = List<Timeline>()
 
   // The actions start at the first cleaning.
@@ -120,7 +122,7 @@ test "among close snapshots, going back and forth agrees with a list of every st
 }
 
 test "a snapshot from after a cut is dropped when that cut is undone" {
-  var timeline = Timeline.new(tour().bench.writes, :greedy, each(1..=4)), uncut = tour()
+  var timeline = Timeline.new(tour().bench.requests, :greedy, each(1..=4)), uncut = tour()
   timeline.switch_power()
   timeline.switch_power()
   for _ in 0..6 { expect timeline.step() }
@@ -139,7 +141,7 @@ test "there's nothing before the start" {
 
 test "jumps stop at a write, a cleaning, the end of a scan and the end of the list" {
   var timeline = tour()
-  timeline.jump(:next_write)
+  timeline.jump(:next_request)
   expect timeline.bench.done == 1
   timeline.jump(:next_cleaning)
   expect timeline.bench.done == 28 and timeline.latest is :stepped(:chose_victim(_, _))
@@ -147,7 +149,7 @@ test "jumps stop at a write, a cleaning, the end of a scan and the end of the li
   timeline.jump(:end)
   expect timeline.latest is :power_cut(:cleaning(_))
   timeline.switch_power()
-  timeline.jump(:next_write)
+  timeline.jump(:next_request)
   expect timeline.latest is :stepped(:chose_spare(7, true, _))
   timeline.jump(:end)
   expect timeline.bench.done == 40
@@ -155,7 +157,7 @@ test "jumps stop at a write, a cleaning, the end of a scan and the end of the li
 
 test "another policy takes over at the same write, without the cuts" {
   var timeline = tour()
-  for _ in 0..30 { timeline.jump(:next_write) }
+  for _ in 0..30 { timeline.jump(:next_request) }
   timeline.switch_power()
   other = timeline.with_policy(:round_robin)
   expect other.bench.card.policy is :round_robin and other.bench.card.phase is :ready
@@ -165,7 +167,7 @@ test "another policy takes over at the same write, without the cuts" {
 test "another policy takes over at the same delete" {
   var timeline = tour_with_deletes(:greedy)
   (done, deletes) = each((1, 1), (3, 2), (4, 3), (40, 4))
-  for _ in 0..done { timeline.jump(:next_write) }
+  for _ in 0..done { timeline.jump(:next_request) }
   other = timeline.with_policy(:round_robin)
   expect other.bench.done == done and other.bench.deletes_done == deletes
   expect other.bench.acknowledged == timeline.bench.acknowledged

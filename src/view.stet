@@ -10,7 +10,7 @@ const keys: [(Key, Command)] = [
   (:right, :step),
   (:left, :back),
   (:backspace, :back),
-  (:enter, :jump(:next_write)),
+  (:enter, :jump(:next_request)),
   (:char('n'), :jump(:next_cleaning)),
   (:char('e'), :jump(:end)),
   (:char('x'), :switch_power),

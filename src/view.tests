@@ -1,7 +1,7 @@
 // What each key does.
 import ./test_lists { fill, list_of, moved_marker }
 import ./test_window { Window, backspace, left, right, screen_after, screen_on, story_on, words_on }
-import ./write_list { WriteList }
+import ./request_list { RequestList }
 
 // These three let other test files go through the view's private tables.
 pub fn command_keys() -> List<Key> { keys.map(((key, _)) => key) }
@@ -87,7 +87,7 @@ test "l goes round the lists, and keeps the policy" {
 }
 
 test "l goes through the named lists, then the built-in ones, and round again" {
-  var window = Window([WriteList("first.txt", []), WriteList("second.txt", [])])
+  var window = Window([RequestList("first.txt", []), RequestList("second.txt", [])])
   for name in [
     "second.txt", "Tour", "Hot and cold", "Random", "In order", "Half deleted", "first.txt",
   ] {
