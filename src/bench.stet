@@ -11,17 +11,17 @@ pub data Counters {
   moves: Size = 0,
   markers: Size = 0,
   // The host's values that a cut caught before they were acknowledged.
-  lost_writes: Size = 0,
+  cut_off_writes: Size = 0,
   cuts: Size = 0,
 }
 
-pub fn Counters.extra_writes(self) -> Int { @moves + @markers + @lost_writes }
+pub fn Counters.extra_writes(self) -> Int { @moves + @markers + @cut_off_writes }
 
 pub type Bench {
   pub readonly card: Card,
   pub readonly requests: Frozen<List<Request>>,
   // How many of the requests have been acknowledged, and how many of those were deletes.
-  pub readonly done: Size = 0,
+  pub readonly requests_done: Size = 0,
   pub readonly deletes_done: Size = 0,
   // The host's own record of what it was promised.
   pub readonly acknowledged: [Value?; page_count] = [none; page_count],
@@ -31,35 +31,39 @@ pub type Bench {
   pub readonly is_ahead: Bool = false,
   pub readonly counters: Counters = Counters {},
 }
-  claim @done <= @requests.value.size
-  claim @deletes_done == @requests.value[..@done].count(request => request.value is none)
-  claim @card.in_flight() is none or @card.in_flight() == @requests.value.get(@done)
+  claim @requests_done <= @requests.value.size
+  claim @deletes_done == @requests.value[..@requests_done].count(request => request.value is none)
+  claim @card.in_flight() is none or @card.in_flight() == @requests.value.get(@requests_done)
   claim every page: Page {
-    @acknowledged[page] == last_value(@requests.value[..@done], page)
+    @acknowledged[page] == last_value(@requests.value[..@requests_done], page)
   }
   claim if @is_ahead {
-    @done < @requests.value.size
+    @requests_done < @requests.value.size
       and @counters.cuts > 0
-      and (@requests.value[@done].value is none or @counters.lost_writes > 0)
+      and (@requests.value[@requests_done].value is none or @counters.cut_off_writes > 0)
   }
   // Every acknowledged write or delete is on the chip, even with the power off.
   claim every page: Page {
-    @card.stored(page)
-      == right_value(@requests.value, @done, @is_ahead or @card.phase is :written(_, _), page)
+    @card.stored(page) == right_value(
+      @requests.value,
+      @requests_done,
+      @is_ahead or @card.phase is :written(_, _),
+      page,
+    )
   }
   // And it reads back whenever the card answers reads.
   claim if @card.has_map() {
     every page: Page {
-      @card.read(page) == right_value(@requests.value, @done, @is_ahead, page)
+      @card.read(page) == right_value(@requests.value, @requests_done, @is_ahead, page)
     }
   }
   // The counters agree with the chip's own history. Each of the host's values that it began has
   // been acknowledged, or was cut off, or is under way.
-  claim @counters.moves == @card.chip.moves() and @counters.cuts == @card.chip.cuts()
-  claim @counters.markers == @card.chip.markers()
-  claim @card.chip.host_writes()
-    == @done - @deletes_done + @counters.lost_writes + Int(@card.is_writing_value())
-  claim @counters.lost_writes <= @counters.cuts
+  claim @counters.moves == @card.chip.moves_begun() and @counters.cuts == @card.chip.cuts()
+  claim @counters.markers == @card.chip.markers_begun()
+  claim @card.chip.values_begun()
+    == @requests_done - @deletes_done + @counters.cut_off_writes + Int(@card.is_writing_value())
+  claim @counters.cut_off_writes <= @counters.cuts
   claim every method {
     @requests.value == old @requests.value and @card.policy == old @card.policy
   }
@@ -86,8 +90,10 @@ pub fn Bench.new(requests: Frozen<List<Request>>, policy: Policy) -> Bench {
   Bench { card: Card.new(policy), requests }
 }
 
+pub fn Bench.writes_done(self) -> Size { @requests_done - @deletes_done }
+
 // The request that the host is waiting on. After a cut, it sends the same one again.
-pub fn Bench.pending(self) -> Request? { @requests.value.get(@done) }
+pub fn Bench.pending(self) -> Request? { @requests.value.get(@requests_done) }
 
 // Returns none if the power is off, or if there's nothing left to do.
 pub fn Bench.step(edit self) -> Event? {
@@ -96,8 +102,9 @@ pub fn Bench.step(edit self) -> Event? {
   claim if result is none { identical(self, old self) } else { @card.phase is not :off }
 
   // Each step acknowledges the pending request, or else brings that nearer.
-  claim @done == old @done + Int(result is some(event) and event.is_acknowledgment())
-  claim if result is not none and @done == old @done {
+  claim @requests_done
+    == old @requests_done + Int(result is some(event) and event.is_acknowledgment())
+  claim if result is not none and @requests_done == old @requests_done {
     0 < @card.steps_left() < (old @card).steps_left()
   }
 
@@ -108,10 +115,10 @@ pub fn Bench.step(edit self) -> Event? {
   }
 
   if event.is_acknowledgment() {
-    request = @requests.value[@done]
+    request = @requests.value[@requests_done]
     @acknowledged[request.page] = request.value
     @has_promise[request.page] = true
-    @done += 1
+    @requests_done += 1
     if request.is_delete() { @deletes_done += 1 }
     @is_ahead = false
   }
@@ -123,12 +130,12 @@ pub fn Bench.step(edit self) -> Event? {
 pub fn Bench.finish(edit self) {
   require @card.phase is not :off
   claim terminates
-  claim @done == @requests.value.size and @card.phase is :ready
+  claim @requests_done == @requests.value.size and @card.phase is :ready
   claim every page: Page { @card.read(page) == last_value(@requests.value, page) }
 
   loop {
     invariant @card.phase is not :off
-    decreases (@requests.value.size - @done, @card.steps_left())
+    decreases (@requests.value.size - @requests_done, @card.steps_left())
 
     if @step() is none { return }
   }
@@ -142,7 +149,7 @@ pub fn Bench.switch_power(edit self) {
 
   // A marker was counted as extra when it began.
   if @card.phase is :writing(_, record) | :written(_, record) and not record.is_marker() {
-    @counters.lost_writes += 1
+    @counters.cut_off_writes += 1
   }
 
   if @card.phase is :written(_, _) { @is_ahead = true }

@@ -117,11 +117,11 @@ fn Watcher.step(edit self) -> Bool {
   }
 
   expect @bench.counters.moves == @copies and @bench.counters.cuts == @cuts
-  expect @erases == after.erase_counts and @bench.done == @acknowledged_count
+  expect @erases == after.erase_counts and @bench.requests_done == @acknowledged_count
   expect @bench.counters.markers == @markers and @bench.deletes_done == @deletes
   if not (@bench.card.phase is :writing(_, record) | :written(_, record)
       and record.value is not none) {
-    expect @chip_writes == @bench.done - @deletes + @bench.counters.extra_writes()
+    expect @chip_writes == @bench.requests_done - @deletes + @bench.counters.extra_writes()
   }
 
   true
@@ -171,9 +171,9 @@ fn Watcher.step_limit(self) -> Int {
 fn Watcher.finish(edit self) {
   var steps_waited = 0, limit = @step_limit()
   loop {
-    done = @bench.done
+    done = @bench.requests_done
     if not @step() { break }
-    steps_waited = if @bench.done > done { 0 } else { steps_waited + 1 }
+    steps_waited = if @bench.requests_done > done { 0 } else { steps_waited + 1 }
     expect steps_waited < limit
     if steps_waited == 0 { limit = @step_limit() }
   }
@@ -200,7 +200,7 @@ type Gap = Int where 0 <= it <= 60
 test "every built-in list gets written under every policy" {
   var watcher = watch(each(request_list.built_in()).requests, each(Policy.all))
   watcher.finish()
-  expect watcher.bench.counters.lost_writes == 0
+  expect watcher.bench.counters.cut_off_writes == 0
 }
 
 test "a cut at any step of the tour loses nothing" {
@@ -220,7 +220,7 @@ test "a storm of cuts, in scans and erases too, loses nothing and jams nothing" 
     watcher.cut()
   }
 
-  expect watcher.bench.done > 100 and watcher.bench.counters.cuts == 500
+  expect watcher.bench.requests_done > 100 and watcher.bench.counters.cuts == 500
   watcher.finish()
 }
 
@@ -261,7 +261,7 @@ test "cuts that wear one block far beyond the others only delay the next write" 
     watcher.cut()
   }
 
-  expect watcher.erases.max() == 100 and watcher.bench.done == 28
+  expect watcher.erases.max() == 100 and watcher.bench.requests_done == 28
   watcher.finish()
 }
 
@@ -284,7 +284,7 @@ test "a write that's cut off is counted as extra, and is sent again" {
   expect bench.step() is none and bench.acknowledged[0] is none
   bench.switch_power()
   bench.finish()
-  expect bench.counters == Counters { lost_writes: 1, cuts: 1 } and bench.acknowledged[0] == 5
+  expect bench.counters == Counters { cut_off_writes: 1, cuts: 1 } and bench.acknowledged[0] == 5
 }
 
 test "a marker that a cut catches is counted once, and is written again only if it was torn" {

@@ -203,11 +203,12 @@ pub fn Card.step(edit self, offered: Request?) -> Event? {
   claim if result is some(:already_empty(_)) { identical(self, old self) }
 
   // The events tell of every write that the chip begins.
-  claim @chip.moves() == (old @chip).moves() + Int(result is some(:began_move(_, _, _)))
-  claim @chip.host_writes()
-    == (old @chip).host_writes() + Int(@phase is :writing(_, record) and record.value is not none)
-  claim @chip.markers()
-    == (old @chip).markers() + Int(result is some(:began_write(_, record)) and record.value is none)
+  claim @chip.moves_begun() == (old @chip).moves_begun() + Int(result is some(:began_move(_, _, _)))
+  claim @chip.values_begun()
+    == (old @chip).values_begun() + Int(@phase is :writing(_, record) and record.value is not none)
+  claim @chip.markers_begun()
+    == (old @chip).markers_begun()
+      + Int(result is some(:began_write(_, record)) and record.value is none)
   claim @chip.cuts() == (old @chip).cuts()
 
   // Ages are measured in versions. Each write or marker takes the next, and a scan goes on from the

@@ -62,7 +62,7 @@ fn story(state: App) {
 
 fn counters(run: Bench, list: RequestList) {
   totals = Score.of(run)
-  writes = Progress { done: run.done - run.deletes_done, total: list.write_count() }
+  writes = Progress { done: run.writes_done(), total: list.write_count() }
   deletes = Progress { done: run.deletes_done, total: list.delete_count }
   counter("Next", upcoming(run))
   counter("Done", [Run { text: progress(writes, deletes, run.counters.cuts) }])
@@ -91,7 +91,7 @@ fn progress(writes: Progress, deletes: Progress, cuts: Size) -> Text {
 
 fn extras(counts: Counters, amplification: Ratio?, has_deletes: Bool) -> Text {
   moved = "{counts.moves.with_commas()} moved"
-  cut_off = "{counts.lost_writes} cut off"
+  cut_off = "{counts.cut_off_writes} cut off"
   (in_all, ratio) = if amplification is some(times) {
     (", so {times}× in all", ", {times}×")
   } else {
@@ -131,7 +131,7 @@ fn counter(name: Str, runs: [Run]) {
 
 fn upcoming(run: Bench) -> List<Run> {
   var runs = List<Run>()
-  for index, request in run.requests.value[run.done..].first_items(requests_shown) {
+  for index, request in run.requests.value[run.requests_done..].first_items(requests_shown) {
     runs.push(Run { text: spelling(request), style: Style { reverse: index == 0 } })
 
     runs.push(Run { text: " " })

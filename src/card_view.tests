@@ -121,7 +121,7 @@ test "a long list's counters drop words to fit" {
 }
 
 test "the extra writes of millions of deletes still fit, with every count in full" {
-  counts = Counters { moves: 25_000_000, markers: 5_000_000, lost_writes: 12 }
+  counts = Counters { moves: 25_000_000, markers: 5_000_000, cut_off_writes: 12 }
   line = extras(counts, 7.00, true)
   expect line == "25000000 moved, 5000000 markers, 12 cut off, 7.00×"
   expect unicode.display_width(line) <= counter_width
@@ -160,21 +160,21 @@ test "the Done line has every figure whole, whatever their lengths" {
 test "the Extra line has every figure whole, whatever their lengths" {
   ratio: Ratio = each(9.99, 99.99)
   for moves in of_each_length(highest_count) {
-    for lost_writes in of_each_length(999) {
+    for cut_off_writes in of_each_length(999) {
       expect_figures(
-        extras(Counters { moves, lost_writes }, ratio, false),
-        "{moves} {lost_writes} {ratio}×",
+        extras(Counters { moves, cut_off_writes }, ratio, false),
+        "{moves} {cut_off_writes} {ratio}×",
       )
       for markers in of_each_length(longest_list / 2) {
-        line = extras(Counters { moves, markers, lost_writes }, ratio, true)
-        expect_figures(line, "{moves} {markers} {lost_writes} {ratio}×")
+        line = extras(Counters { moves, markers, cut_off_writes }, ratio, true)
+        expect_figures(line, "{moves} {markers} {cut_off_writes} {ratio}×")
       }
     }
   }
 }
 
 test "the Extra line has room for the ratio of one write and many cuts" {
-  line = extras(Counters { moves: 9999, markers: 999, lost_writes: 999 }, 11998.00, true)
+  line = extras(Counters { moves: 9999, markers: 999, cut_off_writes: 999 }, 11998.00, true)
   expect_figures(line, "9999 999 999 11998.00×")
 }
 

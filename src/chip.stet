@@ -169,7 +169,7 @@ fn fill(edit cells: [Cell; cell_count], block: Block, cell: Cell) {
 
 // The writes that the chip has begun, finished or not: the host's values, the markers for its
 // deletes, and copies of either.
-pub spec fn Chip.host_writes(self) -> Int {
+pub spec fn Chip.values_begun(self) -> Int {
   @history.count(
     incident => incident is :began(:writing(_, record))
       and record.moves == 0
@@ -177,7 +177,7 @@ pub spec fn Chip.host_writes(self) -> Int {
   )
 }
 
-pub spec fn Chip.markers(self) -> Int {
+pub spec fn Chip.markers_begun(self) -> Int {
   @history.count(
     incident => incident is :began(:writing(_, record))
       and record.moves == 0
@@ -185,7 +185,7 @@ pub spec fn Chip.markers(self) -> Int {
   )
 }
 
-pub spec fn Chip.moves(self) -> Int {
+pub spec fn Chip.moves_begun(self) -> Int {
   @history.count(incident => incident is :began(:writing(_, record)) and record.moves > 0)
 }
 

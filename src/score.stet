@@ -7,16 +7,17 @@ import ./request_list { RequestList }
 
 pub data Score {
   policy: Policy,
-  host_writes: Int,
+  writes_done: Int,
   extra_writes: Int,
   erase_counts: [Size; block_count],
 }
 
 pub fn Score.of(run: Bench) -> Score {
-  claim result.policy == run.card.policy and result.host_writes == run.done - run.deletes_done
+  claim result.policy == run.card.policy
+    and result.writes_done == run.requests_done - run.deletes_done
 
   // Every write that the chip began is counted once, apart from a host's value that's under way.
-  claim result.host_writes + result.extra_writes + Int(run.card.is_writing_value())
+  claim result.writes_done + result.extra_writes + Int(run.card.is_writing_value())
     == run.card.chip.history.count(incident => incident is :began(:writing(_, _)))
   claim every block in 0..block_count {
     result.erase_counts[block]
@@ -25,7 +26,7 @@ pub fn Score.of(run: Bench) -> Score {
 
   Score {
     policy: run.card.policy,
-    host_writes: run.done - run.deletes_done,
+    writes_done: run.writes_done(),
     extra_writes: run.counters.extra_writes(),
     erase_counts: run.card.chip.erase_counts,
   }
@@ -71,9 +72,9 @@ pub fn compare(requests: Frozen<List<Request>>) -> List<Score> {
 
 // Runs the whole list on a new card, with no cuts.
 fn whole_run(requests: Frozen<List<Request>>, policy: Policy) -> Bench {
-  claim result.requests.value == requests.value and result.done == requests.value.size
+  claim result.requests.value == requests.value and result.requests_done == requests.value.size
   claim result.card.policy == policy and result.card.in_flight() is none
-  claim result.card.chip.cuts() == 0 and result.counters.lost_writes == 0
+  claim result.card.chip.cuts() == 0 and result.counters.cut_off_writes == 0
 
   var run = Bench.new(requests, policy)
   run.finish()
@@ -84,17 +85,17 @@ pub type Ratio = Decimal(2)
 
 // Writes on the chip for each of the host's, or none before the first of those.
 pub fn Score.amplification(self) -> Ratio? {
-  claim (result is none) == (@host_writes == 0)
+  claim (result is none) == (@writes_done == 0)
 
   // It's the nearest hundredth, and a half goes up.
-  claim if result is some(ratio) and @host_writes > 0 and @extra_writes >= 0 {
-    (2 * ratio.units - 1) * @host_writes
-      <= 200 * (@host_writes + @extra_writes)
-      < (2 * ratio.units + 1) * @host_writes
+  claim if result is some(ratio) and @writes_done > 0 and @extra_writes >= 0 {
+    (2 * ratio.units - 1) * @writes_done
+      <= 200 * (@writes_done + @extra_writes)
+      < (2 * ratio.units + 1) * @writes_done
   }
 
-  if @host_writes == 0 { return none }
-  Ratio.from_ratio(@host_writes + @extra_writes, @host_writes, :half_up)
+  if @writes_done == 0 { return none }
+  Ratio.from_ratio(@writes_done + @extra_writes, @writes_done, :half_up)
     else panic("the counts are too small to overflow a ratio")
 }
 

@@ -7,7 +7,7 @@ fn scores_for(name: Str) -> List<Score> { compare(built_in_list(name).requests) 
 test "a score's arithmetic" {
   score = Score {
     policy: :greedy,
-    host_writes: 8,
+    writes_done: 8,
     extra_writes: 2,
     erase_counts: [3, 9, 2, 4, 4, 4, 4, 4],
   }
@@ -25,7 +25,7 @@ test "an empty list has no amplification" {
 test "rewriting in order costs nothing extra under any policy" {
   for score in scores_for("In order") {
     // The first 28 writes need no erase, and then every fourth does.
-    expect score.host_writes == 1000 and score.extra_writes == 0 and score.erases() == 243
+    expect score.writes_done == 1000 and score.extra_writes == 0 and score.erases() == 243
   }
 }
 
@@ -47,6 +47,6 @@ test "on Half deleted, the deletes pay under every policy" {
   results = Comparison.of(built_in_list("Half deleted"))
   others = results.without_deletes else panic("it has deletes")
   for index, score in results.scores {
-    expect score.host_writes == 1000 and score.extra_writes < others[index].extra_writes
+    expect score.writes_done == 1000 and score.extra_writes < others[index].extra_writes
   }
 }

@@ -15,7 +15,7 @@ fn table_of(scores: List<Score>, without_deletes: List<Score>?) -> List<Text> {
 // The first block has the most erases and the last has the fewest. The others share the rest.
 fn score(
   policy: Policy,
-  writes: Int,
+  writes_done: Int,
   extra_writes: Int,
   erases: Int = 0,
   worst: Int = 0,
@@ -28,7 +28,7 @@ fn score(
     left -= share
   }
 
-  Score { policy, host_writes: writes, extra_writes, erase_counts }
+  Score { policy, writes_done, extra_writes, erase_counts }
 }
 
 fn figures_of(policy: Policy, lines: [Text]) -> Text {
@@ -60,8 +60,8 @@ fn Lengths.score(self, policy: Policy) -> Score {
   erase_counts[1] = nines(@blocks[1])
   erase_counts[2] = nines(@blocks[2])
   extra_writes = nines(@extra)
-  host_writes = if @has_long_ratio { extra_writes / 9 } else { extra_writes }
-  Score { policy, host_writes, extra_writes, erase_counts }
+  writes_done = if @has_long_ratio { extra_writes / 9 } else { extra_writes }
+  Score { policy, writes_done, extra_writes, erase_counts }
 }
 
 fn starred(column: [Int], row: Size) -> Text {

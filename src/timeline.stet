@@ -91,12 +91,12 @@ pub fn Timeline.step_back(edit self) {
 pub fn Timeline.jump(edit self, goal: Goal) {
   claim terminates
   claim if goal is :end and old @bench.card.phase is not :off {
-    @bench.done == @bench.requests.value.size
+    @bench.requests_done == @bench.requests.value.size
   }
 
   loop {
     invariant (@bench.card.phase is :off) == (old @bench.card.phase is :off)
-    decreases (@bench.requests.value.size - @bench.done, @bench.card.steps_left())
+    decreases (@bench.requests.value.size - @bench.requests_done, @bench.card.steps_left())
 
     if not @step() { return }
     if @latest is :stepped(event) and reaches(event, goal) { return }
@@ -116,14 +116,16 @@ fn reaches(event: Event, goal: Goal) -> Bool {
 // place among them, and are dropped.
 pub fn Timeline.with_policy(self, policy: Policy) -> Timeline {
   claim terminates
-  claim result.bench.requests.value == @bench.requests.value and result.bench.done == @bench.done
+  claim result.bench.requests.value == @bench.requests.value
+    and result.bench.requests_done == @bench.requests_done
   claim result.bench.card.policy == policy and result.bench.counters.cuts == 0
 
   var replay = Timeline.new(@bench.requests, policy, @spacing)
-  while replay.bench.done < @bench.done {
-    invariant replay.bench.card.phase is not :off and replay.bench.done <= @bench.done
+  while replay.bench.requests_done < @bench.requests_done {
+    invariant replay.bench.card.phase is not :off
+      and replay.bench.requests_done <= @bench.requests_done
     invariant replay.bench.counters.cuts == 0 and replay.bench.card.policy == policy
-    decreases (@bench.done - replay.bench.done, replay.bench.card.steps_left())
+    decreases (@bench.requests_done - replay.bench.requests_done, replay.bench.card.steps_left())
 
     _ = replay.step()
   }

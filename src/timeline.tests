@@ -13,7 +13,8 @@ fn tour_with_deletes(policy: Policy) -> Timeline {
 // A chip has a history that only proofs can read, so `==` can't compare whatever holds one.
 fn expect_same(a: Timeline, b: Timeline) {
   expect a.latest == b.latest and a.position == b.position and a.switches == b.switches
-  expect a.bench.requests.value == b.bench.requests.value and a.bench.done == b.bench.done
+  expect a.bench.requests.value == b.bench.requests.value
+    and a.bench.requests_done == b.bench.requests_done
   expect a.bench.acknowledged == b.bench.acknowledged and a.bench.counters == b.bench.counters
   expect a.bench.is_ahead == b.bench.is_ahead and a.bench.deletes_done == b.bench.deletes_done
   expect a.bench.has_promise == b.bench.has_promise
@@ -142,9 +143,9 @@ test "there's nothing before the start" {
 test "jumps stop at a write, a cleaning, the end of a scan and the end of the list" {
   var timeline = tour()
   timeline.jump(:next_request)
-  expect timeline.bench.done == 1
+  expect timeline.bench.requests_done == 1
   timeline.jump(:next_cleaning)
-  expect timeline.bench.done == 28 and timeline.latest is :stepped(:chose_victim(_, _))
+  expect timeline.bench.requests_done == 28 and timeline.latest is :stepped(:chose_victim(_, _))
   timeline.switch_power()
   timeline.jump(:end)
   expect timeline.latest is :power_cut(:cleaning(_))
@@ -152,7 +153,7 @@ test "jumps stop at a write, a cleaning, the end of a scan and the end of the li
   timeline.jump(:next_request)
   expect timeline.latest is :stepped(:chose_spare(7, true, _))
   timeline.jump(:end)
-  expect timeline.bench.done == 40
+  expect timeline.bench.requests_done == 40
 }
 
 test "another policy takes over at the same write, without the cuts" {
@@ -161,7 +162,7 @@ test "another policy takes over at the same write, without the cuts" {
   timeline.switch_power()
   other = timeline.with_policy(:round_robin)
   expect other.bench.card.policy is :round_robin and other.bench.card.phase is :ready
-  expect other.bench.done == 30 and other.bench.counters.cuts == 0
+  expect other.bench.requests_done == 30 and other.bench.counters.cuts == 0
 }
 
 test "another policy takes over at the same delete" {
@@ -169,6 +170,6 @@ test "another policy takes over at the same delete" {
   (done, deletes) = each((1, 1), (3, 2), (4, 3), (40, 4))
   for _ in 0..done { timeline.jump(:next_request) }
   other = timeline.with_policy(:round_robin)
-  expect other.bench.done == done and other.bench.deletes_done == deletes
+  expect other.bench.requests_done == done and other.bench.deletes_done == deletes
   expect other.bench.acknowledged == timeline.bench.acknowledged
 }
