@@ -27,7 +27,7 @@ pub type Screen = card | comparison(Comparison) | help
 pub type App {
   lists: List<RequestList>,
   selected: Size = 0,
-  pub readonly run: Timeline,
+  pub readonly timeline: Timeline,
   pub readonly screen: Screen = :card,
   pub readonly is_playing: Bool = false,
   speed: Size = 2,
@@ -36,18 +36,20 @@ pub type App {
 // Starts on the first list that was loaded, or else on the tour.
 pub fn App.new(loaded: [RequestList]) -> App {
   lists = loaded + request_list.built_in()
-  App { run: Timeline.new(lists[0].requests, :greedy), lists }
+  App { timeline: Timeline.new(lists[0].requests, :greedy), lists }
 }
 
 pub fn App.list(self) -> read RequestList { @lists[@selected] }
 
-pub fn App.is_off(self) -> Bool { @run.bench.card.phase is :off }
+pub fn App.is_off(self) -> Bool { @timeline.bench.card.phase is :off }
 
 pub fn App.pace(self) -> Duration { paces[@speed] }
 
 pub fn App.apply(edit self, command: Command) {
   // The help shows nothing of the run, so no key changes the run behind it.
-  claim if @screen is :help { identical(@run, old @run) and @selected == old @selected }
+  claim if @screen is :help {
+    identical(@timeline, old @timeline) and @selected == old @selected
+  }
 
   // A change of speed is the only key that doesn't pause.
   if command is not (:faster | :slower | :play_or_pause) { @is_playing = false }
@@ -59,21 +61,21 @@ pub fn App.apply(edit self, command: Command) {
 
   match command {
     // The only way forward from a cut is to power up, so no forward key is ever dead there.
-    :step | :jump(_) if @is_off() => @run.switch_power()
-    :step => _ = @run.step()
-    :jump(goal) => @run.jump(goal)
-    :back => @run.step_back()
-    :switch_power => @run.switch_power()
+    :step | :jump(_) if @is_off() => @timeline.switch_power()
+    :step => _ = @timeline.step()
+    :jump(goal) => @timeline.jump(goal)
+    :back => @timeline.step_back()
+    :switch_power => @timeline.switch_power()
     :restart => @start_list(@selected)
     :next_list => @start_list((@selected + 1) % @lists.size)
     :play_or_pause => {
-      if @is_off() { @run.switch_power() }
+      if @is_off() { @timeline.switch_power() }
       @is_playing = not @is_playing
     }
     :faster => @speed = min(@speed + 1, paces.size - 1)
     :slower => @speed = max(@speed - 1, 0)
     :use_policy(chosen) => {
-      if chosen != @run.bench.card.policy { @run = @run.with_policy(chosen) }
+      if chosen != @timeline.bench.card.policy { @timeline = @timeline.with_policy(chosen) }
 
       // The comparison stays, since it marks the policy that's in use.
       if @screen is :help { @screen = :card }
@@ -93,10 +95,10 @@ pub fn App.pause(edit self) { @is_playing = false }
 pub spec fn App.paused(self) -> App { App { ..self, is_playing: false } }
 
 // One beat of play, which ends with the list.
-pub fn App.tick(edit self) { @is_playing = @run.step() }
+pub fn App.tick(edit self) { @is_playing = @timeline.step() }
 
 fn App.start_list(edit self, index: Size) {
   @selected = index
-  @run = Timeline.new(@list().requests, @run.bench.card.policy)
+  @timeline = Timeline.new(@list().requests, @timeline.bench.card.policy)
   @screen = if @screen is :comparison(_) { :comparison(Comparison.of(@list())) } else { :card }
 }

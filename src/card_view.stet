@@ -22,17 +22,17 @@ pub fn show(state: App) {
   ui.row(() => {
     ui.column(width: :fixed(left_width), () => {
       heading(state)
-      chip_view.show(state.run)
+      chip_view.show(state.timeline)
       story(state)
-      counters(state.run.bench, state.list())
+      counters(state.timeline.bench, state.list())
     })
 
-    page_map(state.run)
+    page_map(state.timeline)
   })
 }
 
 fn heading(state: App) {
-  (power, color) = match state.run.bench.card.phase {
+  (power, color) = match state.timeline.bench.card.phase {
     :off => (" POWER OFF ", tui.Color.red)
     :scanning(_) => (" RECOVERING ", tui.Color.yellow)
     else => (" POWER ON ", tui.Color.green)
@@ -43,13 +43,13 @@ fn heading(state: App) {
       ui.label(unicode.truncate_start(state.list().name, columns), style: Style { bold: true })
     })
 
-    ui.label("policy: {state.run.bench.card.policy.title}")
+    ui.label("policy: {state.timeline.bench.card.policy.title}")
     ui.label(power, style: Style { color, reverse: true, bold: true })
   })
 }
 
 fn story(state: App) {
-  caption = narration.describe(state.run.latest, state.run.bench)
+  caption = narration.describe(state.timeline.latest, state.timeline.bench)
   border = Style { color: if state.is_off() { :red } else { :cyan } }
   ui.panel(
     caption.title,
@@ -60,13 +60,15 @@ fn story(state: App) {
   )
 }
 
-fn counters(run: Bench, list: RequestList) {
-  totals = Score.of(run)
-  writes = Progress { done: run.writes_done(), total: list.write_count() }
-  deletes = Progress { done: run.deletes_done, total: list.delete_count }
-  counter("Next", upcoming(run))
-  counter("Done", [Run { text: progress(writes, deletes, run.counters.cuts) }])
-  counter("Extra", [Run { text: extras(run.counters, totals.amplification(), list.has_deletes()) }])
+fn counters(bench: Bench, list: RequestList) {
+  totals = Score.of(bench)
+  writes = Progress { done: bench.writes_done(), total: list.write_count() }
+  deletes = Progress { done: bench.deletes_done, total: list.delete_count }
+  counter("Next", upcoming(bench))
+  counter("Done", [Run { text: progress(writes, deletes, bench.counters.cuts) }])
+  counter("Extra", [
+    Run { text: extras(bench.counters, totals.amplification(), list.has_deletes()) },
+  ])
   counter("Wear", [Run { text: wear(totals.erases(), totals.worst_wear(), totals.wear_gap()) }])
 }
 
@@ -129,9 +131,9 @@ fn counter(name: Str, runs: [Run]) {
   ui.styled_text([Run { text: " {name.pad_end(6)}", style: muted }] + runs, wraps: false)
 }
 
-fn upcoming(run: Bench) -> List<Run> {
+fn upcoming(bench: Bench) -> List<Run> {
   var runs = List<Run>()
-  for index, request in run.requests.value[run.requests_done..].first_items(requests_shown) {
+  for index, request in bench.requests.value[bench.requests_done..].first_items(requests_shown) {
     runs.push(Run { text: spelling(request), style: Style { reverse: index == 0 } })
 
     runs.push(Run { text: " " })
@@ -141,23 +143,23 @@ fn upcoming(run: Bench) -> List<Run> {
   runs
 }
 
-fn page_map(run: Timeline) {
-  is_off = run.bench.card.phase is :off
+fn page_map(timeline: Timeline) {
+  is_off = timeline.bench.card.phase is :off
   title = if is_off { "Page map: lost" } else { "Page map (RAM)" }
   border = Style { color: if is_off { :red } else { :usual } }
   ui.panel(title, width: :fixed(22), height: :fixed(page_count + 3), border_style: border, () => {
     ui.label("    at  reads acked", style: muted)
-    for page in 0..page_count { ui.styled_text(map_row(run, page), wraps: false) }
+    for page in 0..page_count { ui.styled_text(map_row(timeline, page), wraps: false) }
   })
 }
 
 // Where the map points, what a read returns, and what the host was promised.
-fn map_row(run: Timeline, page: Page) -> List<Run> {
-  device = run.bench.card
+fn map_row(timeline: Timeline, page: Page) -> List<Run> {
+  device = timeline.bench.card
   entry = if device.ram.map[page] is some(at) { "→ {place(at)}" } else { "  -  " }
   reads = if device.has_map() { value_text(device.read(page)) } else { "?" }
-  promised = value_text(run.bench.acknowledged[page])
-  style = if was_just_changed(run, page) {
+  promised = value_text(timeline.bench.acknowledged[page])
+  style = if was_just_changed(timeline, page) {
     Style { color: :yellow, bold: true }
   } else {
     Style { dim: device.ram.map[page] is none }
@@ -166,15 +168,15 @@ fn map_row(run: Timeline, page: Page) -> List<Run> {
   [
     Run { text: "{letter(page)} {entry}{reads.pad_start(6)}", style },
     Run { text: "{promised.pad_start(5)} " },
-    verdict(run.bench, page),
+    verdict(timeline.bench, page),
   ]
 }
 
-fn verdict(run: Bench, page: Page) -> Run {
-  if not run.card.has_map() { return Run { text: "" } }
-  match run.check(page) {
+fn verdict(bench: Bench, page: Page) -> Run {
+  if not bench.card.has_map() { return Run { text: "" } }
+  match bench.check(page) {
     :as_acknowledged => Run {
-      text: if run.has_promise[page] { "✓" } else { "" },
+      text: if bench.has_promise[page] { "✓" } else { "" },
       style: Style { color: :green },
     }
     :ahead => Run { text: "+", style: Style { color: :yellow, bold: true } }
@@ -183,13 +185,13 @@ fn verdict(run: Bench, page: Page) -> Run {
 }
 
 // Whether the last step changed a page's entry.
-fn was_just_changed(run: Timeline, page: Page) -> Bool {
-  :stepped(event) = run.latest else return false
+fn was_just_changed(timeline: Timeline, page: Page) -> Bool {
+  :stepped(event) = timeline.latest else return false
   match event {
     :acknowledged(_, record, _) | :finished_move(_, _, record) => record.page == page
     :scanned(_, :first_copy(record) | :replaces(_, record, _), _) => record.page == page
     :finished_erase(_, released) | :chose_spare(_, _, released) => any at in 0..cell_count {
-      released[at] and run.bench.card.chip.record_at(at)?.page == page
+      released[at] and timeline.bench.card.chip.record_at(at)?.page == page
     }
     else => false
   }

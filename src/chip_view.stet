@@ -22,21 +22,21 @@ pub table Look | mark: Str | style: Style {
   busy         | "░"       | Style { color: :numbered(16), background: :numbered(220) }
 }
 
-pub fn show(run: Timeline) {
+pub fn show(timeline: Timeline) {
   ui.panel("Flash chip", () => {
     ui.label("   page 0     page 1     page 2     page 3    erases", style: muted)
-    for block in 0..block_count { ui.styled_text(block_row(run, block), wraps: false) }
-    ui.styled_text(legend(run.bench.card), wraps: false)
+    for block in 0..block_count { ui.styled_text(block_row(timeline, block), wraps: false) }
+    ui.styled_text(legend(timeline.bench.card), wraps: false)
   })
 }
 
-fn block_row(run: Timeline, block: Block) -> List<Run> {
-  device = run.bench.card
+fn block_row(timeline: Timeline, block: Block) -> List<Run> {
+  device = timeline.bench.card
   var runs: List<Run> = [Run { text: "{block}" }]
   for offset in 0..block_size {
     at = address_of(block, offset)
     look = look_of(device, at)
-    is_pointed_at = is_subject(run.latest, at)
+    is_pointed_at = is_subject(timeline.latest, at)
     runs.push(Run {
       text: if is_pointed_at { "▶" } else { " " },
       style: Style { color: :yellow, bold: true },

@@ -16,14 +16,14 @@ fn caption(title: Str, sentences: [Text]) -> Caption {
   Caption { title, body: sentences.join(" ") }
 }
 
-// `run` is as the happening left it.
-pub fn describe(happening: Happening, run: Bench) -> Caption {
+// `bench` is as the happening left it.
+pub fn describe(happening: Happening, bench: Bench) -> Caption {
   match happening {
     :start => caption("A new card", [
       "A flash page can't be overwritten until its whole block is erased, so every write goes to a",
       "fresh page. Press Space to take a step, and x to cut the power whenever you like.",
     ])
-    :stepped(event) => describe_marker_step(event, run.card.chip) else describe_step(event, run)
+    :stepped(event) => describe_marker_step(event, bench.card.chip) else describe_step(event, bench)
     :power_cut(phase) => caption("Power cut", [
       "The map was in RAM, and it's gone.",
       damage(phase),
@@ -36,8 +36,8 @@ pub fn describe(happening: Happening, run: Bench) -> Caption {
   }
 }
 
-fn describe_step(event: Event, run: Bench) -> Caption {
-  device = run.card
+fn describe_step(event: Event, bench: Bench) -> Caption {
+  device = bench.card
   match event {
     :began_write(at, record) => caption("Write, step 1 of 3", [
       "The host sends {letter(record.page)}={value_text(record.value)}. The card starts to write it",
@@ -54,7 +54,7 @@ fn describe_step(event: Event, run: Bench) -> Caption {
           "The marker at {place(before)} is now stale, since this write outranks every older value."
         some(before) => "The old copy at {place(before)} is now stale. It takes up room until its block is erased."
         // A deleted page can lose its entry, so this may not be its first write.
-        none if run.deletes_done > 0 =>
+        none if bench.deletes_done > 0 =>
           "{letter(record.page)} had no entry in the map, so nothing goes stale."
         none => "It's the first copy of {letter(record.page)}, so nothing goes stale."
       },

@@ -6,12 +6,12 @@ import ./test_lists { built_in_list, list_of }
 import ./timeline { Timeline }
 
 fn tour_after(steps: Int) -> Timeline {
-  var run = Timeline.new(built_in_list("Tour").requests, :greedy)
-  for _ in 0..steps { _ = run.step() }
-  run
+  var timeline = Timeline.new(built_in_list("Tour").requests, :greedy)
+  for _ in 0..steps { _ = timeline.step() }
+  timeline
 }
 
-fn run_of(list: Str, policy: Policy = :greedy) -> Timeline {
+fn timeline_of(list: Str, policy: Policy = :greedy) -> Timeline {
   Timeline.new(list_of(list).requests, policy)
 }
 
@@ -24,7 +24,7 @@ fn Timeline.cut_and_restore(edit self) {
   @switch_power()
 }
 
-fn said(run: Timeline) -> Text { describe(run.latest, run.bench).body }
+fn said(timeline: Timeline) -> Text { describe(timeline.latest, timeline.bench).body }
 
 // The tour's first 28 writes take three steps each.
 const first_cleaning = 28 * 3 + 1
@@ -80,19 +80,19 @@ test "a cut says what it caught" {
     (first_cleaning + 1, "The copy of A#3 is torn, but its original is safe in block 0"),
     (first_cleaning + 5, "half erased"),
   )
-  var run = tour_after(steps)
-  run.switch_power()
-  expect said(run).contains(words)
+  var timeline = tour_after(steps)
+  timeline.switch_power()
+  expect said(timeline).contains(words)
 }
 
 test "the scan tells an old version from a leftover copy" {
-  var run = tour_after(first_cleaning + 2)
-  run.switch_power()
-  run.switch_power()
-  for _ in 0..3 { _ = run.step() }
-  expect said(run) == "A#3 is newer than the copy at 0.0, so the map points here instead."
-  for _ in 3..29 { _ = run.step() }
-  expect said(run).starts_with("A#3 is at 0.2 too. This one was moved more, so it's stale.")
+  var timeline = tour_after(first_cleaning + 2)
+  timeline.switch_power()
+  timeline.switch_power()
+  for _ in 0..3 { _ = timeline.step() }
+  expect said(timeline) == "A#3 is newer than the copy at 0.0, so the map points here instead."
+  for _ in 3..29 { _ = timeline.step() }
+  expect said(timeline).starts_with("A#3 is at 0.2 too. This one was moved more, so it's stale.")
 }
 
 test "a scan says what each page holds, and whether its spare needs an erase" {
@@ -103,57 +103,57 @@ test "a scan says what each page holds, and whether its spare needs an erase" {
     (3, 10, "Block 7 holds nothing current, so it's the spare. It's already blank."),
     (first_cleaning + 1, 30, "so it's the spare. It has to be erased first."),
   )
-  var run = tour_after(cut_at)
-  run.cut_and_restore()
-  run.take_steps(steps)
-  expect said(run).contains(words)
+  var timeline = tour_after(cut_at)
+  timeline.cut_and_restore()
+  timeline.take_steps(steps)
+  expect said(timeline).contains(words)
 }
 
 test "an erased page says which pages are skipped, and why" {
   (written, pages) = each((0, "0.1 to 0.3"), (1, "0.2 and 0.3"), (2, "0.3"))
-  var run = tour_after(3 * written)
-  run.cut_and_restore()
-  expect said(run).starts_with("The card wakes") and not said(run).contains("every page")
-  run.take_steps(written + 1)
-  expect said(run)
+  var timeline = tour_after(3 * written)
+  timeline.cut_and_restore()
+  expect said(timeline).starts_with("The card wakes") and not said(timeline).contains("every page")
+  timeline.take_steps(written + 1)
+  expect said(timeline)
     == "This page is erased, so it has no label. A block is written in order, so its data ends here, and the scan skips {pages}."
 }
 
 test "the scan doesn't take a finished cleaning's copy for a leftover" {
-  var run = Timeline.new(built_in_list("Hot and cold").requests, :even_wear)
-  run.take_steps(382)
-  expect run.latest is :stepped(:finished_move(19, 15, _))
+  var timeline = Timeline.new(built_in_list("Hot and cold").requests, :even_wear)
+  timeline.take_steps(382)
+  expect timeline.latest is :stepped(:finished_move(19, 15, _))
 
   // The cut leaves four copies in block 3, and recovery takes another spare. The cleaning is then
   // done again into block 5, and this time it finishes.
-  run.cut_and_restore()
-  run.take_steps(46)
-  expect run.latest is :stepped(:finished_erase(4, _))
-    and run.bench.card.current_at(20)?.version == 17
+  timeline.cut_and_restore()
+  timeline.take_steps(46)
+  expect timeline.latest is :stepped(:finished_erase(4, _))
+    and timeline.bench.card.current_at(20)?.version == 17
 
-  run.cut_and_restore()
-  run.take_steps(18)
-  expect said(run)
+  timeline.cut_and_restore()
+  timeline.take_steps(18)
+  expect said(timeline)
     == "Q#17 is at 3.0 too, and has been moved just as often. Either would do, so the map keeps the first."
 }
 
 test "whatever was cut before, the scan gives the reason that the two labels show" {
   var rng = random.new(1), reasons = Set<Text>()
   for each_policy in Policy.all {
-    var run = Timeline.new(built_in_list("Hot and cold").requests, each_policy)
+    var timeline = Timeline.new(built_in_list("Hot and cold").requests, each_policy)
     loop {
-      before = run.bench.card
+      before = timeline.bench.card
       if before.phase is :cleaning(_) | :moving(_, _) | :erasing and rng.below(12) == 0 {
-        run.cut_and_restore()
+        timeline.cut_and_restore()
         continue
       }
 
-      if not run.step() { break }
-      :stepped(:scanned(at, _, _)) = run.latest else continue
+      if not timeline.step() { break }
+      :stepped(:scanned(at, _, _)) = timeline.latest else continue
       found = before.chip.record_at(at) else continue
       best_at = before.ram.map[found.page] else continue
       words = true_words(found, before.chip.record_at(best_at) else panic("it's mapped"))
-      expect said(run).contains(words) and said(run).contains("at {place(best_at)}")
+      expect said(timeline).contains(words) and said(timeline).contains("at {place(best_at)}")
       reasons.add(words)
     }
   }
@@ -171,13 +171,13 @@ test "a torn page says what's skipped, or why nothing is" {
     (2, 1, " But the card went on writing in this block after that cut, so the scan reads on."),
     (3, 1, ""),
   )
-  var run = tour_after(3 * before + 1)
-  run.cut_and_restore()
-  run.jump(:next_request)
-  run.take_steps(3 * after)
-  run.cut_and_restore()
-  run.take_steps(before + 1)
-  expect said(run)
+  var timeline = tour_after(3 * before + 1)
+  timeline.cut_and_restore()
+  timeline.jump(:next_request)
+  timeline.take_steps(3 * after)
+  timeline.cut_and_restore()
+  timeline.take_steps(before + 1)
+  expect said(timeline)
     == "This page was torn by a cut. Its label fails its checksum, so it's skipped.{remark}"
 }
 
@@ -192,9 +192,9 @@ test "each step of a delete says what it does, and why" {
     (8, "since the map points to its marker at 0.1. So the delete is acknowledged at once"),
     (11, "The marker at 0.1 is now stale, since this write outranks every older value."),
   )
-  var run = run_of("A=- A=1 A=- A=- A=2")
-  run.take_steps(steps)
-  expect said(run).contains(words)
+  var timeline = timeline_of("A=- A=1 A=- A=- A=2")
+  timeline.take_steps(steps)
+  expect said(timeline).contains(words)
 }
 
 test "a cut says what became of a marker" {
@@ -202,21 +202,21 @@ test "a cut says what became of a marker" {
     (4, "The marker at 0.1 is torn, so the old value stands."),
     (5, "The marker A#2 reached the chip, but the host wasn't told"),
   )
-  var run = run_of("A=1 A=-")
-  run.take_steps(steps)
-  run.switch_power()
-  expect said(run).contains(words)
+  var timeline = timeline_of("A=1 A=-")
+  timeline.take_steps(steps)
+  timeline.switch_power()
+  expect said(timeline).contains(words)
 }
 
 test "the scan says when it reads a marker" {
-  var run = run_of("A=1 A=-")
-  run.jump(:end)
-  run.cut_and_restore()
-  run.take_steps(1)
-  expect not said(run).contains("marker")
-  run.take_steps(1)
-  expect said(run).starts_with("A#2 is newer than the copy at 0.0")
-    and said(run).contains("It's a marker")
+  var timeline = timeline_of("A=1 A=-")
+  timeline.jump(:end)
+  timeline.cut_and_restore()
+  timeline.take_steps(1)
+  expect not said(timeline).contains("marker")
+  timeline.take_steps(1)
+  expect said(timeline).starts_with("A#2 is newer than the copy at 0.0")
+    and said(timeline).contains("It's a marker")
 }
 
 test "a marker's move names the value that needs it, and one in another block if there is one" {
@@ -233,15 +233,15 @@ test "a marker's move names the value that needs it, and one in another block if
       "A#8 at 1.3 is still current, because the old value A#1 is still readable at 0.0.",
     ),
   )
-  var run = run_of(
+  var timeline = timeline_of(
     "{start} G=1 H=1 T=1 T=1 I=1 J=1 T=1 T=1 K=1 L=1 T=1 T=1 M=1 N=1 T=1 T=1 O=1 P=1 T=1 T=1 T=1",
     policy,
   )
-  run.jump(:next_cleaning)
-  run.take_steps(1)
-  expect said(run).contains(words) and said(run).ends_with("copy it to 7.0.")
-  run.take_steps(1)
-  expect said(run).starts_with("The copy of the marker")
+  timeline.jump(:next_cleaning)
+  timeline.take_steps(1)
+  expect said(timeline).contains(words) and said(timeline).ends_with("copy it to 7.0.")
+  timeline.take_steps(1)
+  expect said(timeline).starts_with("The copy of the marker")
 }
 
 test "the end of an erase or a scan says which markers go stale, and why" {
@@ -255,17 +255,17 @@ test "the end of an erase or a scan says which markers go stale, and why" {
       "The markers for A, B go stale and leave the map, since no older value of theirs is left.",
     ),
   )
-  var run = run_of(start + " T=1".repeat(21), :round_robin)
-  run.jump(:next_cleaning)
-  run.take_steps(1)
+  var timeline = timeline_of(start + " T=1".repeat(21), :round_robin)
+  timeline.jump(:next_cleaning)
+  timeline.take_steps(1)
   if each(false, true) {
-    run.take_steps(1)
+    timeline.take_steps(1)
   } else {
-    run.cut_and_restore()
-    run.jump(:next_request)
+    timeline.cut_and_restore()
+    timeline.jump(:next_request)
   }
 
-  expect said(run).contains(words)
+  expect said(timeline).contains(words)
 }
 
 test "among deletes and cuts, every caption fits the four lines of its panel" {
@@ -276,15 +276,15 @@ test "among deletes and cuts, every caption fits the four lines of its panel" {
     requests.push(Request { page: rng.below(20), value: if is_delete { none } else { 99 } })
   }
 
-  var run = Timeline.new(Frozen.of(requests), each(Policy.all))
-  while run.bench.pending() is not none {
-    if run.bench.card.phase is :off or rng.below(40) == 0 {
-      run.switch_power()
+  var timeline = Timeline.new(Frozen.of(requests), each(Policy.all))
+  while timeline.bench.pending() is not none {
+    if timeline.bench.card.phase is :off or rng.below(40) == 0 {
+      timeline.switch_power()
     } else {
-      run.take_steps(1)
+      timeline.take_steps(1)
     }
 
-    captions.add(with_long_versions(said(run)))
+    captions.add(with_long_versions(said(timeline)))
   }
 
   for text in captions { expect tui.wrap([tui.Run { text }], 54).size <= 4 }
@@ -294,9 +294,10 @@ test "among deletes and cuts, every caption fits the four lines of its panel" {
 }
 
 test "too many stale markers to name are counted" {
-  var run = run_of(["A", "B", "C", "D", "E", "F", "G"].map(name => "{name}=1 {name}=-").join(" "))
-  run.jump(:end)
-  flash = run.bench.card.chip
+  var timeline =
+    timeline_of(["A", "B", "C", "D", "E", "F", "G"].map(name => "{name}=1 {name}=-").join(" "))
+  timeline.jump(:end)
+  flash = timeline.bench.card.chip
   var released = [false; cell_count]
   for index in 0..6 { released[2 * index + 1] = true }
   expect describe_release(released, flash).starts_with("The markers for A, B, C, D, E, F go stale")

@@ -12,23 +12,23 @@ pub data Score {
   erase_counts: [Size; block_count],
 }
 
-pub fn Score.of(run: Bench) -> Score {
-  claim result.policy == run.card.policy
-    and result.writes_done == run.requests_done - run.deletes_done
+pub fn Score.of(bench: Bench) -> Score {
+  claim result.policy == bench.card.policy
+    and result.writes_done == bench.requests_done - bench.deletes_done
 
   // Every write that the chip began is counted once, apart from a host's value that's under way.
-  claim result.writes_done + result.extra_writes + Int(run.card.is_writing_value())
-    == run.card.chip.history.count(incident => incident is :began(:writing(_, _)))
+  claim result.writes_done + result.extra_writes + Int(bench.card.is_writing_value())
+    == bench.card.chip.history.count(incident => incident is :began(:writing(_, _)))
   claim every block in 0..block_count {
     result.erase_counts[block]
-      == run.card.chip.history.count(incident => incident == :began(:erasing(block)))
+      == bench.card.chip.history.count(incident => incident == :began(:erasing(block)))
   }
 
   Score {
-    policy: run.card.policy,
-    writes_done: run.writes_done(),
-    extra_writes: run.counters.extra_writes(),
-    erase_counts: run.card.chip.erase_counts,
+    policy: bench.card.policy,
+    writes_done: bench.writes_done(),
+    extra_writes: bench.counters.extra_writes(),
+    erase_counts: bench.card.chip.erase_counts,
   }
 }
 
@@ -64,21 +64,21 @@ pub fn compare(requests: Frozen<List<Request>>) -> List<Score> {
   claim terminates
   claim result.size == Policy.all.size
   claim every index, each_policy in Policy.all {
-    result[index] == Score.of(whole_run(requests, each_policy))
+    result[index] == Score.of(finished_bench(requests, each_policy))
   }
 
-  Policy.all.map(policy => Score.of(whole_run(requests, policy)))
+  Policy.all.map(policy => Score.of(finished_bench(requests, policy)))
 }
 
 // Runs the whole list on a new card, with no cuts.
-fn whole_run(requests: Frozen<List<Request>>, policy: Policy) -> Bench {
+fn finished_bench(requests: Frozen<List<Request>>, policy: Policy) -> Bench {
   claim result.requests.value == requests.value and result.requests_done == requests.value.size
   claim result.card.policy == policy and result.card.in_flight() is none
   claim result.card.chip.cuts() == 0 and result.counters.cut_off_writes == 0
 
-  var run = Bench.new(requests, policy)
-  run.finish()
-  run
+  var bench = Bench.new(requests, policy)
+  bench.finish()
+  bench
 }
 
 pub type Ratio = Decimal(2)
