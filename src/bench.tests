@@ -138,10 +138,10 @@ fn Watcher.expect_reads(self) {
 }
 
 fn Watcher.expect_map(self) {
-  flash = @bench.card.chip
+  chip = @bench.card.chip
   for page, entry in @bench.card.ram.map {
-    mapped = if entry is some(at) { flash.record_at(at)?.version } else { none }
-    expect mapped == current_version(flash.cells, page) and (entry is none) == (mapped is none)
+    mapped = if entry is some(at) { chip.record_at(at)?.version } else { none }
+    expect mapped == current_version(chip.cells, page) and (entry is none) == (mapped is none)
   }
 }
 

@@ -90,12 +90,12 @@ pub spec fn Card.stored(self, page: Page) -> Value? { newest(@chip.cells, page)?
 
 // A marker is current exactly while it's needed. In an erase, that's settled at the end, and a new
 // write or marker takes over at its acknowledgment.
-pub proof fn marker_is_kept_while_needed(device: Card, at: Address, marker: Record) {
-  require device.has_map() and device.phase is not (:erasing | :written(_, _))
-  require device.chip.cells[at] == :written(marker) and marker.value is none
-  claim is_needed(device.chip.cells, marker)
-    == (device.ram.map[marker.page] is some(entry)
-      and device.chip.cells[entry] is :written(mapped)
+pub proof fn marker_is_kept_while_needed(card: Card, at: Address, marker: Record) {
+  require card.has_map() and card.phase is not (:erasing | :written(_, _))
+  require card.chip.cells[at] == :written(marker) and marker.value is none
+  claim is_needed(card.chip.cells, marker)
+    == (card.ram.map[marker.page] is some(entry)
+      and card.chip.cells[entry] is :written(mapped)
       and mapped.version == marker.version)
 }
 
@@ -429,27 +429,25 @@ fn Card.finish_erase(edit self) -> Event {
 }
 
 // Empties the map's entry for each marker that has no older value left to hide.
-fn release_markers(edit ram: Ram, flash: Chip) -> Released {
+fn release_markers(edit ram: Ram, chip: Chip) -> Released {
   claim ram.last_version == old ram.last_version and ram.spare == old ram.spare
-  claim every page in 0..page_count {
-    ram.map[page] == kept_entry(flash.cells, (old ram).map[page])
-  }
+  claim every page in 0..page_count { ram.map[page] == kept_entry(chip.cells, (old ram).map[page]) }
 
   var released = [false; cell_count]
   for page in 0..page_count {
     invariant every other in 0..page_count {
       ram.map[other]
         == if other < page {
-          kept_entry(flash.cells, (old ram).map[other])
+          kept_entry(chip.cells, (old ram).map[other])
         } else {
           (old ram).map[other]
         }
     }
 
     at = ram.map[page] else continue
-    if flash.record_at(at) is some(record)
+    if chip.record_at(at) is some(record)
         and record.is_marker()
-        and not flash.has_older_value(record) {
+        and not chip.has_older_value(record) {
       ram.map[page] = none
       released[at] = true
     }

@@ -11,12 +11,12 @@ pub spec fn Card.steps_left(self) -> Int {
 
 // The limit in numbers. Under even wear it has no fixed size, since cuts can wear one block at
 // will.
-pub proof fn steps_are_limited(device: Card) {
-  claim 0 < device.steps_left()
-  claim device.steps_left() <= match device.policy {
+pub proof fn steps_are_limited(card: Card) {
+  claim 0 < card.steps_left()
+  claim card.steps_left() <= match card.policy {
     :greedy | :cost_benefit => 49
     :round_robin => 126
-    :even_wear => 126 + 11 * total_lag(device.chip.erase_counts)
+    :even_wear => 126 + 11 * total_lag(card.chip.erase_counts)
   }
 }
 
@@ -37,24 +37,24 @@ spec fn steps_in_phase(phase: Phase) -> Int {
 
 // How many more cleanings may start. The first that frees a cell is the last. Round robin can clean
 // full blocks until its turn reaches one with room, and even wear until no block lags.
-spec fn cleanings_left(rule: Policy, flash: Chip, ram: Ram, phase: Phase) -> Int {
-  erases = flash.erase_counts
+spec fn cleanings_left(policy: Policy, chip: Chip, ram: Ram, phase: Phase) -> Int {
+  erases = chip.erase_counts
   match phase {
     :writing(_, _) | :written(_, _) => 0
-    :ready | :erasing if has_fresh_cell(flash.cells, ram.spare) => 0
-    :ready | :erasing => match rule {
+    :ready | :erasing if has_fresh_cell(chip.cells, ram.spare) => 0
+    :ready | :erasing => match policy {
       :greedy | :cost_benefit => 1
       :round_robin => turns_until_room(ram, ram.spare)
       :even_wear => 1 + total_lag(erases)
     }
     :cleaning(job) | :moving(job, _) if frees_a_cell(ram, job) => 0
-    :cleaning(job) | :moving(job, _) => match rule {
+    :cleaning(job) | :moving(job, _) => match policy {
       :greedy | :cost_benefit => 1
       :round_robin => turns_until_room(ram, job.victim)
       :even_wear => 1 + lag_after_erase(erases, job.victim)
     }
     // Recovery may erase the most worn block, which leaves all the others one more behind.
-    :off | :scanning(_) | :spare_is_dirty => match rule {
+    :off | :scanning(_) | :spare_is_dirty => match policy {
       :greedy | :cost_benefit => 1
       :round_robin => block_count
       :even_wear => block_count + total_lag(erases)
@@ -116,19 +116,19 @@ spec fn most_of(erases: [Size; block_count]) -> Int {
 
 // The chosen block frees a cell, or else its cleaning brings one that does nearer.
 proof fn choice_is_progress(
-  rule: Policy,
-  flash: Chip,
+  policy: Policy,
+  chip: Chip,
   ram: Ram,
   blocks: [Summary; block_count],
   victim: Block,
 ) {
-  require entries_are_labeled(flash.cells, ram) and not has_fresh_cell(flash.cells, ram.spare)
-  require every block in 0..block_count { is_true_summary(flash, ram, block, blocks[block]) }
-  require rule.is_worthwhile(blocks, ram.spare, victim)
-  claim cleanings_left(rule, flash, ram, :cleaning(Cleaning { victim }))
-    < cleanings_left(rule, flash, ram, :ready)
+  require entries_are_labeled(chip.cells, ram) and not has_fresh_cell(chip.cells, ram.spare)
+  require every block in 0..block_count { is_true_summary(chip, ram, block, blocks[block]) }
+  require policy.is_worthwhile(blocks, ram.spare, victim)
+  claim cleanings_left(policy, chip, ram, :cleaning(Cleaning { victim }))
+    < cleanings_left(policy, chip, ram, :ready)
 
-  some_cell_is_not_current(flash.cells, ram)
+  some_cell_is_not_current(chip.cells, ram)
   prove every at in 0..cell_count {
     if not is_mapped(ram, at) { blocks[at / block_size].current_pages < block_size }
   }
@@ -136,14 +136,14 @@ proof fn choice_is_progress(
   // So a full block is chosen only by round robin, which moves one nearer to a block with room, or
   // by even wear, for a block that's behind.
   prove if not frees_a_cell(ram, Cleaning { victim }) {
-    (rule is :round_robin and turns_until_room(ram, victim) < turns_until_room(ram, ram.spare))
-      or (rule is :even_wear and flash.erase_counts[victim] < most_of(flash.erase_counts))
+    (policy is :round_robin and turns_until_room(ram, victim) < turns_until_room(ram, ram.spare))
+      or (policy is :even_wear and chip.erase_counts[victim] < most_of(chip.erase_counts))
   }
 }
 
 // Starting an erase adds nothing to the cleanings that are left, which had allowed for it.
 proof fn erase_is_progress(
-  rule: Policy,
+  policy: Policy,
   before: Chip,
   ram: Ram,
   phase: Phase,
@@ -160,8 +160,8 @@ proof fn erase_is_progress(
     after.erase_counts[other] == before.erase_counts[other] + Int(other == block)
   }
 
-  claim cleanings_left(rule, after, Ram { ..ram, spare: block }, :erasing)
-    <= cleanings_left(rule, before, ram, phase)
+  claim cleanings_left(policy, after, Ram { ..ram, spare: block }, :erasing)
+    <= cleanings_left(policy, before, ram, phase)
 
   // One erase raises the highest count only if it's of a most worn block.
   prove most_of(after.erase_counts)

@@ -96,20 +96,20 @@ spec fn is_known(phase: Phase, at: Int) -> Bool {
   }
 }
 
-spec fn fits_phase(flash: Chip, ram: Ram, phase: Phase) -> Bool {
-  cells = flash.cells
+spec fn fits_phase(chip: Chip, ram: Ram, phase: Phase) -> Bool {
+  cells = chip.cells
   match phase {
-    :ready => flash.work is :idle and is_blank_from(cells, ram.spare, 0)
+    :ready => chip.work is :idle and is_blank_from(cells, ram.spare, 0)
     :writing(at, record) =>
-      flash.work == :writing(at, record) and is_new_write(cells, ram, at, record)
+      chip.work == :writing(at, record) and is_new_write(cells, ram, at, record)
     :written(at, record) =>
-      flash.work is :idle and cells[at] == :written(record) and is_new_write(cells, ram, at, record)
-    :cleaning(job) => flash.work is :idle
+      chip.work is :idle and cells[at] == :written(record) and is_new_write(cells, ram, at, record)
+    :cleaning(job) => chip.work is :idle
       and is_under_way(cells, ram, job)
       and is_blank_from(cells, ram.spare, job.moved)
     :moving(job, record) => is_under_way(cells, ram, job)
       and job.done < block_size
-      and flash.work is :writing(to, sent)
+      and chip.work is :writing(to, sent)
       and to == ram.spare * block_size + job.moved
       and sent == record
       and is_blank_from(cells, ram.spare, job.moved + 1)
@@ -119,11 +119,10 @@ spec fn fits_phase(flash: Chip, ram: Ram, phase: Phase) -> Bool {
       and original.version == record.version
       and original.value == record.value
       and original.moves < record.moves
-    :erasing => flash.work == :erasing(ram.spare)
-    :off => flash.work is :idle and ram == Ram {} and has_outranked_block(cells)
-    :scanning(done) =>
-      flash.work is :idle and 0 <= done <= cell_count and has_outranked_block(cells)
-    :spare_is_dirty => flash.work is :idle
+    :erasing => chip.work == :erasing(ram.spare)
+    :off => chip.work is :idle and ram == Ram {} and has_outranked_block(cells)
+    :scanning(done) => chip.work is :idle and 0 <= done <= cell_count and has_outranked_block(cells)
+    :spare_is_dirty => chip.work is :idle
       and has_outranked_block(cells)
       and is_unmapped(ram, ram.spare * block_size, (ram.spare + 1) * block_size)
   }
@@ -205,11 +204,11 @@ spec fn is_mapped(ram: Ram, at: Int) -> Bool {
 }
 
 // The age goes by the last version, since the marker that had it may have been erased.
-spec fn is_true_summary(flash: Chip, ram: Ram, block: Block, summary: Summary) -> Bool {
+spec fn is_true_summary(chip: Chip, ram: Ram, block: Block, summary: Summary) -> Bool {
   start = block * block_size
   summary.current_pages == range_list(0, block_size).count(offset => is_mapped(ram, start + offset))
-    and summary.age == ram.last_version - highest_version(flash.cells[start..start + block_size])
-    and summary.erases == flash.erase_counts[block]
+    and summary.age == ram.last_version - highest_version(chip.cells[start..start + block_size])
+    and summary.erases == chip.erase_counts[block]
 }
 
 spec fn highest_version(cells: [Cell]) -> Int {

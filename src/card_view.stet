@@ -18,21 +18,21 @@ const left_width = 58
 // The columns that a line of counters has, after its name.
 const counter_width = 51
 
-pub fn show(state: App) {
+pub fn show(app: App) {
   ui.row(() => {
     ui.column(width: :fixed(left_width), () => {
-      heading(state)
-      chip_view.show(state.timeline)
-      story(state)
-      counters(state.timeline.bench, state.list())
+      heading(app)
+      chip_view.show(app.timeline)
+      story(app)
+      counters(app.timeline.bench, app.list())
     })
 
-    page_map(state.timeline)
+    page_map(app.timeline)
   })
 }
 
-fn heading(state: App) {
-  (power, color) = match state.timeline.bench.card.phase {
+fn heading(app: App) {
+  (power, color) = match app.timeline.bench.card.phase {
     :off => (" POWER OFF ", tui.Color.red)
     :scanning(_) => (" RECOVERING ", tui.Color.yellow)
     else => (" POWER ON ", tui.Color.green)
@@ -40,17 +40,17 @@ fn heading(state: App) {
 
   ui.row(gap: 1, padding: (1, 0), () => {
     ui.with_size(height: :fixed(1), (columns, _) => {
-      ui.label(unicode.truncate_start(state.list().name, columns), style: Style { bold: true })
+      ui.label(unicode.truncate_start(app.list().name, columns), style: Style { bold: true })
     })
 
-    ui.label("policy: {state.timeline.bench.card.policy.title}")
+    ui.label("policy: {app.timeline.bench.card.policy.title}")
     ui.label(power, style: Style { color, reverse: true, bold: true })
   })
 }
 
-fn story(state: App) {
-  caption = narration.describe(state.timeline.latest, state.timeline.bench)
-  border = Style { color: if state.is_off() { :red } else { :cyan } }
+fn story(app: App) {
+  caption = narration.describe(app.timeline.latest, app.timeline.bench)
+  border = Style { color: if app.is_off() { :red } else { :cyan } }
   ui.panel(
     caption.title,
     height: :fixed(6),
@@ -155,14 +155,14 @@ fn page_map(timeline: Timeline) {
 
 // Where the map points, what a read returns, and what the host was promised.
 fn map_row(timeline: Timeline, page: Page) -> List<Run> {
-  device = timeline.bench.card
-  entry = if device.ram.map[page] is some(at) { "→ {place(at)}" } else { "  -  " }
-  reads = if device.has_map() { value_text(device.read(page)) } else { "?" }
+  card = timeline.bench.card
+  entry = if card.ram.map[page] is some(at) { "→ {place(at)}" } else { "  -  " }
+  reads = if card.has_map() { value_text(card.read(page)) } else { "?" }
   promised = value_text(timeline.bench.acknowledged[page])
   style = if was_just_changed(timeline, page) {
     Style { color: :yellow, bold: true }
   } else {
-    Style { dim: device.ram.map[page] is none }
+    Style { dim: card.ram.map[page] is none }
   }
 
   [

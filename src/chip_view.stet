@@ -31,11 +31,11 @@ pub fn show(timeline: Timeline) {
 }
 
 fn block_row(timeline: Timeline, block: Block) -> List<Run> {
-  device = timeline.bench.card
+  card = timeline.bench.card
   var runs: List<Run> = [Run { text: "{block}" }]
   for offset in 0..block_size {
     at = address_of(block, offset)
-    look = look_of(device, at)
+    look = look_of(card, at)
     is_pointed_at = is_subject(timeline.latest, at)
     runs.push(Run {
       text: if is_pointed_at { "▶" } else { " " },
@@ -43,41 +43,41 @@ fn block_row(timeline: Timeline, block: Block) -> List<Run> {
     })
 
     runs.push(Run {
-      text: cell_text(device, at, look),
+      text: cell_text(card, at, look),
       style: Style { ..look.style, bold: is_pointed_at },
     })
   }
 
-  runs.push(Run { text: last_digits(device.chip.erase_counts[block], 4).pad_start(5) })
-  runs.push(Run { text: " {role(device, block)}", style: Style { color: :cyan } })
+  runs.push(Run { text: last_digits(card.chip.erase_counts[block], 4).pad_start(5) })
+  runs.push(Run { text: " {role(card, block)}", style: Style { color: :cyan } })
   runs
 }
 
-fn look_of(device: Card, at: Address) -> Look {
-  match device.chip.cells[at] {
+fn look_of(card: Card, at: Address) -> Look {
+  match card.chip.cells[at] {
     :erased => :erased
-    :torn => match device.chip.work {
+    :torn => match card.chip.work {
       :writing(target, _) if target == at => :busy
       :erasing(block) if block == block_of(at) => :busy
       else => :torn
     }
-    :written(_) => match device.phase {
+    :written(_) => match card.phase {
       :off => :unknown
       :scanning(done) if at >= done => :unknown
       :written(new, _) if new == at => :unknown
-      else => if device.current_at(at) is none { :stale } else { mapped_look(device) }
+      else => if card.current_at(at) is none { :stale } else { mapped_look(card) }
     }
   }
 }
 
-fn mapped_look(device: Card) -> Look {
-  if device.phase is :scanning(_) { :best_so_far } else { :current }
+fn mapped_look(card: Card) -> Look {
+  if card.phase is :scanning(_) { :best_so_far } else { :current }
 }
 
-fn cell_text(device: Card, at: Address, look: Look) -> Text {
-  if device.chip.record_at(at) is some(record) { return look.mark + record_text(record) }
+fn cell_text(card: Card, at: Address, look: Look) -> Text {
+  if card.chip.record_at(at) is some(record) { return look.mark + record_text(record) }
   match look {
-    :busy => if device.chip.work is :erasing(_) { "░ erasing░" } else { "░ writing░" }
+    :busy => if card.chip.work is :erasing(_) { "░ erasing░" } else { "░ writing░" }
     :torn => "▒▒ torn ▒▒"
     else => look.mark.repeat(cell_width)
   }
@@ -112,15 +112,15 @@ fn is_subject(latest: Happening, at: Address) -> Bool {
   }
 }
 
-fn role(device: Card, block: Block) -> Str {
-  if not device.has_map() { return "" }
-  if device.phase is :cleaning(job) | :moving(job, _) and job.victim == block { return "clean" }
-  if block == device.ram.spare { "spare" } else { "" }
+fn role(card: Card, block: Block) -> Str {
+  if not card.has_map() { return "" }
+  if card.phase is :cleaning(job) | :moving(job, _) and job.victim == block { return "clean" }
+  if block == card.ram.spare { "spare" } else { "" }
 }
 
-fn legend(device: Card) -> List<Run> {
+fn legend(card: Card) -> List<Run> {
   var runs = List<Run>()
-  for look in [mapped_look(device), Look.stale, Look.unknown, Look.erased] {
+  for look in [mapped_look(card), Look.stale, Look.unknown, Look.erased] {
     runs.push(Run { text: " " })
     runs.push(Run { text: look.mark, style: look.style })
     runs.push(Run { text: " {look.name.replace("_", " ")} ", style: muted })

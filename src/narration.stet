@@ -37,7 +37,7 @@ pub fn describe(happening: Happening, bench: Bench) -> Caption {
 }
 
 fn describe_step(event: Event, bench: Bench) -> Caption {
-  device = bench.card
+  card = bench.card
   match event {
     :began_write(at, record) => caption("Write, step 1 of 3", [
       "The host sends {letter(record.page)}={value_text(record.value)}. The card starts to write it",
@@ -50,7 +50,7 @@ fn describe_step(event: Event, bench: Bench) -> Caption {
     :acknowledged(at, record, stale) => caption("Write, step 3 of 3", [
       "The map points {letter(record.page)} to {place(at)}, and the write is acknowledged.",
       match stale {
-        some(before) if device.chip.record_at(before)?.is_marker() == true =>
+        some(before) if card.chip.record_at(before)?.is_marker() == true =>
           "The marker at {place(before)} is now stale, since this write outranks every older value."
         some(before) => "The old copy at {place(before)} is now stale. It takes up room until its block is erased."
         // A deleted page can lose its entry, so this may not be its first write.
@@ -61,7 +61,7 @@ fn describe_step(event: Event, bench: Bench) -> Caption {
     ])
     :already_empty(page) => caption("Delete, in one step", [
       "The host sends {letter(page)}=-. {letter(page)} already reads -, since the map",
-      if device.ram.map[page] is some(at) {
+      if card.ram.map[page] is some(at) {
         "points to its marker at {place(at)}."
       } else {
         "has no entry for it."
@@ -69,7 +69,7 @@ fn describe_step(event: Event, bench: Bench) -> Caption {
       "So the delete is acknowledged at once, and nothing is written or cleaned.",
     ])
     :chose_victim(block, survivors) => caption("Cleaning", [
-      "Only the spare has fresh pages left. {device.policy.title} takes {device.policy.rule}.",
+      "Only the spare has fresh pages left. {card.policy.title} takes {card.policy.rule}.",
       "That's block {block}, with {survivors.with_noun("survivor", "survivors")} to move first.",
     ])
     :began_move(from, to, record) => caption("Cleaning: moving a survivor", [
@@ -86,7 +86,7 @@ fn describe_step(event: Event, bench: Bench) -> Caption {
     ])
     :finished_erase(block, released) if released.has(true) => caption("Erasing", [
       "Block {block} is blank, and is kept as the spare.",
-      describe_release(released, device.chip),
+      describe_release(released, card.chip),
     ])
     :finished_erase(block, _) => caption("Erasing", [
       "Block {block} is blank. It's kept as the spare, so that the next cleaning has somewhere",
@@ -95,12 +95,12 @@ fn describe_step(event: Event, bench: Bench) -> Caption {
     :scanned(at, finding, skipped) => caption(
       "Recovery: reading {place(at)}",
       [describe_finding(finding)]
-        + marker_remark(at, device.chip)
+        + marker_remark(at, card.chip)
         + skip_remark(at, finding, skipped),
     )
     :chose_spare(block, is_blank, released) => caption("Recovery: the map is rebuilt", [
       if released.has(true) {
-        describe_release(released, device.chip)
+        describe_release(released, card.chip)
       } else {
         "The host can read again: compare its record with the card's answers on the right."
       },
@@ -111,7 +111,7 @@ fn describe_step(event: Event, bench: Bench) -> Caption {
 }
 
 // Returns none unless the step writes or moves a marker.
-fn describe_marker_step(event: Event, flash: Chip) -> Caption? {
+fn describe_marker_step(event: Event, chip: Chip) -> Caption? {
   match event {
     :began_write(at, record) if record.is_marker() => caption("Delete, step 1 of 3", [
       "The host sends {letter(record.page)}=-. A delete that's kept only in RAM is lost at a cut, and",
@@ -132,7 +132,7 @@ fn describe_marker_step(event: Event, flash: Chip) -> Caption? {
     )
     :began_move(from, to, record) if record.is_marker() => caption("Cleaning: moving a marker", [
       "The marker {label(record)} at {place(from)} is still current, because",
-      "{reason_to_keep(record, block_of(from), flash)}. Without the marker, a scan could",
+      "{reason_to_keep(record, block_of(from), chip)}. Without the marker, a scan could",
       "bring that back. The card starts to copy it to {place(to)}.",
     ])
     :finished_move(from, to, record) if record.is_marker() => caption("Cleaning: moving a marker", [
@@ -145,10 +145,10 @@ fn describe_marker_step(event: Event, flash: Chip) -> Caption? {
 
 // Names the newest of the values that a marker hides. One that will outlast this cleaning goes
 // first.
-fn reason_to_keep(marker: Record, victim: Block, flash: Chip) -> Text {
+fn reason_to_keep(marker: Record, victim: Block, chip: Chip) -> Text {
   var hidden = List<(Address, Record)>()
   for at in 0..cell_count {
-    if flash.record_at(at) is some(record)
+    if chip.record_at(at) is some(record)
         and record.page == marker.page
         and not record.is_marker() {
       hidden.push((at, record))
@@ -163,10 +163,10 @@ fn reason_to_keep(marker: Record, victim: Block, flash: Chip) -> Text {
 // More letters than this wouldn't fit beside the rest of a caption.
 const max_letters = 6
 
-fn describe_release(released: Released, flash: Chip) -> Text {
+fn describe_release(released: Released, chip: Chip) -> Text {
   var letters = List<Text>(), name = ""
   for at in 0..cell_count {
-    if released[at] and flash.record_at(at) is some(marker) {
+    if released[at] and chip.record_at(at) is some(marker) {
       letters.push("{letter(marker.page)}")
       name = "{label(marker)} at {place(at)}"
     }
@@ -185,8 +185,8 @@ fn describe_release(released: Released, flash: Chip) -> Text {
   "{markers} go stale and leave the map, since no older value of theirs is left."
 }
 
-fn marker_remark(at: Address, flash: Chip) -> List<Text> {
-  if flash.record_at(at)?.is_marker() != true { return [] }
+fn marker_remark(at: Address, chip: Chip) -> List<Text> {
+  if chip.record_at(at)?.is_marker() != true { return [] }
   ["It's a marker, whose label counts like any other."]
 }
 

@@ -297,10 +297,10 @@ test "too many stale markers to name are counted" {
   var timeline =
     timeline_of(["A", "B", "C", "D", "E", "F", "G"].map(name => "{name}=1 {name}=-").join(" "))
   timeline.jump(:end)
-  flash = timeline.bench.card.chip
+  chip = timeline.bench.card.chip
   var released = [false; cell_count]
   for index in 0..6 { released[2 * index + 1] = true }
-  expect describe_release(released, flash).starts_with("The markers for A, B, C, D, E, F go stale")
+  expect describe_release(released, chip).starts_with("The markers for A, B, C, D, E, F go stale")
   released[13] = true
-  expect describe_release(released, flash).starts_with("7 markers go stale")
+  expect describe_release(released, chip).starts_with("7 markers go stale")
 }
