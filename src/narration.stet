@@ -1,7 +1,8 @@
 // Says in plain words what the last step did, and why.
 import ./bench { Bench }
 import ./card { Event, Finding, Phase, Released }
-import ./chip { Address, Block, Chip, Record, block_of, block_size, cell_count }
+import ./chip { Address, Block, Chip, Page, Record, block_of, block_size, cell_count }
+import ./policy { Policy }
 import ./timeline { Happening }
 import ./request_list { letter, value_text }
 
@@ -23,7 +24,7 @@ pub fn describe(happening: Happening, bench: Bench) -> Caption {
       "A flash page can't be overwritten until its whole block is erased, so every write goes to a",
       "fresh page. Press Space to take a step, and x to cut the power whenever you like.",
     ])
-    :stepped(event) => describe_marker_step(event, bench.card.chip) else describe_step(event, bench)
+    :stepped(event) => describe_step(event, bench)
     :power_cut(phase) => caption("Power cut", [
       "The map was in RAM, and it's gone.",
       damage(phase),
@@ -39,108 +40,156 @@ pub fn describe(happening: Happening, bench: Bench) -> Caption {
 fn describe_step(event: Event, bench: Bench) -> Caption {
   card = bench.card
   match event {
-    :began_write(at, record) => caption("Write, step 1 of 3", [
-      "The host sends {letter(record.page)}={value_text(record.value)}. The card starts to write it",
-      "to the fresh page {place(at)}, with the label {label(record)}. A cut now would tear that page.",
-    ])
-    :finished_write(at, record) => caption("Write, step 2 of 3", [
-      "{label(record)} is safe on the chip at {place(at)}, but the map doesn't point to it yet,",
-      "and the host hasn't been told.",
-    ])
-    :acknowledged(at, record, stale) => caption("Write, step 3 of 3", [
-      "The map points {letter(record.page)} to {place(at)}, and the write is acknowledged.",
-      match stale {
-        some(before) if card.chip.record_at(before)?.is_marker() == true =>
-          "The marker at {place(before)} is now stale, since this write outranks every older value."
-        some(before) => "The old copy at {place(before)} is now stale. It takes up room until its block is erased."
-        // A deleted page can lose its entry, so this may not be its first write.
-        none if bench.deletes_done > 0 =>
-          "{letter(record.page)} had no entry in the map, so nothing goes stale."
-        none => "It's the first copy of {letter(record.page)}, so nothing goes stale."
-      },
-    ])
-    :already_empty(page) => caption("Delete, in one step", [
-      "The host sends {letter(page)}=-. {letter(page)} already reads -, since the map",
-      if card.ram.map[page] is some(at) {
-        "points to its marker at {place(at)}."
-      } else {
-        "has no entry for it."
-      },
-      "So the delete is acknowledged at once, and nothing is written or cleaned.",
-    ])
-    :chose_victim(block, survivors) => caption("Cleaning", [
-      "Only the spare has fresh pages left. {card.policy.title} takes {card.policy.rule}.",
-      "That's block {block}, with {survivors.with_noun("survivor", "survivors")} to move first.",
-    ])
-    :began_move(from, to, record) => caption("Cleaning: moving a survivor", [
-      "{label(record)} at {place(from)} is still current, so the card starts to copy it to",
-      "{place(to)} in the spare. That's an extra write, which the host never asked for.",
-    ])
-    :finished_move(from, to, record) => caption("Cleaning: moving a survivor", [
-      "The copy of {label(record)} is complete. The map points to {place(to)}, so the original at",
-      "{place(from)} is stale. The copy's label counts one more move, shown as ′.",
-    ])
-    :began_erase(block) => caption("Erasing", [
-      "Block {block} holds nothing current, so it's safe to erase. All of its pages go at once,",
-      "and the block wears a little.",
-    ])
-    :finished_erase(block, released) if released.has(true) => caption("Erasing", [
-      "Block {block} is blank, and is kept as the spare.",
-      describe_release(released, card.chip),
-    ])
-    :finished_erase(block, _) => caption("Erasing", [
-      "Block {block} is blank. It's kept as the spare, so that the next cleaning has somewhere",
-      "to move survivors.",
-    ])
-    :scanned(at, finding, skipped) => caption(
-      "Recovery: reading {place(at)}",
-      [describe_finding(finding)]
-        + marker_remark(at, card.chip)
-        + skip_remark(at, finding, skipped),
-    )
-    :chose_spare(block, is_blank, released) => caption("Recovery: the map is rebuilt", [
-      if released.has(true) {
-        describe_release(released, card.chip)
-      } else {
-        "The host can read again: compare its record with the card's answers on the right."
-      },
-      "Block {block} holds nothing current, so it's the spare.",
-      if is_blank { "It's already blank." } else { "It has to be erased first." },
-    ])
+    :began_write(at, record) => began_write(at, record)
+    :finished_write(at, record) => finished_write(at, record)
+    :acknowledged(at, record, stale) => acknowledged(at, record, stale, bench)
+    :already_empty(page) => already_empty(page, card.ram.map[page])
+    :chose_victim(block, survivors) => chose_victim(block, survivors, card.policy)
+    :began_move(from, to, record) => began_move(from, to, record, card.chip)
+    :finished_move(from, to, record) => finished_move(from, to, record)
+    :began_erase(block) => began_erase(block)
+    :finished_erase(block, released) => finished_erase(block, released, card.chip)
+    :scanned(at, finding, skipped) => scanned(at, finding, skipped, card.chip)
+    :chose_spare(block, is_blank, released) => chose_spare(block, is_blank, released, card.chip)
   }
 }
 
-// Returns none unless the step writes or moves a marker.
-fn describe_marker_step(event: Event, chip: Chip) -> Caption? {
-  match event {
-    :began_write(at, record) if record.is_marker() => caption("Delete, step 1 of 3", [
+fn began_write(at: Address, record: Record) -> Caption {
+  if record.is_marker() {
+    return caption("Delete, step 1 of 3", [
       "The host sends {letter(record.page)}=-. A delete that's kept only in RAM is lost at a cut, and",
       "the scan brings the old value back. So the card starts to write the marker {label(record)} to",
       "the fresh page {place(at)}.",
     ])
-    :finished_write(at, record) if record.is_marker() => caption("Delete, step 2 of 3", [
+  }
+
+  caption("Write, step 1 of 3", [
+    "The host sends {letter(record.page)}={value_text(record.value)}. The card starts to write it",
+    "to the fresh page {place(at)}, with the label {label(record)}. A cut now would tear that page.",
+  ])
+}
+
+fn finished_write(at: Address, record: Record) -> Caption {
+  if record.is_marker() {
+    return caption("Delete, step 2 of 3", [
       "The marker {label(record)} is safe on the chip at {place(at)}, but the map doesn't point to it",
       "yet, and the host hasn't been told.",
     ])
-    :acknowledged(at, record, some(before)) if record.is_marker() => caption(
-      "Delete, step 3 of 3",
-      [
-        "The map points {letter(record.page)} to the marker at {place(at)}, and the delete is acknowledged.",
-        "The value at {place(before)} is now stale, so no cleaning will move it. The marker stays until",
-        "every older value is erased.",
-      ],
-    )
-    :began_move(from, to, record) if record.is_marker() => caption("Cleaning: moving a marker", [
+  }
+
+  caption("Write, step 2 of 3", [
+    "{label(record)} is safe on the chip at {place(at)}, but the map doesn't point to it yet,",
+    "and the host hasn't been told.",
+  ])
+}
+
+fn acknowledged(at: Address, record: Record, stale: Address?, bench: Bench) -> Caption {
+  // A marker always leaves a value stale, since none is written for a page that has no value.
+  if record.is_marker() and stale is some(before) {
+    return caption("Delete, step 3 of 3", [
+      "The map points {letter(record.page)} to the marker at {place(at)}, and the delete is acknowledged.",
+      "The value at {place(before)} is now stale, so no cleaning will move it. The marker stays until",
+      "every older value is erased.",
+    ])
+  }
+
+  caption("Write, step 3 of 3", [
+    "The map points {letter(record.page)} to {place(at)}, and the write is acknowledged.",
+    match stale {
+      some(before) if bench.card.chip.record_at(before)?.is_marker() == true =>
+        "The marker at {place(before)} is now stale, since this write outranks every older value."
+      some(before) =>
+        "The old copy at {place(before)} is now stale. It takes up room until its block is erased."
+      // A deleted page can lose its entry, so this may not be its first write.
+      none if bench.deletes_done > 0 =>
+        "{letter(record.page)} had no entry in the map, so nothing goes stale."
+      none => "It's the first copy of {letter(record.page)}, so nothing goes stale."
+    },
+  ])
+}
+
+fn already_empty(page: Page, entry: Address?) -> Caption {
+  caption("Delete, in one step", [
+    "The host sends {letter(page)}=-. {letter(page)} already reads -, since the map",
+    if entry is some(at) { "points to its marker at {place(at)}." } else { "has no entry for it." },
+    "So the delete is acknowledged at once, and nothing is written or cleaned.",
+  ])
+}
+
+fn chose_victim(block: Block, survivors: Int, policy: Policy) -> Caption {
+  caption("Cleaning", [
+    "Only the spare has fresh pages left. {policy.title} takes {policy.rule}.",
+    "That's block {block}, with {survivors.with_noun("survivor", "survivors")} to move first.",
+  ])
+}
+
+fn began_move(from: Address, to: Address, record: Record, chip: Chip) -> Caption {
+  if record.is_marker() {
+    return caption("Cleaning: moving a marker", [
       "The marker {label(record)} at {place(from)} is still current, because",
       "{reason_to_keep(record, block_of(from), chip)}. Without the marker, a scan could",
       "bring that back. The card starts to copy it to {place(to)}.",
     ])
-    :finished_move(from, to, record) if record.is_marker() => caption("Cleaning: moving a marker", [
+  }
+
+  caption("Cleaning: moving a survivor", [
+    "{label(record)} at {place(from)} is still current, so the card starts to copy it to",
+    "{place(to)} in the spare. That's an extra write, which the host never asked for.",
+  ])
+}
+
+fn finished_move(from: Address, to: Address, record: Record) -> Caption {
+  if record.is_marker() {
+    return caption("Cleaning: moving a marker", [
       "The copy of the marker {label(record)} is complete. The map points to {place(to)}, so the",
       "original at {place(from)} is stale. It counts as a move, like any other, and is shown as ′.",
     ])
-    else => none
   }
+
+  caption("Cleaning: moving a survivor", [
+    "The copy of {label(record)} is complete. The map points to {place(to)}, so the original at",
+    "{place(from)} is stale. The copy's label counts one more move, shown as ′.",
+  ])
+}
+
+fn began_erase(block: Block) -> Caption {
+  caption("Erasing", [
+    "Block {block} holds nothing current, so it's safe to erase. All of its pages go at once,",
+    "and the block wears a little.",
+  ])
+}
+
+fn finished_erase(block: Block, released: Released, chip: Chip) -> Caption {
+  if released.has(true) {
+    return caption("Erasing", [
+      "Block {block} is blank, and is kept as the spare.",
+      describe_release(released, chip),
+    ])
+  }
+
+  caption("Erasing", [
+    "Block {block} is blank. It's kept as the spare, so that the next cleaning has somewhere",
+    "to move survivors.",
+  ])
+}
+
+fn scanned(at: Address, finding: Finding, skipped: Int, chip: Chip) -> Caption {
+  caption(
+    "Recovery: reading {place(at)}",
+    [describe_finding(finding)] + marker_remark(at, chip) + skip_remark(at, finding, skipped),
+  )
+}
+
+fn chose_spare(block: Block, is_blank: Bool, released: Released, chip: Chip) -> Caption {
+  caption("Recovery: the map is rebuilt", [
+    if released.has(true) {
+      describe_release(released, chip)
+    } else {
+      "The host can read again: compare its record with the card's answers on the right."
+    },
+    "Block {block} holds nothing current, so it's the spare.",
+    if is_blank { "It's already blank." } else { "It has to be erased first." },
+  ])
 }
 
 // Names the newest of the values that a marker hides. One that will outlast this cleaning goes
