@@ -8,15 +8,19 @@ import ./chip { Page, cell_count, page_count }
 import ./chip_view
 import ./narration { place }
 import ./score { Ratio, Score }
+import ./screen { muted }
 import ./timeline { Timeline }
 import ./request_list { RequestList, letter, spelling, value_text }
 
-const muted = Style { dim: true }
 const requests_shown = 9
-const left_width = 58
 
-// The columns that a line of counters has, after its name.
-const counter_width = 51
+// The page map is on the right, and all else is to its left.
+const map_width = 22
+const left_width = screen.width - map_width
+
+// A line of counters has its name, and then its figures.
+const counter_name_width = 7
+const counter_width = left_width - counter_name_width
 
 pub fn show(app: App) {
   ui.row(() => {
@@ -128,7 +132,8 @@ fn first_that_fits(wordings: [Text]) -> Text {
 }
 
 fn counter(name: Str, runs: [Run]) {
-  ui.styled_text([Run { text: " {name.pad_end(6)}", style: muted }] + runs, wraps: false)
+  label = Run { text: " {name}".pad_end(counter_name_width), style: muted }
+  ui.styled_text([label] + runs, wraps: false)
 }
 
 fn upcoming(bench: Bench) -> List<Run> {
@@ -147,7 +152,8 @@ fn page_map(timeline: Timeline) {
   is_off = timeline.bench.card.phase is :off
   title = if is_off { "Page map: lost" } else { "Page map (RAM)" }
   border = Style { color: if is_off { :red } else { :usual } }
-  ui.panel(title, width: :fixed(22), height: :fixed(page_count + 3), border_style: border, () => {
+  rows = page_count + 3  // The heading and the border take the other three.
+  ui.panel(title, width: :fixed(map_width), height: :fixed(rows), border_style: border, () => {
     ui.label("    at  reads acked", style: muted)
     for page in 0..page_count { ui.styled_text(map_row(timeline, page), wraps: false) }
   })

@@ -4,11 +4,11 @@ import extra/term_ui as ui
 import extra/tui { Run, Style }
 import ./card { Card }
 import ./chip { Address, Block, Record, address_of, block_count, block_of, block_size }
+import ./screen { muted }
 import ./timeline { Happening, Timeline }
 import ./request_list { letter }
 
 const cell_width = 10
-const muted = Style { dim: true }
 
 // Whether a copy is current is known only to the map, so after a cut, each is `unknown` again.
 // Until the scan ends, a newer copy may be yet to come, so the map's is only the best so far.

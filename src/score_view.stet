@@ -4,13 +4,13 @@ import extra/term_ui as ui
 import extra/tui { Run, Style }
 import ./policy { Policy }
 import ./score { Comparison, Score }
+import ./screen { muted }
 import ./request_list { RequestList }
 
-const muted = Style { dim: true }
 const best = Style { color: :green, bold: true }
-const screen_width = 80
 const eighths = [" ", "▁", "▂", "▃", "▄", "▅", "▆", "▇", "█"]
 const name_width = 15
+const chart_width = screen.width / Policy.all.size
 
 // The table's heading, and the width of each figure with its star and the space before it.
 data Layout { heading: [Str], widths: [Size], has_commas: Bool = true }
@@ -52,14 +52,14 @@ pub fn show(list: RequestList, results: Comparison, chosen: Policy) {
 
   // The heading and the charts share eight rows.
   chart_rows = 8 - layout.heading.size
-  ui.column(width: :fixed(screen_width), () => {
+  ui.column(width: :fixed(screen.width), () => {
     var size = list.write_count().with_noun("write", "writes")
     if list.has_deletes() {
       size += " and {list.delete_count.with_noun("delete", "deletes")}"
     }
 
     terms = ": {size} under each policy, with no cuts"
-    name = unicode.truncate_start(list.name, screen_width - 1 - terms.size)
+    name = unicode.truncate_start(list.name, screen.width - 1 - terms.size)
     ui.label(" {name}{terms}", style: Style { bold: true })
     ui.panel("Lower is better, and * marks the best", () => {
       for line in layout.heading { ui.label(line, style: muted) }
@@ -135,7 +135,7 @@ fn ranked(row: Score, scores: [Score], measure: fn(Score) -> Int) -> Run {
 
 fn wear_chart(row: Score, scale: Int, chart_rows: Size, chosen: Policy) {
   style = Style { color: if row.policy == chosen { :cyan } else { :usual } }
-  ui.panel(row.policy.title, width: :fixed(20), border_style: style, () => {
+  ui.panel(row.policy.title, width: :fixed(chart_width), border_style: style, () => {
     for level in reverse 0..chart_rows {
       bars = row.erase_counts.map(erases => bar_part(erases, scale, chart_rows, level)).join(" ")
       ui.label(bars, style: Style { color: :yellow }, align: :center)

@@ -4,6 +4,7 @@ import extra/tui { Key, Run, Style }
 import ./app { App, Command }
 import ./card_view
 import ./score_view
+import ./screen
 
 const keys: [(Key, Command)] = [
   (:char(' '), :step),
@@ -28,9 +29,6 @@ const keys: [(Key, Command)] = [
   (:char('?'), :toggle_help),
   (:escape, :close),
 ]
-
-const min_columns = 80
-const min_rows = 24
 
 const key_style = Style { color: :cyan, bold: true }
 
@@ -70,9 +68,11 @@ pub fn show(edit app: App, columns: Int, rows: Int) {
   claim if columns < 80 or rows < 24 { identical(app, (old app).paused()) }
 
   if ui.is_pressed(:char('q')) { ui.quit() }
-  if columns < min_columns or rows < min_rows {
+  if columns < screen.width or rows < screen.height {
     app.pause()
-    return ui.text("Make the window at least {min_columns} by {min_rows}, or press q to quit.")
+    return ui.text(
+      "Make the window at least {screen.width} by {screen.height}, or press q to quit."
+    )
   }
 
   for (key, command) in keys {
@@ -92,7 +92,7 @@ pub fn show(edit app: App, columns: Int, rows: Int) {
 
 // One panel holds both lists, since a second border wouldn't fit in 24 rows.
 fn help() {
-  ui.panel("Keys", width: :fixed(min_columns), padding: (1, 0), () => {
+  ui.panel("Keys", width: :fixed(screen.width), padding: (1, 0), () => {
     definitions(key_guide)
     ui.label("On the screen", style: Style { bold: true })
     definitions(glossary)
