@@ -12,46 +12,56 @@ const eighths = [" ", "▁", "▂", "▃", "▄", "▅", "▆", "▇", "█"]
 const name_width = 15
 const chart_width = screen.width / Policy.all.size
 
-// The table's heading, and the width of each figure with its star and the space before it.
-data Layout { heading: [Str], widths: [Size], has_commas: Bool = true }
+type Figure = extra_writes | without_deletes | in_all | erases | worst_wear | wear_gap
 
-// Each kind of list has its usual layout, and then one with room for counts of nine digits.
-const writes_only: [Layout; 2] = [
-  Layout {
-    heading: ["                  extra writes    in all    erases   max per block    wear gap"],
-    widths: [15, 10, 10, 16, 12],
-  },
-  Layout {
-    heading: ["                 extra writes  in all       erases  max per block     wear gap"],
-    widths: [14, 8, 13, 15, 13],
-  },
+// A column's width includes its figure's star and the space before it. Its title has a part for
+// each line of the heading: some words, and how far short of the column's right edge they end.
+data Column { figure: Figure, usual_width: Size, long_width: Size, title: List<(Text, Size)> }
+
+fn Column.new(figure: Figure, usual: Size, long: Size, take title: List<(Text, Size)>) -> Column {
+  Column { figure, usual_width: usual, long_width: long, title }
+}
+
+const writes_only: List<Column> = [
+  Column(:extra_writes, usual: 15, long: 14, title: [("extra writes", 0)]),
+  Column(:in_all, usual: 10, long: 8, title: [("in all", 0)]),
+  Column(:erases, usual: 10, long: 13, title: [("erases", 0)]),
+  Column(:worst_wear, usual: 16, long: 15, title: [("max per block", 0)]),
+  Column(:wear_gap, usual: 12, long: 13, title: [("wear gap", 0)]),
 ]
 
-const with_deletes: [Layout; 2] = [
-  Layout {
-    heading: [
-      "                         extra writes                        max per     wear",
-      "                 with deletes    without   in all   erases     block      gap",
-    ],
-    widths: [15, 11, 8, 10, 10, 9],
-  },
-  Layout {
-    heading: [
-      "                     extra writes                          max per       wear",
-      "             with deletes    without   in all    erases      block        gap",
-    ],
-    widths: [11, 11, 8, 11, 11, 11],
-    has_commas: false,
-  },
+// "extra writes" is set in far enough to stand over both of the first two columns.
+const with_deletes: List<Column> = [
+  Column(:extra_writes, usual: 15, long: 11, title: [("", 0), ("with deletes", 1)]),
+  Column(:without_deletes, usual: 11, long: 11, title: [("extra writes", 4), ("without", 1)]),
+  Column(:in_all, usual: 8, long: 8, title: [("", 0), ("in all", 0)]),
+  Column(:erases, usual: 10, long: 11, title: [("", 0), ("erases", 1)]),
+  Column(:worst_wear, usual: 10, long: 11, title: [("max per", 1), ("block", 1)]),
+  Column(:wear_gap, usual: 9, long: 11, title: [("wear", 1), ("gap", 1)]),
 ]
+
+// A long layout has room for counts of nine digits.
+data Layout { has_deletes: Bool, is_long: Bool }
+
+fn Layout.columns(self) -> [Column] {
+  if @has_deletes { with_deletes } else { writes_only }
+}
+
+fn Layout.width(self, column: Column) -> Size {
+  if @is_long { column.long_width } else { column.usual_width }
+}
+
+// Deletes add a column, and nine digits then leave no room for commas.
+fn Layout.has_commas(self) -> Bool { not (@has_deletes and @is_long) }
 
 pub fn show(list: RequestList, results: Comparison, chosen: Policy) {
   scores = results.scores
-  [usual, for_long_list] = if list.has_deletes() { with_deletes } else { writes_only }
-  layout = if usual.fits(results) { usual } else { for_long_list }
+  usual = Layout { has_deletes: list.has_deletes(), is_long: false }
+  layout = Layout { ..usual, is_long: not usual.fits(results) }
+  heading = layout.heading()
 
   // The heading and the charts share eight rows.
-  chart_rows = 8 - layout.heading.size
+  chart_rows = 8 - heading.size
   ui.column(width: :fixed(screen.width), () => {
     var size = list.write_count().with_noun("write", "writes")
     if list.has_deletes() {
@@ -62,7 +72,7 @@ pub fn show(list: RequestList, results: Comparison, chosen: Policy) {
     name = unicode.truncate_start(list.name, screen.width - 1 - terms.size)
     ui.label(" {name}{terms}", style: Style { bold: true })
     ui.panel("Lower is better, and * marks the best", () => {
-      for line in layout.heading { ui.label(line, style: muted) }
+      for line in heading { ui.label(line, style: muted) }
       for entry in scores {
         ui.styled_text(table_row(entry, results, layout, chosen), wraps: false)
       }
@@ -89,48 +99,62 @@ pub fn show(list: RequestList, results: Comparison, chosen: Policy) {
 
 fn Layout.fits(self, results: Comparison) -> Bool {
   for row in results.scores {
-    for index, figure in figures(row, results) {
-      if unicode.display_width(figure.text) >= @widths[index] { return false }
+    for column in @columns() {
+      text = figure_run(column.figure, row, results, @has_commas()).text
+      if unicode.display_width(text) >= @width(column) { return false }
     }
   }
 
   true
 }
 
+// A title that's wider than its column reaches into the room on its left.
+fn Layout.heading(self) -> List<Text> {
+  var lines = List<Text>(), right_edge = name_width
+  for column in @columns() {
+    right_edge += @width(column)
+    lines.grow_to(column.title.size, "")
+    for index, (words, inset) in column.title {
+      if words.is_empty() { continue }
+      lines[index] = lines[index].pad_end(right_edge - inset - words.size) + words
+    }
+  }
+
+  lines
+}
+
 fn table_row(row: Score, results: Comparison, layout: Layout, chosen: Policy) -> List<Run> {
   is_chosen = row.policy == chosen
   name = "{if is_chosen { "▶" } else { " " }}{Int(row.policy) + 1} {row.policy.title}"
   var runs: List<Run> = [Run { text: name.pad_end(name_width), style: Style { bold: is_chosen } }]
-  for index, figure in figures(row, results) {
-    text = if layout.has_commas { figure.text } else { figure.text.replace(",", "") }
-    runs.push(Run { text: " {text}".pad_start(layout.widths[index]), style: figure.style })
+  for column in layout.columns() {
+    run = figure_run(column.figure, row, results, layout.has_commas())
+    runs.push(Run { text: " {run.text}".pad_start(layout.width(column)), style: run.style })
   }
 
   runs
 }
 
-fn figures(row: Score, results: Comparison) -> List<Run> {
+fn figure_run(figure: Figure, row: Score, results: Comparison, has_commas: Bool) -> Run {
   scores = results.scores
-  var runs: List<Run> = [ranked(row, scores, other => other.extra_writes)]
-  if results.without_deletes is some(others) {
-    runs.push(ranked(others[Int(row.policy)], others, other => other.extra_writes))
+  match figure {
+    :extra_writes => ranked(row, scores, has_commas, other => other.extra_writes)
+    :without_deletes => {
+      others = results.without_deletes else panic("only a list with deletes has this column")
+      ranked(others[Int(row.policy)], others, has_commas, other => other.extra_writes)
+    }
+    :in_all => Run { text: if row.amplification() is some(times) { "{times}×" } else { "-" } }
+    :erases => ranked(row, scores, has_commas, other => other.erases())
+    :worst_wear => ranked(row, scores, has_commas, other => other.worst_wear())
+    :wear_gap => ranked(row, scores, has_commas, other => other.wear_gap())
   }
-
-  runs + [
-    Run { text: if row.amplification() is some(times) { "{times}×" } else { "-" } },
-    ranked(row, scores, other => other.erases()),
-    ranked(row, scores, other => other.worst_wear()),
-    ranked(row, scores, other => other.wear_gap()),
-  ]
 }
 
-fn ranked(row: Score, scores: [Score], measure: fn(Score) -> Int) -> Run {
+fn ranked(row: Score, scores: [Score], has_commas: Bool, measure: fn(Score) -> Int) -> Run {
   number = measure(row)
+  digits = if has_commas { number.with_commas() } else { "{number}" }
   is_best = scores.all(other => number <= measure(other))
-  Run {
-    text: "{number.with_commas()}{if is_best { "*" } else { " " }}",
-    style: if is_best { best } else { Style {} },
-  }
+  if is_best { Run { text: "{digits}*", style: best } } else { Run { text: "{digits} " } }
 }
 
 fn wear_chart(row: Score, scale: Int, chart_rows: Size, chosen: Policy) {

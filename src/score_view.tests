@@ -118,6 +118,11 @@ test "a list of nothing but deletes can be run and compared" {
   expect words_on(screen_on("A=- B=-", "c")).contains("1 Greedy 0* 0* - 0* 0* 0*")
 }
 
+test "each layout's columns fill the screen, inside the table's border" {
+  layout = Layout { has_deletes: each(false, true), is_long: each(false, true) }
+  expect name_width + layout.columns().sum(column => layout.width(column)) == screen.width - 2
+}
+
 test "the figures of a million pairs don't run together" {
   lines = table_of(
     [
