@@ -98,21 +98,22 @@ fn progress(writes: Progress, deletes: Progress, cuts: Size) -> Text {
 fn extras(counts: Counters, amplification: Ratio?, has_deletes: Bool) -> Text {
   moved = "{counts.moves.with_commas()} moved"
   cut_off = "{counts.cut_off_writes} cut off"
-  (in_all, ratio) = if amplification is some(times) {
-    (", so {times}× in all", ", {times}×")
+  (in_all, ratio, plain_ratio) = if amplification is some(times) {
+    (", so {times}× in all", ", {times}×", " {times}×")
   } else {
-    ("", "")
+    ("", "", "")
   }
 
   if not has_deletes { return "{moved} + {cut_off}{in_all}" }
 
   markers = counts.markers.with_noun("marker", "markers")
-  short = "{counts.moves} moved, {markers.replace(",", "")}, {cut_off}{ratio}"
+  plain_markers = if counts.markers == 1 { markers } else { "{counts.markers} markers" }
   first_that_fits([
     "{moved} + {markers} + {cut_off}{in_all}",
     "{moved} + {markers} + {cut_off}{ratio}",
-    short,
-    short.replace(",", ""),
+    "{counts.moves} moved, {plain_markers}, {cut_off}{ratio}",
+    // The longest figures within README.md's limit leave no room even for commas between them.
+    "{counts.moves} moved {plain_markers} {cut_off}{plain_ratio}",
   ])
 }
 
