@@ -41,7 +41,9 @@ pub fn App.new(loaded: [RequestList]) -> App {
 
 pub fn App.list(self) -> read RequestList { @lists[@selected] }
 
-pub fn App.is_off(self) -> Bool { @timeline.bench.card.phase is :off }
+pub fn App.policy(self) -> Policy { @timeline.now.bench.card.policy }
+
+pub fn App.is_off(self) -> Bool { @timeline.now.bench.card.phase is :off }
 
 pub fn App.pace(self) -> Duration { paces[@speed] }
 
@@ -75,7 +77,7 @@ pub fn App.apply(edit self, command: Command) {
     :faster => @speed = min(@speed + 1, paces.size - 1)
     :slower => @speed = max(@speed - 1, 0)
     :use_policy(chosen) => {
-      if chosen != @timeline.bench.card.policy { @timeline = @timeline.with_policy(chosen) }
+      if chosen != @policy() { @timeline = @timeline.with_policy(chosen) }
 
       // The comparison stays, since it marks the policy that's in use.
       if @screen is :help { @screen = :card }
@@ -99,6 +101,6 @@ pub fn App.tick(edit self) { @is_playing = @timeline.step() }
 
 fn App.start_list(edit self, index: Size) {
   @selected = index
-  @timeline = Timeline.new(@list().requests, @timeline.bench.card.policy)
+  @timeline = Timeline.new(@list().requests, @policy())
   @screen = if @screen is :comparison(_) { :comparison(Comparison.of(@list())) } else { :card }
 }

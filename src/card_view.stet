@@ -9,7 +9,7 @@ import ./chip_view
 import ./narration { place }
 import ./score { Ratio, Score }
 import ./screen { muted }
-import ./timeline { Timeline }
+import ./timeline { Snapshot }
 import ./request_list { RequestList, letter, spelling, value_text }
 
 const requests_shown = 9
@@ -26,17 +26,17 @@ pub fn show(app: App) {
   ui.row(() => {
     ui.column(width: :fixed(left_width), () => {
       heading(app)
-      chip_view.show(app.timeline)
+      chip_view.show(app.timeline.now)
       story(app)
-      counters(app.timeline.bench, app.list())
+      counters(app.timeline.now.bench, app.list())
     })
 
-    page_map(app.timeline)
+    page_map(app.timeline.now)
   })
 }
 
 fn heading(app: App) {
-  (power, color) = match app.timeline.bench.card.phase {
+  (power, color) = match app.timeline.now.bench.card.phase {
     :off => (" POWER OFF ", tui.Color.red)
     :scanning(_) => (" RECOVERING ", tui.Color.yellow)
     else => (" POWER ON ", tui.Color.green)
@@ -47,13 +47,13 @@ fn heading(app: App) {
       ui.label(unicode.truncate_start(app.list().name, columns), style: Style { bold: true })
     })
 
-    ui.label("policy: {app.timeline.bench.card.policy.title}")
+    ui.label("policy: {app.policy().title}")
     ui.label(power, style: Style { color, reverse: true, bold: true })
   })
 }
 
 fn story(app: App) {
-  caption = narration.describe(app.timeline.latest, app.timeline.bench)
+  caption = narration.describe(app.timeline.now.latest, app.timeline.now.bench)
   border = Style { color: if app.is_off() { :red } else { :cyan } }
   ui.panel(
     caption.title,
@@ -149,24 +149,24 @@ fn upcoming(bench: Bench) -> List<Run> {
   runs
 }
 
-fn page_map(timeline: Timeline) {
-  is_off = timeline.bench.card.phase is :off
+fn page_map(now: Snapshot) {
+  is_off = now.bench.card.phase is :off
   title = if is_off { "Page map: lost" } else { "Page map (RAM)" }
   border = Style { color: if is_off { :red } else { :usual } }
   rows = page_count + 3  // The heading and the border take the other three.
   ui.panel(title, width: :fixed(map_width), height: :fixed(rows), border_style: border, () => {
     ui.label("    at  reads acked", style: muted)
-    for page in 0..page_count { ui.styled_text(map_row(timeline, page), wraps: false) }
+    for page in 0..page_count { ui.styled_text(map_row(now, page), wraps: false) }
   })
 }
 
 // Where the map points, what a read returns, and what the host was promised.
-fn map_row(timeline: Timeline, page: Page) -> List<Run> {
-  card = timeline.bench.card
+fn map_row(now: Snapshot, page: Page) -> List<Run> {
+  card = now.bench.card
   entry = if card.ram.map[page] is some(at) { "→ {place(at)}" } else { "  -  " }
   reads = if card.has_map() { value_text(card.read(page)) } else { "?" }
-  promised = value_text(timeline.bench.acknowledged[page])
-  style = if was_just_changed(timeline, page) {
+  promised = value_text(now.bench.acknowledged[page])
+  style = if was_just_changed(now, page) {
     Style { color: :yellow, bold: true }
   } else {
     Style { dim: card.ram.map[page] is none }
@@ -175,7 +175,7 @@ fn map_row(timeline: Timeline, page: Page) -> List<Run> {
   [
     Run { text: "{letter(page)} {entry}{reads.pad_start(6)}", style },
     Run { text: "{promised.pad_start(5)} " },
-    verdict(timeline.bench, page),
+    verdict(now.bench, page),
   ]
 }
 
@@ -192,13 +192,13 @@ fn verdict(bench: Bench, page: Page) -> Run {
 }
 
 // Whether the last step changed a page's entry.
-fn was_just_changed(timeline: Timeline, page: Page) -> Bool {
-  :stepped(event) = timeline.latest else return false
+fn was_just_changed(now: Snapshot, page: Page) -> Bool {
+  :stepped(event) = now.latest else return false
   match event {
     :acknowledged(_, record, _) | :finished_move(_, _, record) => record.page == page
     :scanned(_, :first_copy(record) | :replaces(_, record, _), _) => record.page == page
     :finished_erase(_, released) | :chose_spare(_, _, released) => any at in 0..cell_count {
-      released[at] and timeline.bench.card.chip.record_at(at)?.page == page
+      released[at] and now.bench.card.chip.record_at(at)?.page == page
     }
     else => false
   }

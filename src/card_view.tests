@@ -48,12 +48,12 @@ test "no step or cut of the tour says more than fits on the screen" {
   set_time_limit(120s)
   var window = Window()
   window.app.apply(:use_policy(each(Policy.all)))
-  while window.app.timeline.bench.pending() is not none {
+  while window.app.timeline.now.bench.pending() is not none {
     window.press(" ")
     expect not window.screen.contains("…")
     uncut = window.app
     window.press("x")
-    while not window.app.timeline.bench.card.has_map() {
+    while not window.app.timeline.now.bench.card.has_map() {
       expect not window.screen.contains("…")
       window.press(" ")
     }

@@ -5,7 +5,7 @@ import extra/tui { Run, Style }
 import ./card { Card }
 import ./chip { Address, Block, Record, address_of, block_count, block_of, block_size }
 import ./screen { muted }
-import ./timeline { Happening, Timeline }
+import ./timeline { Happening, Snapshot }
 import ./request_list { letter }
 
 const cell_width = 10
@@ -22,21 +22,21 @@ pub table Look | mark: Str | style: Style {
   busy         | "░"       | Style { color: :numbered(16), background: :numbered(220) }
 }
 
-pub fn show(timeline: Timeline) {
+pub fn show(now: Snapshot) {
   ui.panel("Flash chip", () => {
     ui.label("   page 0     page 1     page 2     page 3    erases", style: muted)
-    for block in 0..block_count { ui.styled_text(block_row(timeline, block), wraps: false) }
-    ui.styled_text(legend(timeline.bench.card), wraps: false)
+    for block in 0..block_count { ui.styled_text(block_row(now, block), wraps: false) }
+    ui.styled_text(legend(now.bench.card), wraps: false)
   })
 }
 
-fn block_row(timeline: Timeline, block: Block) -> List<Run> {
-  card = timeline.bench.card
+fn block_row(now: Snapshot, block: Block) -> List<Run> {
+  card = now.bench.card
   var runs: List<Run> = [Run { text: "{block}" }]
   for offset in 0..block_size {
     at = address_of(block, offset)
     look = look_of(card, at)
-    is_pointed_at = is_subject(timeline.latest, at)
+    is_pointed_at = is_subject(now.latest, at)
     runs.push(Run {
       text: if is_pointed_at { "▶" } else { " " },
       style: Style { color: :yellow, bold: true },

@@ -26,7 +26,7 @@ test "survivors move to the spare, and then their block is erased" {
 test "an erase count that's too long for its place shows its last digits" {
   var window = Window()
   for _ in 0..10_012 {
-    while window.app.timeline.bench.card.phase is not :erasing { window.app.apply(:step) }
+    while window.app.timeline.now.bench.card.phase is not :erasing { window.app.apply(:step) }
     window.app.apply(:switch_power)
   }
 

@@ -24,7 +24,7 @@ fn Timeline.cut_and_restore(edit self) {
   @switch_power()
 }
 
-fn said(timeline: Timeline) -> Text { describe(timeline.latest, timeline.bench).body }
+fn said(timeline: Timeline) -> Text { describe(timeline.now.latest, timeline.now.bench).body }
 
 // The tour's first 28 writes take three steps each.
 const first_cleaning = 28 * 3 + 1
@@ -122,14 +122,14 @@ test "an erased page says which pages are skipped, and why" {
 test "the scan doesn't take a finished cleaning's copy for a leftover" {
   var timeline = Timeline.new(built_in_list("Hot and cold").requests, :even_wear)
   timeline.take_steps(382)
-  expect timeline.latest is :stepped(:finished_move(19, 15, _))
+  expect timeline.now.latest is :stepped(:finished_move(19, 15, _))
 
   // The cut leaves four copies in block 3, and recovery takes another spare. The cleaning is then
   // done again into block 5, and this time it finishes.
   timeline.cut_and_restore()
   timeline.take_steps(46)
-  expect timeline.latest is :stepped(:finished_erase(4, _))
-    and timeline.bench.card.current_at(20)?.version == 17
+  expect timeline.now.latest is :stepped(:finished_erase(4, _))
+    and timeline.now.bench.card.current_at(20)?.version == 17
 
   timeline.cut_and_restore()
   timeline.take_steps(18)
@@ -142,14 +142,14 @@ test "whatever was cut before, the scan gives the reason that the two labels sho
   for each_policy in Policy.all {
     var timeline = Timeline.new(built_in_list("Hot and cold").requests, each_policy)
     loop {
-      before = timeline.bench.card
+      before = timeline.now.bench.card
       if before.phase is :cleaning(_) | :moving(_, _) | :erasing and rng.below(12) == 0 {
         timeline.cut_and_restore()
         continue
       }
 
       if not timeline.step() { break }
-      :stepped(:scanned(at, _, _)) = timeline.latest else continue
+      :stepped(:scanned(at, _, _)) = timeline.now.latest else continue
       found = before.chip.record_at(at) else continue
       best_at = before.ram.map[found.page] else continue
       words = true_words(found, before.chip.record_at(best_at) else panic("it's mapped"))
@@ -277,8 +277,8 @@ test "among deletes and cuts, every caption fits the four lines of its panel" {
   }
 
   var timeline = Timeline.new(Frozen.of(requests), each(Policy.all))
-  while timeline.bench.pending() is not none {
-    if timeline.bench.card.phase is :off or rng.below(40) == 0 {
+  while timeline.now.bench.pending() is not none {
+    if timeline.now.bench.card.phase is :off or rng.below(40) == 0 {
       timeline.switch_power()
     } else {
       timeline.take_steps(1)
@@ -297,7 +297,7 @@ test "too many stale markers to name are counted" {
   var timeline =
     timeline_of(["A", "B", "C", "D", "E", "F", "G"].map(name => "{name}=1 {name}=-").join(" "))
   timeline.jump(:end)
-  chip = timeline.bench.card.chip
+  chip = timeline.now.bench.card.chip
   var released = [false; cell_count]
   for index in 0..6 { released[2 * index + 1] = true }
   expect describe_release(released, chip).starts_with("The markers for A, B, C, D, E, F go stale")

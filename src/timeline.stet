@@ -13,13 +13,12 @@ const usual_spacing = 16_384
 
 type Spacing = Size where it > 0
 
-type Snapshot { bench: Bench, latest: Happening, switch_count: Size }
+// A run at one position, which is how many steps and switches there have been.
+pub data Snapshot { bench: Bench, latest: Happening = :start, position: Size = 0 }
 
 pub type Timeline {
-  pub readonly bench: Bench,
-  pub readonly latest: Happening = :start,
-  // How many steps and switches there have been, and the positions of the switches among them.
-  position: Size = 0,
+  pub readonly now: Snapshot,
+  // The positions from which the power was switched, in order.
   switches: List<Size> = [],
   // The run as it was at each multiple of `spacing`. They're frozen because the screen's state is
   // copied at every key.
@@ -35,71 +34,81 @@ pub fn Timeline.new(
   policy: Policy,
   spacing: Spacing = usual_spacing,
 ) -> Timeline {
-  bench = Bench.new(requests, policy)
-  Timeline {
-    bench,
-    snapshots: [Frozen.of(Snapshot { bench, latest: :start, switch_count: 0 })],
-    spacing,
-  }
+  now = Snapshot { bench: Bench.new(requests, policy) }
+  Timeline { now, snapshots: [Frozen.of(now)], spacing }
 }
 
 // Returns false if there was nothing to do.
 pub fn Timeline.step(edit self) -> Bool {
   claim never panics except [one_more]
 
-  event = @bench.step() else return false
+  event = @now.bench.step() else return false
   @record(:stepped(event))
   true
 }
 
 pub fn Timeline.switch_power(edit self) {
-  phase = @bench.card.phase
-  @bench.switch_power()
-  @switches.push(@position)
+  phase = @now.bench.card.phase
+  @now.bench.switch_power()
+  @switches.push(@now.position)
   @record(if phase is :off { :power_restored } else { :power_cut(phase) })
 }
 
 fn Timeline.record(edit self, latest: Happening) {
-  @latest = latest
-  @position = one_more(@position)
-  if @position % @spacing == 0 {
-    @snapshots.push(Frozen.of(Snapshot { bench: @bench, latest, switch_count: @switches.size }))
-  }
+  @now.latest = latest
+  @now.position = one_more(@now.position)
+  if @now.position % @spacing == 0 { @snapshots.push(Frozen.of(@now)) }
 }
 
+// A step can't be undone, so this goes back to a snapshot, and redoes all but the last happening.
 pub fn Timeline.step_back(edit self) {
-  if @position == 0 { return }
-  target = @position - 1
+  if @now.position == 0 { return }
+  target = @now.position - 1
+  undone_switches = @rewind(target)
+  @replay(target, undone_switches)
+}
+
+// Restores the last snapshot at or before the target, and forgets all that came after it. Returns
+// the switches that it forgot.
+fn Timeline.rewind(edit self, target: Size) -> List<Size> {
   nearest = target / @spacing
   @snapshots.truncate(nearest + 1)
-  snapshot = @snapshots[nearest]
-  @bench = snapshot.bench
-  @latest = snapshot.latest
-  @position = nearest * @spacing
-  switches = copy @switches
-  @switches.truncate(snapshot.switch_count)
+  @now = @snapshots[nearest].value
+  @switches.split_off(@switches.partition_point(position => position < @now.position))
+}
 
-  while @position < target {
-    if switches.get(@switches.size) == @position {
-      @switch_power()
-    } else if not @step() {
-      panic("a replay takes the same steps")
-    }
+// Goes forward to the target, and switches the power at each of these positions on the way.
+fn Timeline.replay(edit self, target: Size, switches: [Size]) {
+  for position in switches {
+    if position >= target { break }
+    @step_to(position)
+    @switch_power()
+  }
+
+  @step_to(target)
+}
+
+fn Timeline.step_to(edit self, position: Size) {
+  while @now.position < position {
+    if not @step() { panic("a replay takes the same steps") }
   }
 }
 
 pub fn Timeline.jump(edit self, goal: Goal) {
   claim terminates
-  claim if goal is :end and old @bench.card.phase is not :off {
-    @bench.requests_done == @bench.requests.value.size
+  claim if goal is :end and old @now.bench.card.phase is not :off {
+    @now.bench.requests_done == @now.bench.requests.value.size
   }
 
   loop {
-    invariant (@bench.card.phase is :off) == (old @bench.card.phase is :off)
-    decreases (@bench.requests.value.size - @bench.requests_done, @bench.card.steps_left())
+    invariant (@now.bench.card.phase is :off) == (old @now.bench.card.phase is :off)
+    decreases (
+      @now.bench.requests.value.size - @now.bench.requests_done,
+      @now.bench.card.steps_left(),
+    )
 
     if not @step() { return }
-    if @latest is :stepped(event) and reaches(event, goal) { return }
+    if @now.latest is :stepped(event) and reaches(event, goal) { return }
   }
 }
 
@@ -116,19 +125,22 @@ fn reaches(event: Event, goal: Goal) -> Bool {
 // place among them, and are dropped.
 pub fn Timeline.with_policy(self, policy: Policy) -> Timeline {
   claim terminates
-  claim result.bench.requests.value == @bench.requests.value
-    and result.bench.requests_done == @bench.requests_done
-  claim result.bench.card.policy == policy and result.bench.counters.cuts == 0
+  claim result.now.bench.requests.value == @now.bench.requests.value
+    and result.now.bench.requests_done == @now.bench.requests_done
+  claim result.now.bench.card.policy == policy and result.now.bench.counters.cuts == 0
 
-  var replay = Timeline.new(@bench.requests, policy, @spacing)
-  while replay.bench.requests_done < @bench.requests_done {
-    invariant replay.bench.card.phase is not :off
-      and replay.bench.requests_done <= @bench.requests_done
-    invariant replay.bench.counters.cuts == 0 and replay.bench.card.policy == policy
-    decreases (@bench.requests_done - replay.bench.requests_done, replay.bench.card.steps_left())
+  var redone = Timeline.new(@now.bench.requests, policy, @spacing)
+  while redone.now.bench.requests_done < @now.bench.requests_done {
+    invariant redone.now.bench.card.phase is not :off
+      and redone.now.bench.requests_done <= @now.bench.requests_done
+    invariant redone.now.bench.counters.cuts == 0 and redone.now.bench.card.policy == policy
+    decreases (
+      @now.bench.requests_done - redone.now.bench.requests_done,
+      redone.now.bench.card.steps_left(),
+    )
 
-    _ = replay.step()
+    _ = redone.step()
   }
 
-  replay
+  redone
 }

@@ -12,14 +12,18 @@ fn tour_with_deletes(policy: Policy) -> Timeline {
 
 // A chip has a history that only proofs can read, so `==` can't compare whatever holds one.
 fn expect_same(a: Timeline, b: Timeline) {
-  expect a.latest == b.latest and a.position == b.position and a.switches == b.switches
-  expect a.bench.requests.value == b.bench.requests.value
-    and a.bench.requests_done == b.bench.requests_done
-  expect a.bench.acknowledged == b.bench.acknowledged and a.bench.counters == b.bench.counters
-  expect a.bench.is_ahead == b.bench.is_ahead and a.bench.deletes_done == b.bench.deletes_done
-  expect a.bench.has_promise == b.bench.has_promise
-  first = a.bench.card
-  second = b.bench.card
+  expect a.now.latest == b.now.latest
+    and a.now.position == b.now.position
+    and a.switches == b.switches
+  expect a.now.bench.requests.value == b.now.bench.requests.value
+    and a.now.bench.requests_done == b.now.bench.requests_done
+  expect a.now.bench.acknowledged == b.now.bench.acknowledged
+    and a.now.bench.counters == b.now.bench.counters
+  expect a.now.bench.is_ahead == b.now.bench.is_ahead
+    and a.now.bench.deletes_done == b.now.bench.deletes_done
+  expect a.now.bench.has_promise == b.now.bench.has_promise
+  first = a.now.bench.card
+  second = b.now.bench.card
   expect first.policy == second.policy and first.phase == second.phase and first.ram == second.ram
   expect first.chip.cells == second.chip.cells and first.chip.work == second.chip.work
   expect first.chip.erase_counts == second.chip.erase_counts
@@ -83,11 +87,11 @@ test "among close snapshots, going back and forth agrees with a list of every st
   spacing: SmallSpacing,
   actions: List<Action>,
 ) {
-  var timeline = Timeline.new(tour_with_deletes(policy).bench.requests, policy, spacing)
+  var timeline = Timeline.new(tour_with_deletes(policy).now.bench.requests, policy, spacing)
   var states = List<Timeline>()
 
   // The actions start at the first cleaning.
-  while timeline.latest is not :stepped(:chose_victim(_, _)) {
+  while timeline.now.latest is not :stepped(:chose_victim(_, _)) {
     states.push(timeline)
     expect timeline.step()
   }
@@ -107,7 +111,7 @@ test "among close snapshots, going back and forth agrees with a list of every st
       :jump(goal) => {
         timeline.jump(goal)
         var passed = before
-        while passed.position < timeline.position {
+        while passed.now.position < timeline.now.position {
           states.push(passed)
           expect passed.step()
         }
@@ -116,14 +120,14 @@ test "among close snapshots, going back and forth agrees with a list of every st
   }
 
   expect_back_through(edit timeline, states)
-  expect timeline.latest is :start
+  expect timeline.now.latest is :start
 
   // There's no further back to go.
   expect_back_through(edit timeline, [copy timeline])
 }
 
 test "a snapshot from after a cut is dropped when that cut is undone" {
-  var timeline = Timeline.new(tour().bench.requests, :greedy, each(1..=4)), uncut = tour()
+  var timeline = Timeline.new(tour().now.bench.requests, :greedy, each(1..=4)), uncut = tour()
   timeline.switch_power()
   timeline.switch_power()
   for _ in 0..6 { expect timeline.step() }
@@ -137,23 +141,24 @@ test "a snapshot from after a cut is dropped when that cut is undone" {
 test "there's nothing before the start" {
   var timeline = tour()
   timeline.step_back()
-  expect timeline.latest is :start and timeline.position == 0
+  expect timeline.now.latest is :start and timeline.now.position == 0
 }
 
 test "jumps stop at a write, a cleaning, the end of a scan and the end of the list" {
   var timeline = tour()
   timeline.jump(:next_request)
-  expect timeline.bench.requests_done == 1
+  expect timeline.now.bench.requests_done == 1
   timeline.jump(:next_cleaning)
-  expect timeline.bench.requests_done == 28 and timeline.latest is :stepped(:chose_victim(_, _))
+  expect timeline.now.bench.requests_done == 28
+    and timeline.now.latest is :stepped(:chose_victim(_, _))
   timeline.switch_power()
   timeline.jump(:end)
-  expect timeline.latest is :power_cut(:cleaning(_))
+  expect timeline.now.latest is :power_cut(:cleaning(_))
   timeline.switch_power()
   timeline.jump(:next_request)
-  expect timeline.latest is :stepped(:chose_spare(7, true, _))
+  expect timeline.now.latest is :stepped(:chose_spare(7, true, _))
   timeline.jump(:end)
-  expect timeline.bench.requests_done == 40
+  expect timeline.now.bench.requests_done == 40
 }
 
 test "another policy takes over at the same write, without the cuts" {
@@ -161,8 +166,8 @@ test "another policy takes over at the same write, without the cuts" {
   for _ in 0..30 { timeline.jump(:next_request) }
   timeline.switch_power()
   other = timeline.with_policy(:round_robin)
-  expect other.bench.card.policy is :round_robin and other.bench.card.phase is :ready
-  expect other.bench.requests_done == 30 and other.bench.counters.cuts == 0
+  expect other.now.bench.card.policy is :round_robin and other.now.bench.card.phase is :ready
+  expect other.now.bench.requests_done == 30 and other.now.bench.counters.cuts == 0
 }
 
 test "another policy takes over at the same delete" {
@@ -170,6 +175,6 @@ test "another policy takes over at the same delete" {
   (done, deletes) = each((1, 1), (3, 2), (4, 3), (40, 4))
   for _ in 0..done { timeline.jump(:next_request) }
   other = timeline.with_policy(:round_robin)
-  expect other.bench.requests_done == done and other.bench.deletes_done == deletes
-  expect other.bench.acknowledged == timeline.bench.acknowledged
+  expect other.now.bench.requests_done == done and other.now.bench.deletes_done == deletes
+  expect other.now.bench.acknowledged == timeline.now.bench.acknowledged
 }

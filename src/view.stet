@@ -83,7 +83,7 @@ pub fn show(edit app: App, columns: Int, rows: Int) {
 
   match app.screen {
     :card => card_view.show(app)
-    :comparison(results) => score_view.show(app.list(), results, app.timeline.bench.card.policy)
+    :comparison(results) => score_view.show(app.list(), results, app.policy())
     :help => help()
   }
 
