@@ -1,5 +1,5 @@
 // A test bench: a card, a host that sends it a list of requests, a power switch and some counters.
-// Only the card loses its power.
+// Only the card loses its power. The numbered rules are those of NOTES.md.
 import ./card { Card, Event, Ram, Request }
 import ./chip { Page, Value, one_more, page_count }
 import ./policy { Policy }
@@ -42,7 +42,7 @@ pub type Bench {
       and @counters.cuts > 0
       and (@requests.value[@requests_done].value is none or @counters.cut_off_writes > 0)
   }
-  // Every acknowledged write or delete is on the chip, even with the power off.
+  // Rules 1 and 7: every acknowledged write or delete is on the chip, even with the power off.
   claim every page: Page {
     @card.stored(page) == right_value(
       @requests.value,
@@ -57,8 +57,8 @@ pub type Bench {
       @card.read(page) == right_value(@requests.value, @requests_done, @is_ahead, page)
     }
   }
-  // The counters agree with the chip's own history. Each of the host's values that it began has
-  // been acknowledged, or was cut off, or is under way.
+  // Rule 6: the counters agree with the chip's own history. Each of the host's values that it began
+  // has been acknowledged, or was cut off, or is under way.
   claim @counters.moves == @card.chip.moves_begun() and @counters.cuts == @card.chip.cuts()
   claim @counters.markers == @card.chip.markers_begun()
   claim @card.chip.values_begun()
@@ -126,7 +126,7 @@ pub fn Bench.step(edit self) -> Event? {
   event
 }
 
-// Once the power stays on, the rest of the list gets done, whatever cuts came before.
+// Rule 5: once the power stays on, the rest of the list gets done, whatever cuts came before.
 pub fn Bench.finish(edit self) {
   require @card.phase is not :off
   claim terminates

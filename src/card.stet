@@ -1,7 +1,7 @@
 // The card's controller, which takes one small step at a time. It writes each value to a fresh
 // cell, and keeps a map in RAM from pages to their current copies. One block is kept as a spare, so
 // that cleaning always has somewhere to move a block's survivors. After a power cut, it rebuilds
-// all of that from the labels on the chip.
+// all of that from the labels on the chip. The numbered rules are those of NOTES.md.
 part card_rules, card_progress
 
 import ./chip {
@@ -88,8 +88,8 @@ pub fn Card.new(policy: Policy) -> Card { Card { policy } }
 // The value of a page's newest readable copy. This goes by the chip alone, and not by the map.
 pub spec fn Card.stored(self, page: Page) -> Value? { newest(@chip.cells, page)?.value }
 
-// A marker is current exactly while it's needed. In an erase, that's settled at the end, and a new
-// write or marker takes over at its acknowledgment.
+// Rule 8: a marker is current exactly while it's needed. In an erase, that's settled at the end,
+// and a new write or marker takes over at its acknowledgment.
 pub proof fn marker_is_kept_while_needed(card: Card, at: Address, marker: Record) {
   require card.has_map() and card.phase is not (:erasing | :written(_, _))
   require card.chip.cells[at] == :written(marker) and marker.value is none
@@ -143,36 +143,15 @@ pub fn Card.read(self, page: Page) -> Value? {
 
 // Takes one step, or returns none if there's nothing to do. The host keeps offering the same
 // request until it's acknowledged.
+//
+// The claims are grouped by the rules of NOTES.md. Rules 2 and 3 are stated in chip.stet, and each
+// step is proved to keep them. Rule 4 is on `Card.cut_power`.
 pub fn Card.step(edit self, offered: Request?) -> Event? {
   proved require @in_flight() is none or @in_flight() == offered
   claim @in_flight() is none or @in_flight() == offered
 
-  // With power and a request to do, the card always has a next step.
-  claim (result is none) == (old @phase is :off or (old @phase is :ready and offered is none))
-  claim (@phase is :off) == (old @phase is :off)
-
-  // The card answers reads from the end of the scan, and goes on answering until the next cut.
-  claim @has_map() == ((old self).has_map() or old @phase == :scanning(cell_count))
-
-  // A scan goes forward only. It skips the rest of a block exactly when no label is left in that.
-  claim if old @phase is :scanning(at) and at < cell_count {
-    result is some(:scanned(cell, _, skipped))
-      and cell == at
-      and skipped
-        == if has_label_from(@chip.cells, at) { 0 } else { block_size - 1 - at % block_size }
-      and @phase == :scanning(at + 1 + skipped)
-  }
-
-  // So it never passes over a readable cell.
-  claim if old @phase is :scanning(at) and @phase is :scanning(next) {
-    at < next and every passed in at + 1..next { @chip.cells[passed] is not :written(_) }
-  }
-
-  // And each step brings the request's acknowledgment nearer, so it can't clean for ever.
-  claim if result is some(event) and not event.is_acknowledgment() {
-    0 < @steps_left() < (old self).steps_left()
-  }
-
+  // Rules 1 and 7: acknowledged writes read back, and deleted pages stay deleted.
+  //
   // Only the step that finishes a request's own value or marker changes what a page holds.
   claim (@phase is :written(_, _)) == (old @phase is :writing(_, _))
   claim every page: Page {
@@ -181,11 +160,6 @@ pub fn Card.step(edit self, offered: Request?) -> Event? {
     } else {
       @stored(page) == (old self).stored(page)
     }
-  }
-
-  // Reads show a request only from the step that acknowledges it.
-  claim if @phase is :written(_, _) {
-    (old self).has_map() and every page: Page { @read(page) == (old self).read(page) }
   }
 
   // A request is acknowledged only once it's on the chip.
@@ -202,6 +176,27 @@ pub fn Card.step(edit self, offered: Request?) -> Event? {
       and (old self).stored(request.page) is none)
   claim if result is some(:already_empty(_)) { identical(self, old self) }
 
+  // The card answers reads from the end of the scan, and goes on answering until the next cut.
+  claim @has_map() == ((old self).has_map() or old @phase == :scanning(cell_count))
+
+  // Reads show a request only from the step that acknowledges it.
+  claim if @phase is :written(_, _) {
+    (old self).has_map() and every page: Page { @read(page) == (old self).read(page) }
+  }
+
+  // Rule 5: the card never jams.
+  //
+  // With power and a request to do, the card always has a next step.
+  claim (result is none) == (old @phase is :off or (old @phase is :ready and offered is none))
+  claim (@phase is :off) == (old @phase is :off)
+
+  // And each step brings the request's acknowledgment nearer, so it can't clean for ever.
+  claim if result is some(event) and not event.is_acknowledgment() {
+    0 < @steps_left() < (old self).steps_left()
+  }
+
+  // Rule 6: the counters say what really happened.
+  //
   // The events tell of every write that the chip begins.
   claim @chip.moves_begun() == (old @chip).moves_begun() + Int(result is some(:began_move(_, _, _)))
   claim @chip.values_begun()
@@ -211,17 +206,29 @@ pub fn Card.step(edit self, offered: Request?) -> Event? {
       + Int(result is some(:began_write(_, record)) and record.value is none)
   claim @chip.cuts() == (old @chip).cuts()
 
-  // Ages are measured in versions. Each write or marker takes the next, and a scan goes on from the
-  // highest that it found.
-  claim if (old self).has_map() {
-    @ram.last_version == old @ram.last_version + Int(@phase is :writing(_, _))
-  }
-
-  claim if old @phase == :scanning(cell_count) { @ram.last_version == highest_version(@chip.cells) }
-
+  // Rule 8: a marker is current exactly while it's needed.
+  //
   // The start of an erase leaves the map alone, so no marker goes stale before its end.
   claim if @phase is :erasing { @ram.map == old @ram.map }
 
+  // Rule 9: a scan goes forward only, and never skips a readable label.
+  //
+  // It skips the rest of a block exactly when no label is left in that.
+  claim if old @phase is :scanning(at) and at < cell_count {
+    result is some(:scanned(cell, _, skipped))
+      and cell == at
+      and skipped
+        == if has_label_from(@chip.cells, at) { 0 } else { block_size - 1 - at % block_size }
+      and @phase == :scanning(at + 1 + skipped)
+  }
+
+  // So it never passes over a readable cell.
+  claim if old @phase is :scanning(at) and @phase is :scanning(next) {
+    at < next and every passed in at + 1..next { @chip.cells[passed] is not :written(_) }
+  }
+
+  // README.md's rules on cleaning: when it starts, which block it takes, and how blocks age.
+  //
   // A cleaning starts only when a request has nowhere to go, and takes the policy's block.
   claim if @phase is :cleaning(job) and old @phase is not (:cleaning(_) | :moving(_, _)) {
     offered is not none
@@ -239,6 +246,14 @@ pub fn Card.step(edit self, offered: Request?) -> Event? {
     (@phase is :cleaning(next) | :moving(next, _) and next.victim == job.victim)
       or @chip.work == :erasing(job.victim)
   }
+
+  // Ages are measured in versions. Each write or marker takes the next, and a scan goes on from the
+  // highest that it found.
+  claim if (old self).has_map() {
+    @ram.last_version == old @ram.last_version + Int(@phase is :writing(_, _))
+  }
+
+  claim if old @phase == :scanning(cell_count) { @ram.last_version == highest_version(@chip.cells) }
 
   match @phase {
     :ready => {
@@ -259,7 +274,7 @@ pub fn Card.step(edit self, offered: Request?) -> Event? {
 }
 
 pub fn Card.cut_power(edit self) {
-  // Nothing in RAM survives, and the chip stays as it was.
+  // Rule 4: nothing in RAM survives, and the chip stays as it was.
   claim @ram == Ram {} and @phase is :off and @chip.cells == old @chip.cells
 
   // It's a new card around the old chip, so a field that's added later can't survive either.

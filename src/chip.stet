@@ -44,7 +44,7 @@ pub type Chip {
   // All that has happened to the chip, which the counters are proved against.
   pub readonly history: ProofOnly<List<Incident>> = proof_only([]),
 }
-  // No page is written twice between erases.
+  // Rule 3 of NOTES.md: no page is written twice between erases.
   claim every at in 0..cell_count { @times_written[at] <= 1 }
   claim every at in 0..cell_count {
     if @cells[at] is :erased { @times_written[at] == 0 }
@@ -112,7 +112,7 @@ pub fn Chip.has_older_value(self, marker: Record) -> Bool {
 pub fn Chip.start_write(edit self, at: Address, record: Record) {
   proved require @work is :idle and @cells[at] is :erased
 
-  // A stale marker is never moved.
+  // Rule 8 of NOTES.md: a stale marker is never moved.
   proved require if record.value is none and record.moves > 0 { is_needed(@cells, record) }
 
   @times_written = proof_only(with_count(@times_written, at, @times_written[at] + 1))
@@ -124,8 +124,8 @@ pub fn Chip.start_write(edit self, at: Address, record: Record) {
 pub fn Chip.start_erase(edit self, block: Block) {
   proved require @work is :idle
 
-  // A block is never erased while it holds the only current copy of a page. A marker can also go
-  // once no value of its page is left anywhere.
+  // Rule 2 of NOTES.md: a block is never erased while it holds the only current copy of a page. A
+  // marker can also go once no value of its page is left anywhere.
   proved require every at in 0..cell_count {
     if at / block_size == block and @cells[at] is :written(record) {
       survives_outside(@cells, block, record) or not holds_value(@cells, record.page)

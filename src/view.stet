@@ -64,7 +64,7 @@ const glossary: [(Str, Str)] = [
 // The window's size is passed in because `ui.with_size` still gives the old one to a beat of play
 // that comes together with a resize.
 pub fn show(edit app: App, columns: Int, rows: Int) {
-  // A window that's too small pauses play, and nothing else changes.
+  // Rule 10 of NOTES.md: a window that's too small pauses play, and nothing else changes.
   claim if columns < 80 or rows < 24 { identical(app, (old app).paused()) }
 
   if ui.is_pressed(:char('q')) { ui.quit() }
