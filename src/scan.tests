@@ -144,3 +144,9 @@ test "a cut in the scan, or before the spare is erased, does no harm" {
   expect screen.contains("13 moved + 0 cut off, so 1.33× in all")
   expect screen.contains("7 erases, max 2 per block, gap 2")
 }
+
+test "README.md's example tears a move, and then every page reads back" {
+  expect screen_after("n   x").contains("7 ?A#3′   11 ▒▒ torn ▒▒ ·········· ··········    0")
+  recovered = screen_after("n   x \r")
+  expect recovered.contains("A → 0.2    11   11 ✓") and recovered.count("✓") == 20
+}
