@@ -14,7 +14,7 @@ const usual_spacing = 16_384
 type Spacing = Size where it > 0
 
 // A run at one position, which is how many steps and switches there have been.
-pub data Snapshot { bench: Bench, latest: Happening = :start, position: Size = 0 }
+pub data Snapshot { position: Size = 0, latest: Happening = :start, bench: Bench }
 
 pub type Timeline {
   pub readonly now: Snapshot,
