@@ -1,6 +1,6 @@
 // What each key does.
 import ./test_lists { fill, list_of, moved_marker }
-import ./test_window { Window, backspace, left, right, screen_after, screen_on, story_on, words_on }
+import ./test_window { Window, backspace, left, right, screen_after, story_on, words_on }
 import ./request_list { RequestList }
 
 // These three let other test files go through the view's private tables.
