@@ -1,8 +1,8 @@
 // The state of the interface, and what the user can do to it. It knows nothing about the terminal.
 import ./policy { Policy }
+import ./request_list { RequestList }
 import ./score { Comparison }
 import ./timeline { Goal, Timeline }
-import ./request_list { RequestList }
 
 // The time between steps as it plays, from slowest to fastest.
 const paces: [Duration] = [2s, 1s, 400ms, 150ms, 50ms, 15ms]

@@ -2,8 +2,8 @@
 // what's current from the labels, and never take that from the card's map.
 import random
 import ./chip { Cell, block_count, block_size, cell_count }
-import ./test_lists { built_in_list, list_of }
 import ./request_list
+import ./test_lists { built_in_list, list_of }
 
 type Watcher {
   bench: Bench,

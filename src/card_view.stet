@@ -7,10 +7,10 @@ import ./bench { Bench, Counters }
 import ./chip { Page, cell_count, page_count }
 import ./chip_view
 import ./narration { place }
+import ./request_list { RequestList, letter, spelling, value_text }
 import ./score { Ratio, Score }
 import ./screen { muted }
 import ./timeline { Snapshot }
-import ./request_list { RequestList, letter, spelling, value_text }
 
 const requests_shown = 9
 

@@ -4,9 +4,9 @@ import extra/term_ui as ui
 import extra/tui { Run, Style }
 import ./card { Card }
 import ./chip { Address, Block, Record, address_of, block_count, block_of, block_size }
+import ./request_list { letter }
 import ./screen { muted }
 import ./timeline { Happening, Snapshot }
-import ./request_list { letter }
 
 const cell_width = 10
 

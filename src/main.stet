@@ -7,8 +7,8 @@ import screen_io { ScreenIo }
 import terminal
 import extra/term_ui as ui
 import ./app { App }
-import ./view
 import ./request_list { RequestList }
+import ./view
 
 // Steps writes through a made-up flash card. Press ? for the keys.
 data Options {

@@ -3,8 +3,8 @@ import ./bench { Bench }
 import ./card { Event, Finding, Phase, Released }
 import ./chip { Address, Block, Chip, Page, Record, block_of, block_size, cell_count }
 import ./policy { Policy }
-import ./timeline { Happening }
 import ./request_list { letter, value_text }
+import ./timeline { Happening }
 
 pub data Caption { title: Text, body: Text }
 

@@ -3,9 +3,9 @@ import unicode
 import extra/term_ui as ui
 import extra/tui { Run, Style }
 import ./policy { Policy }
+import ./request_list { RequestList }
 import ./score { Comparison, Score }
 import ./screen { muted }
-import ./request_list { RequestList }
 
 const best = Style { color: :green, bold: true }
 const eighths = [" ", "▁", "▂", "▃", "▄", "▅", "▆", "▇", "█"]

@@ -2,9 +2,9 @@
 import extra/term_ui as ui
 import extra/tui { Key }
 import ./app { App }
+import ./request_list { RequestList }
 import ./test_lists { list_of }
 import ./view
-import ./request_list { RequestList }
 
 pub const left = "\x1b[D"
 pub const right = "\x1b[C"

@@ -1,7 +1,7 @@
 // What each key does.
+import ./request_list { RequestList }
 import ./test_lists { fill, list_of, moved_marker }
 import ./test_window { Window, backspace, left, right, screen_after, story_on, words_on }
-import ./request_list { RequestList }
 
 // These three let other test files go through the view's private tables.
 pub fn command_keys() -> List<Key> { keys.map(((key, _)) => key) }
